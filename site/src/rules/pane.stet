@@ -15,6 +15,10 @@ pub fn Pane.number(self, axis: Axis) -> Int {
   }
 }
 
+pub fn Pane.follows(self, previous: Pane, axis: Axis) -> Bool {
+  @number(axis) == previous.number(axis) + 1
+}
+
 pub fn Pane.is_crossing(self) -> Bool { @numbers is :crossing(_, _) }
 
 // The pane in words, such as "E 2" or "E 2 across 1 down".

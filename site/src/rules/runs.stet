@@ -1,0 +1,116 @@
+// Reads the table as it stands, to show the player what's sound so far. None of this knows the
+// original window.
+import ./finish { is_alone }
+import ./grid { Axis, Cell }
+import ./pane { Pane }
+import ./table { Table }
+import ./words { is_word }
+
+// An unbroken line of panes, with an empty cell at either end.
+pub data Run { start: Cell, axis: Axis, panes: List<Pane> }
+
+pub type Reading =
+  | word
+  | beginning  // Its numbers count up from 1, but it isn't a word as it stands.
+  | fragment   // Its numbers count up from later in a word.
+  | sideways   // Its numbers would count up if it ran the other way.
+  | misnumbered(before: Int, after: Int)
+
+// The run through a cell, which has to hold a pane.
+pub fn run_through(table: Table, cell: Cell, axis: Axis) -> Run {
+  var start = cell
+  while table.laid.has(start.step(axis, count: -1)) { start = start.step(axis, count: -1) }
+  var panes = List<Pane>()
+  while table.pane_at(start.step(axis, count: panes.size)) is some(pane) { panes.push(pane) }
+  Run { start, axis, panes }
+}
+
+// Every run of two panes or more.
+pub fn all_runs(table: Table) -> List<Run> {
+  var runs = List<Run>()
+  for cell, _ in table.laid {
+    for axis in Axis.all {
+      if table.laid.has(cell.step(axis)) and not table.laid.has(cell.step(axis, count: -1)) {
+        runs.push(run_through(table, cell, axis))
+      }
+    }
+  }
+
+  runs
+}
+
+pub fn words_made(table: Table) -> List<Run> {
+  all_runs(table).filter(run => run.reading() == :word)
+}
+
+pub fn Run.text(self) -> Text { @panes.map(pane => pane.letter).utf8_lossy() }
+
+pub fn Run.cells(self) -> List<Cell> {
+  List.filled_by(@panes.size, k => @start.step(@axis, count: k))
+}
+
+pub fn Run.reading(self) -> Reading {
+  if @first_break(@axis) is some(k) {
+    if @first_break(@axis.other()) is none { return :sideways }
+    return :misnumbered(@panes[k - 1].number(@axis), @panes[k].number(@axis))
+  }
+
+  if @panes[0].number(@axis) != 1 { return :fragment }
+  if is_word(@text()) { :word } else { :beginning }
+}
+
+fn Run.first_break(self, axis: Axis) -> Int? {
+  for k in 1..@panes.size {
+    if not @panes[k].follows(@panes[k - 1], axis) { return k }
+  }
+
+  none
+}
+
+// Where the pane in `cell` meets the next one along the axis.
+pub data Seam { cell: Cell, axis: Axis, is_sound: Bool }
+
+pub fn seams(table: Table) -> List<Seam> {
+  var found = List<Seam>()
+  for cell, id in table.laid {
+    for axis in Axis.all {
+      next = table.pane_at(cell.step(axis)) else continue
+      is_sound = next.follows(table.panes[id], axis)
+        and not is_overworked(table, cell)
+        and not is_overworked(table, cell.step(axis))
+      found.push(Seam { cell, axis, is_sound })
+    }
+  }
+
+  found
+}
+
+// Whether a pane with one number has been put in two runs.
+pub fn is_overworked(table: Table, cell: Cell) -> Bool {
+  pane = table.pane_at(cell) else return false
+  not pane.is_crossing() and Axis.all.all(axis => not is_alone(table, cell, axis))
+}
+
+// An empty cell that the numbers nearby say must hold this position of a word.
+pub data Chalk { axis: Axis, number: Int }
+
+pub fn chalk_marks(table: Table) -> Map<Cell, Chalk> {
+  var marks = Map<Cell, Chalk>()
+  for cell, id in table.laid {
+    pane = table.panes[id]
+    for axis in Axis.all {
+      // A lone pane with one number could still run either way.
+      if not pane.is_crossing() and is_alone(table, cell, axis) { continue }
+      if run_through(table, cell, axis).first_break(axis) is not none { continue }
+
+      // A word has every position before this one, and at least three in all.
+      own = pane.number(axis)
+      for number in 1..=max(own, 3) {
+        place = cell.step(axis, count: number - own)
+        if not table.laid.has(place) { marks[place] = Chalk { axis, number } }
+      }
+    }
+  }
+
+  marks
+}
