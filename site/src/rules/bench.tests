@@ -1,0 +1,50 @@
+import ./helpers { pane, rows_of, table_of }
+
+fn tap(edit bench: Bench, marks: Str) {
+  for mark in marks.words() {
+    bench.lay(
+      bench.table.loose().first_where(id => bench.table.panes[id] == pane(mark))
+        else panic("not loose")
+    )
+  }
+}
+
+test "panes are laid one after another, passing over those that are there" {
+  var bench = Bench { table: table_of([". A2"], loose: "C1 T3") }
+  tap(edit bench, "C1 T3")
+  expect rows_of(bench.table) == ["C1 A2 T3"]
+}
+
+test "a first letter starts a new run, a line below the last" {
+  var bench = Bench { table: table_of([], loose: "C1 A2 T3 D1 O2") }
+  tap(edit bench, "C1 A2 T3 D1 O2")
+  expect rows_of(bench.table) == ["C1 A2 T3", ". . .", "D1 O2 ."]
+}
+
+test "a crossing continues a run that it fits, and otherwise starts the word that it begins" {
+  var bench = Bench { table: table_of([], loose: "C1 A21 D41 O2") }
+  tap(edit bench, "C1 A21 D41 O2")
+  expect rows_of(bench.table) == ["C1 A21", ". .", "D41 .", "O2 ."]
+}
+
+test "a pane that's laid on another replaces it" {
+  var bench = Bench { table: table_of(["C1 A2"], loose: "B1") }
+  tap(edit bench, "B1")
+  expect rows_of(bench.table) == ["B1 A2"]
+}
+
+test "the cursor points along chalk, and turns when its cell is chosen again" {
+  var bench = Bench { table: table_of(["C1 A2 T31"]) }
+  bench.choose(Cell { x: 2, y: 1 })
+  expect bench.axis == :down
+  bench.choose(Cell { x: 2, y: 1 })
+  expect bench.axis == :across
+}
+
+test "putting back takes the last pane, again and again" {
+  var bench = Bench { table: table_of([], loose: "C1 A2 T3") }
+  tap(edit bench, "C1 A2 T3")
+  bench.put_back()
+  bench.put_back()
+  expect rows_of(bench.table) == ["C1"] and bench.cursor == Cell { x: 1, y: 0 }
+}

@@ -1,0 +1,30 @@
+// Finds room on the table, of which there's always more.
+import ./grid { Cell }
+import ./table { Table }
+
+// A short shift after which none of the cells touches a pane, even at a corner.
+pub fn shift_to_clear(table: Table, cells: [Cell]) -> Cell {
+  var distance = 0
+  loop {
+    for shift in ring(distance) {
+      if cells.all(cell => is_clear_around(table, cell.plus(shift))) { return shift }
+    }
+
+    distance += 1
+  }
+}
+
+// The shifts that take this many steps, with the downward ones first, as on a page.
+fn ring(distance: Int) -> List<Cell> {
+  var shifts = List<Cell>()
+  for y in reverse -distance..=distance {
+    x = distance - y.abs()
+    shifts.extend([Cell { x, y }, Cell { x: -x, y }])
+  }
+
+  shifts
+}
+
+fn is_clear_around(table: Table, cell: Cell) -> Bool {
+  [-1, 0, 1].all(x => [-1, 0, 1].all(y => not table.laid.has(cell.plus(Cell { x, y }))))
+}
