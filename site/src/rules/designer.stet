@@ -37,7 +37,7 @@ fn sketch(theme: Theme, edit rng: Rng) -> Drawing? {
   for word in words[1..] {
     var spots = spots_for(drawing, word)
     rng.shuffle(edit spots)
-    spot = spots.min_by(it => (-it.crossings, sprawl_with(drawing, word, it))) else continue
+    spot = spots.min_by(it => (-it.crossings, sprawl_with(copy drawing, word, it))) else continue
     write(edit drawing, word, spot)
     count += 1
     if count == theme.word_count { return drawing }

@@ -1,0 +1,34 @@
+#rack {
+  --slot: clamp(40px, 6.4vh, 54px);
+  display: flex;
+  flex-direction: column;
+  gap: 6px;
+  padding: 12px;
+  overflow-y: auto;
+  border-radius: 12px;
+  background: linear-gradient(#2b211b, #211915);
+  box-shadow: inset 0 2px 10px rgb(0 0 0 / 50%), 0 0 0 1px #43342a;
+  outline: none;
+}
+
+.shelf { display: flex; align-items: flex-start; gap: 4px; padding-bottom: 6px; border-bottom: 2px solid #17110e }
+.shelf:last-child { padding-bottom: 0; border: 0 }
+.shelf-name { flex: none; width: 32px; color: var(--faded); font: italic 0.9rem / var(--slot) var(--font-heading) }
+.crossings { flex-direction: column }
+.crossings .shelf-name { line-height: 1.4 }
+.slots { display: flex; flex-wrap: wrap; gap: 3px }
+.slot { width: var(--slot); height: var(--slot); border-radius: 5px; background: rgb(0 0 0 / 22%) }
+
+.loose { display: block; width: 100%; height: 100%; min-height: 0; padding: 0; cursor: grab; transition: translate 0.12s }
+.loose svg { display: block; width: 100%; height: 100% }
+
+@media (hover: hover) {
+  .loose:hover { translate: 0 -2px; filter: brightness(1.08) }
+}
+
+/* On a phone the shelves run together, and the colors tell them apart. */
+@media (max-width: 760px) and (orientation: portrait) {
+  #rack { --slot: 37px; flex-flow: row wrap; justify-content: center; gap: 1px; padding: 5px; max-height: 34dvh }
+  .shelf, .slots { display: contents }
+  .shelf-name { display: none }
+}

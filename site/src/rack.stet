@@ -1,0 +1,54 @@
+// The loose panes. Each keeps its own slot, so nothing shifts when one is taken.
+import ./game
+import ./glass { Glass }
+import ./rules/pane { Pane }
+
+data Shelf { key name: Text, ids: List<Int> }
+
+// The panes are already in the order of their marks, so each shelf is a stretch of them.
+fn shelves_for(panes: [Pane]) -> List<Shelf> {
+  var shelves = Map<Text, List<Int>>()
+  for id, pane in panes {
+    name = if pane.is_crossing() { "Crossings" } else { ordinal(pane.number(:across)) }
+    shelves.get_or_insert(name, []).push(id)
+  }
+
+  shelves.map((name, ids) => Shelf { name, ids })
+}
+
+table ordinal(number: Int) -> Text {
+  1    => "1st"
+  2    => "2nd"
+  3    => "3rd"
+  else => "{number}th"
+}
+
+pub view Rack() {
+  live loose = game.table.loose()
+
+  <section id="rack" aria-label="Loose panes" tabindex="-1">
+    for shelf in shelves_for(game.table.panes) {
+      <div
+        class="shelf"
+        class.crossings={shelf.name == "Crossings"}
+        role="group"
+        aria-label={shelf.name}
+      >
+        <span class="shelf-name" aria-hidden="true">{shelf.name}</span>
+        <div class="slots">
+          for id in shelf.ids {
+            <div class="slot">
+              if @loose.has(id) { <LoosePane id={id} pane={game.table.panes[id]}/> }
+            </div>
+          }
+        </div>
+      </div>
+    }
+  </section>
+}
+
+view LoosePane(id: Int, pane: Pane) {
+  <button class="plain loose" aria-label={pane.label()} on.click={game.lay(id)}>
+    <svg viewBox="0 0 60 60" aria-hidden="true"><Glass pane={pane}/></svg>
+  </button>
+}
