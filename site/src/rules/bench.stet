@@ -1,6 +1,8 @@
 // The table with the player's cursor on it, which says where the next pane goes.
 import ./finish { is_alone }
 import ./grid { Axis, Cell, origin }
+import ./pane { Pane }
+import ./pieces { Move }
 import ./room { shift_to_clear }
 import ./runs { chalk_marks }
 import ./table { Table }
@@ -25,6 +27,10 @@ pub fn Bench.choose(edit self, cell: Cell) {
     return
   }
 
+  @point_at(cell)
+}
+
+fn Bench.point_at(edit self, cell: Cell) {
   @cursor = cell
   if chalk_marks(@table).get(cell) is some(chalk) {
     @axis = chalk.axis
@@ -38,34 +44,64 @@ pub fn Bench.choose(edit self, cell: Cell) {
 pub fn Bench.lay(edit self, id: Int) {
   pane = @table.panes[id]
   if not @table.laid.has(@cursor) and Axis.all.any(axis => pane.number(axis) == 1) {
-    @prepare_first_letter(id)
+    @prepare_first_letter(pane)
   }
 
   @table.lay(id, @cursor)
+  @skip_laid_panes()
+}
+
+fn Bench.skip_laid_panes(edit self) {
   while @table.laid.has(@cursor) { @cursor = @cursor.step(@axis) }
 }
 
-fn Bench.prepare_first_letter(edit self, id: Int) {
-  pane = @table.panes[id]
+fn Bench.prepare_first_letter(edit self, pane: Pane) {
+  axis = if pane.number(@axis) == 1 { @axis } else { @axis.other() }
   if @table.pane_at(@previous_cell()) is some(previous) {
-    if Axis.all.any(axis => pane.follows(previous, axis)) { return }
-    @start_new_run()
+    if not Axis.all.any(either => pane.follows(previous, either)) { @start_new_run(axis) }
+  } else if Axis.all.all(either => is_alone(@table, @cursor, either)) {
+    @axis = axis
   }
-
-  is_in_the_open = Axis.all.all(axis => is_alone(@table, @cursor, axis))
-  if is_in_the_open and pane.number(@axis) != 1 { @axis = @axis.other() }
 }
 
-// Takes the cursor to a clear line nearby.
-pub fn Bench.start_new_run(edit self) {
+// Takes the cursor to a clear line near the start of the run that it was on.
+pub fn Bench.start_new_run(edit self, axis: Axis) {
   var start = @cursor
   while @table.laid.has(start.step(@axis, count: -1)) { start = start.step(@axis, count: -1) }
-  line = List.filled_by(room_for_a_word, k => start.step(@axis, count: k))
+  line = List.filled_by(room_for_a_word, k => start.step(axis, count: k))
   @cursor = start.plus(shift_to_clear(@table, line))
+  @axis = axis
 }
 
 pub fn Bench.put_back(edit self) {
   cell = @subject() else return
   @table.lift(cell)
   @cursor = cell
+}
+
+// Lays a loose pane just where it was dropped.
+pub fn Bench.drop_loose(edit self, id: Int, cell: Cell) {
+  @table.lay(id, cell)
+  @point_at(cell)
+  @skip_laid_panes()
+}
+
+// Returns false, and changes nothing, if other panes are in the way.
+pub fn Bench.drop_piece(edit self, piece: [Cell], move: Move) -> Bool {
+  @table = pieces.moved(@table, piece, move) else return false
+  @point_at(move.to)
+  @skip_laid_panes()
+  true
+}
+
+// Turns the subject's piece between across and down. If there isn't room, it moves to where there
+// is.
+pub fn Bench.turn(edit self) {
+  pivot = @subject() else return
+  piece = pieces.piece_at(@table, pivot)
+  var move = Move { from: pivot, to: pivot, is_turned: true }
+  if not pieces.has_room(@table, piece, move) { move = pieces.to_clear_place(@table, piece, move) }
+  pieces.carry(edit @table, piece, move)
+  @cursor = move.of(@cursor)
+  @axis = @axis.other()
 }

@@ -1,4 +1,5 @@
 import ./helpers { pane, rows_of, table_of }
+import ./runs { all_runs }
 
 fn tap(edit bench: Bench, marks: Str) {
   for mark in marks.words() {
@@ -24,7 +25,8 @@ test "a first letter starts a new run, a line below the last" {
 test "a crossing continues a run that it fits, and otherwise starts the word that it begins" {
   var bench = Bench { table: table_of([], loose: "C1 A21 D41 O2") }
   tap(edit bench, "C1 A21 D41 O2")
-  expect rows_of(bench.table) == ["C1 A21", ". .", "D41 .", "O2 ."]
+  expect all_runs(bench.table).map(run => (run.text(), run.axis))
+    == [("CA", :across), ("DO", :down)]
 }
 
 test "a pane that's laid on another replaces it" {
@@ -47,4 +49,25 @@ test "putting back takes the last pane, again and again" {
   bench.put_back()
   bench.put_back()
   expect rows_of(bench.table) == ["C1"] and bench.cursor == Cell { x: 1, y: 0 }
+}
+
+test "a new run keeps clear of the chalk" {
+  var bench = Bench { table: table_of([], loose: "C11 A2 D1") }
+  tap(edit bench, "C11 A2 D1")
+  expect rows_of(bench.table) == ["D1 .", ". .", "C11 A2"]
+}
+
+test "a run that was laid sideways turns as a whole, and the cursor with it" {
+  var bench = Bench { table: table_of([], loose: "C1 A52 T3") }
+  tap(edit bench, "C1 A52 T3")
+  bench.turn()
+  expect rows_of(bench.table) == ["C1", "A52", "T3"]
+  expect bench.axis == :down and bench.table.pane_at(bench.previous_cell()) == pane("T3")
+}
+
+test "a run with no room to turn moves away, and covers nothing" {
+  var bench = Bench { table: table_of(["C1 A2 T3", "", "X9"]) }
+  bench.turn()
+  expect bench.table.loose() == []
+  expect bench.table.pane_at(bench.cursor.step(:down, count: 2)) == pane("T3")
 }

@@ -1,13 +1,15 @@
 // Finds room on the table, of which there's always more.
 import ./grid { Cell }
+import ./runs { chalk_marks }
 import ./table { Table }
 
-// A short shift after which none of the cells touches a pane, even at a corner.
+// A short shift after which none of the cells touches a pane or a chalk mark, even at a corner.
 pub fn shift_to_clear(table: Table, cells: [Cell]) -> Cell {
+  taken = Set.of(table.laid.keys() + chalk_marks(table).keys())
   var distance = 0
   loop {
     for shift in ring(distance) {
-      if cells.all(cell => is_clear_around(table, cell.plus(shift))) { return shift }
+      if cells.all(cell => is_clear_around(taken, cell.plus(shift))) { return shift }
     }
 
     distance += 1
@@ -25,6 +27,6 @@ fn ring(distance: Int) -> List<Cell> {
   shifts
 }
 
-fn is_clear_around(table: Table, cell: Cell) -> Bool {
-  [-1, 0, 1].all(x => [-1, 0, 1].all(y => not table.laid.has(cell.plus(Cell { x, y }))))
+fn is_clear_around(taken: Set<Cell>, cell: Cell) -> Bool {
+  [-1, 0, 1].all(x => [-1, 0, 1].all(y => not taken.has(cell.plus(Cell { x, y }))))
 }
