@@ -1,6 +1,7 @@
 // The Numbered Panes: rebuild a crossword window from its loose panes.
 import ./game
 import ./glass
+import ./hand
 import ./light_table { LightTable }
 import ./rack { Rack }
 
@@ -17,5 +18,6 @@ view Page() {
       <LightTable/>
       <aside><Rack/></aside>
     </main>
+    <hand.Carried/>
   </div>
 }

@@ -1,38 +1,53 @@
 // Which part of the endless table is in the frame.
-import extra/gestures { Placement }
+import extra/gestures { Motion, Placement }
 import ./glass { side }
 import ./rules/grid { Bounds, Cell }
 
 // The camera keeps at least this many cells in view each way, and this margin round the panes.
 const fewest_cells = 8.5
 const margin = 1.0
+const smallest_scale = 0.1
 const largest_scale = 1.2
 
 pub var place = Placement {}
 var width = 0.0
 var height = 0.0
 
+// Once the player has panned or zoomed, the camera keeps their scale until they ask to see it all.
+pub var is_steered = false
+
 pub fn resize(width: F64, height: F64, bounds: Bounds) {
   (@width, @height) = (width, height)
-  fit(bounds)
+  if not @is_steered { fit(bounds) }
 }
 
 pub fn fit(bounds: Bounds) {
-  (columns, rows) = (F64(bounds.width()), F64(bounds.height()))
-  room_across = @width / max(columns + 2.0 * margin, fewest_cells)
-  room_down = @height / max(rows + 2.0 * margin, fewest_cells)
-  scale = (min(room_across, room_down) / side).clamp(0.05, largest_scale)
-  @place = Placement {
-    x: @width / 2.0 - (F64(bounds.first.x) + columns / 2.0) * side * scale,
-    y: @height / 2.0 - (F64(bounds.first.y) + rows / 2.0) * side * scale,
-    scale,
+  room_across = @width / max(F64(bounds.width()) + 2.0 * margin, fewest_cells)
+  room_down = @height / max(F64(bounds.height()) + 2.0 * margin, fewest_cells)
+  center_on(bounds, (min(room_across, room_down) / side).clamp(smallest_scale, largest_scale))
+  @is_steered = false
+}
+
+pub fn steer(motion: Motion) {
+  @place.follow(motion, min_scale: smallest_scale, max_scale: 2.0 * largest_scale)
+  @is_steered = true
+}
+
+// A table that keeps shifting is hard to work on, so this moves only if something is out of sight.
+pub fn keep_in_view(bounds: Bounds, cursor: Cell) {
+  if @is_steered {
+    if not shows(cursor) { center_on(Bounds.around([cursor]), @place.scale) }
+  } else if not shows(bounds.first) or not shows(bounds.last) {
+    fit(bounds)
   }
 }
 
-// Moves only if something is out of the frame, since a table that keeps shifting is hard to work
-// on.
-pub fn keep_in_view(bounds: Bounds) {
-  if not shows(bounds.first) or not shows(bounds.last) { fit(bounds) }
+fn center_on(bounds: Bounds, scale: F64) {
+  @place = Placement {
+    x: @width / 2.0 - (F64(bounds.first.x) + F64(bounds.width()) / 2.0) * side * scale,
+    y: @height / 2.0 - (F64(bounds.first.y) + F64(bounds.height()) / 2.0) * side * scale,
+    scale,
+  }
 }
 
 fn shows(cell: Cell) -> Bool {

@@ -20,26 +20,10 @@
 }
 
 #table > svg { position: absolute; width: 100%; height: 100% }
-.surface { transition: transform 0.35s ease }
+.carrying { cursor: grabbing }
+.gliding { transition: transform 0.35s ease }
 .square { fill: none; stroke: rgb(120 90 50 / 20%); stroke-width: 2 }
+.origin { fill: rgb(120 90 50 / 5%) }
 .squares { fill: url(#squares) }
 
-.chalk rect { fill: var(--tint); fill-opacity: 0.16; stroke: var(--tint); stroke-width: 2; stroke-dasharray: 5 4 }
-.chalk text { fill: #7d6a50; font: italic 22px var(--font-heading); text-anchor: middle }
-
-.pane { cursor: grab; opacity: 0.8; transition: transform 0.16s ease-out, opacity 0.4s }
-.pane.in-word { opacity: 1 }
-
-.lead, .word-lead { fill: none; stroke: var(--lead); stroke-width: 5; stroke-linecap: round; pointer-events: none }
-.word-lead { stroke-dasharray: 1 1; animation: solder 0.6s ease-out }
-.clash { pointer-events: none }
-.clash circle { fill: #b3202c; stroke: #fff; stroke-width: 1.5 }
-.clash path { stroke: #fff; stroke-width: 2; stroke-linecap: round }
-
-.cursor { pointer-events: none; transition: transform 0.12s ease-out }
-.cursor rect { fill: none; stroke: #1d5fd0; stroke-width: 3.5 }
-.cursor path { fill: #1d5fd0; stroke: #fff; stroke-width: 1 }
-
-@keyframes solder {
-  from { stroke-dashoffset: 1 }
-}
+.show-all { position: absolute; top: 22px; right: 22px; background: var(--night) }

@@ -11,6 +11,8 @@
   outline: none;
 }
 
+#rack.receiving { box-shadow: 0 0 0 2px var(--gold) }
+
 .shelf { display: flex; align-items: flex-start; gap: 4px; padding-bottom: 6px; border-bottom: 2px solid #17110e }
 .shelf:last-child { padding-bottom: 0; border: 0 }
 .shelf-name { flex: none; width: 32px; color: var(--faded); font: italic 0.9rem / var(--slot) var(--font-heading) }
@@ -19,7 +21,8 @@
 .slots { display: flex; flex-wrap: wrap; gap: 3px }
 .slot { width: var(--slot); height: var(--slot); border-radius: 5px; background: rgb(0 0 0 / 22%) }
 
-.loose { display: block; width: 100%; height: 100%; min-height: 0; padding: 0; cursor: grab; transition: translate 0.12s }
+.loose { display: block; width: 100%; height: 100%; min-height: 0; padding: 0; cursor: grab; touch-action: none; transition: translate 0.12s }
+.loose.lifted { opacity: 0.2 }
 .loose svg { display: block; width: 100%; height: 100% }
 
 @media (hover: hover) {
@@ -28,7 +31,7 @@
 
 /* On a phone the shelves run together, and the colors tell them apart. */
 @media (max-width: 760px) and (orientation: portrait) {
-  #rack { --slot: 37px; flex-flow: row wrap; justify-content: center; gap: 1px; padding: 5px; max-height: 34dvh }
+  #rack { --slot: 37px; flex-flow: row wrap; justify-content: center; gap: 1px; padding: 5px }
   .shelf, .slots { display: contents }
   .shelf-name { display: none }
 }

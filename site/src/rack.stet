@@ -1,6 +1,7 @@
 // The loose panes. Each keeps its own slot, so nothing shifts when one is taken.
 import ./game
 import ./glass { Glass }
+import ./hand
 import ./rules/pane { Pane }
 
 data Shelf { key name: Text, ids: List<Int> }
@@ -26,7 +27,7 @@ table ordinal(number: Int) -> Text {
 pub view Rack() {
   live loose = game.table.loose()
 
-  <section id="rack" aria-label="Loose panes" tabindex="-1">
+  <section id="rack" aria-label="Loose panes" tabindex="-1" class.receiving={hand.is_over_rack}>
     for shelf in shelves_for(game.table.panes) {
       <div
         class="shelf"
@@ -48,7 +49,25 @@ pub view Rack() {
 }
 
 view LoosePane(id: Int, pane: Pane) {
-  <button class="plain loose" aria-label={pane.label()} on.click={game.lay(id)}>
+  // The browser sends a click at the end of a drag too, even one that was called off.
+  var was_dragged = false
+
+  <button
+    class="plain loose"
+    class.lifted={hand.is_carrying_pane(id)}
+    aria-label={pane.label()}
+    on.pointerdown={
+      @was_dragged = false
+      if event.button == 0 { hand.pick_up(:loose(id), event) }
+    }
+    on.pointermove={
+      hand.follow(event)
+      if hand.is_carrying_pane(id) { @was_dragged = true }
+    }
+    on.pointerup={_ = hand.let_go(event)}
+    on.pointercancel={hand.cancel()}
+    on.click={if event.click_count == 0 or not @was_dragged { game.lay(id) }}
+  >
     <svg viewBox="0 0 60 60" aria-hidden="true"><Glass pane={pane}/></svg>
   </button>
 }

@@ -1,0 +1,53 @@
+// What a player does and sees, for the page tests. The first orchard window is
+//
+//     . . P
+//     B E E
+//     U . A
+//     D . R
+import test_tabs { BrowserTab, css, open_tab, wait }
+import ./rules/helpers
+
+pub fn open_orchard() -> BrowserTab { open_tab("/") }
+
+// The loose pane with this mark, such as "B11".
+pub fn loose(mark: Str) -> Text { css(".loose[aria-label='{helpers.pane(mark).label()}']") }
+
+pub fn tap_panes(tab: BrowserTab, marks: Str) {
+  for mark in marks.words() { tab.click(loose(mark)) }
+}
+
+// The cell where the pane with this mark lies, such as "2,0".
+pub fn place(tab: BrowserTab, mark: Str) -> Text? {
+  pane = css(".pane[aria-label='{helpers.pane(mark).label()}']")
+  if tab.count(pane) == 0 { none } else { tab.attribute(pane, "data-cell") }
+}
+
+// The middle of a cell, from the table's corner. It's measured from the grid that's drawn.
+pub fn middle_of(tab: BrowserTab, x: Int, y: Int) -> (F64, F64) {
+  wait(500ms)
+  (table, zero) = (tab.bounding_box(css("#table")), tab.bounding_box(css(".origin")))
+  (zero.x - table.x + (F64(x) + 0.5) * zero.width, zero.y - table.y + (F64(y) + 0.5) * zero.height)
+}
+
+pub fn point_at_cell(tab: BrowserTab, x: Int, y: Int) {
+  (left, top) = middle_of(tab, x, y)
+  tab.point_at(css("#table"), left, top)
+}
+
+pub fn click_cell(tab: BrowserTab, x: Int, y: Int) {
+  point_at_cell(tab, x, y)
+  tab.pointer_down()
+  tab.pointer_up()
+}
+
+// Presses on one cell and moves to another, without letting go.
+pub fn carry(tab: BrowserTab, from: (Int, Int), to: (Int, Int)) {
+  point_at_cell(tab, from.0, from.1)
+  tab.pointer_down()
+  point_at_cell(tab, to.0, to.1)
+}
+
+pub fn drag(tab: BrowserTab, from: (Int, Int), to: (Int, Int)) {
+  carry(tab, from, to)
+  tab.pointer_up()
+}
