@@ -1,9 +1,11 @@
 // The Numbered Panes: rebuild a crossword window from its loose panes.
+import widgets/tooltips
 import ./game
 import ./glass
 import ./hand
 import ./light_table { LightTable }
 import ./rack { Rack }
+import ./tools { Tally, Tools }
 
 view Page() {
   <div class="page dark">
@@ -16,8 +18,10 @@ view Page() {
     </header>
     <main class="workshop">
       <LightTable/>
-      <aside><Rack/></aside>
+      <Tools/>
+      <aside><Rack/><Tally/></aside>
     </main>
     <hand.Carried/>
+    <tooltips.Tooltips/>
   </div>
 }

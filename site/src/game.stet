@@ -1,30 +1,71 @@
 // The window that's being restored, and each thing that the player can do to it.
+import extra/undo
 import ./rules/bench { Bench }
 import ./rules/designer { design }
 import ./rules/finish
 import ./rules/grid { Cell }
 import ./rules/pieces { Move }
+import ./rules/remarks { Remark }
 import ./rules/runs
 import ./rules/themes { Theme }
 
 pub var theme = Theme.orchard
 pub var puzzle = design(:orchard, 0)
 pub var bench = Bench { table: @puzzle.bare_table() }
+var history = undo.History<Bench>.new()
+
+// What came of the last step, where the table itself doesn't show it.
+var notice: Remark? = none
 
 pub live table = @bench.table
 pub live words_made = runs.words_made(@table)
 pub live is_finished = finish.is_finished(@table)
+pub live remark = @notice else remarks.remark_on(@bench)
+pub live can_undo = @history.can_undo()
+pub live can_redo = @history.can_redo()
 
-pub fn choose(cell: Cell) { @bench.choose(cell) }
+// Every step goes through here. One that only moves the cursor isn't a step for Undo.
+fn work(step: fn(edit Bench)) {
+  before = copy @bench
+  var after = copy @bench
+  @notice = none
+  step(edit after)
+  @bench = after
+  if @bench.table != before.table { @history.record(before) }
+}
 
-pub fn lay(id: Int) { @bench.lay(id) }
+fn refuse(text: Str) { @notice = Remark { text, tone: :wrong } }
 
-pub fn put_back() { @bench.put_back() }
+pub fn choose(cell: Cell) { work(it => it.choose(cell)) }
 
-pub fn drop_loose(id: Int, cell: Cell) { @bench.drop_loose(id, cell) }
+pub fn lay(id: Int) { work(it => it.lay(id)) }
 
-pub fn drop_piece(piece: [Cell], move: Move) { _ = @bench.drop_piece(piece, move) }
+pub fn turn() { work(it => it.turn()) }
+
+pub fn put_back() { work(it => it.put_back()) }
+
+pub fn drop_loose(id: Int, cell: Cell) { work(it => it.drop_loose(id, cell)) }
+
+pub fn drop_piece(piece: [Cell], move: Move) {
+  work(it => {
+    if not it.drop_piece(piece, move) { refuse("Other panes are in the way.") }
+  })
+}
 
 pub fn put_back_piece(piece: [Cell]) {
-  for cell in piece { @bench.table.lift(cell) }
+  work(it => {
+    for cell in piece { it.table.lift(cell) }
+  })
+}
+
+pub fn clear_table() { work(it => it = Bench { table: @puzzle.bare_table() }) }
+
+pub fn undo() {
+  @notice = none
+  @history.undo(edit @bench)
+}
+
+pub fn redo() {
+  @notice = none
+  @history.redo(edit @bench)
 }

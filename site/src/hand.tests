@@ -37,6 +37,7 @@ test "a run can't land on other panes, and its shadow says so" {
   expect tab.count(css(".landing.blocked rect")) == 3
   tab.pointer_up()
   expect place(tab, "P1") == "0,0" and place(tab, "U2") == "3,0"
+  expect tab.is_visible("Other panes are in the way.")
 }
 
 test "a run that's dragged to the rack is put back" {

@@ -39,8 +39,11 @@ pub fn all_runs(table: Table) -> List<Run> {
   runs
 }
 
+// A word doesn't count while it shares a pane that isn't a crossing.
 pub fn words_made(table: Table) -> List<Run> {
-  all_runs(table).filter(run => run.reading() == :word)
+  all_runs(table).filter(run => {
+    run.reading() == :word and not run.cells().any(cell => is_overworked(table, cell))
+  })
 }
 
 pub fn Run.text(self) -> Text { @panes.map(pane => pane.letter).utf8_lossy() }

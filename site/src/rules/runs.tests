@@ -15,6 +15,8 @@ test "only runs that are words with the right numbers are counted as made" {
   expect words_made(table).map(run => run.text()) == ["CAT"]
 }
 
+expect words_made(table_of(["T1 A2 P3", "O2", "P3"])) == []
+
 test "a seam is sound where the numbers count up" {
   expect seams(table_of(["C1 A2 T4"])).map(seam => seam.is_sound) == [true, false]
 }

@@ -1,0 +1,88 @@
+// A sentence about the work in hand. It goes only by the panes, and never by the original window.
+import ./bench { Bench }
+import ./finish { is_alone, is_finished, is_settled }
+import ./grid { Axis, Cell }
+import ./runs { Run, is_overworked, run_through }
+import ./table { Table }
+
+pub type Tone = plain | good | wrong | hint
+
+pub data Remark { text: Text, tone: Tone = :plain }
+
+pub fn remark_on(bench: Bench) -> Remark {
+  table = bench.table
+  if table.laid.is_empty() {
+    return Remark { text: "Tap a pane marked 1 to begin a word." }
+  }
+
+  if table.loose().is_empty() { return on_full_table(table) }
+  cell = bench.subject()
+    else return Remark { text: "Tap a loose pane to lay it in the blue square." }
+  on_pane(
+    table,
+    cell,
+    if is_alone(table, cell, bench.axis) { bench.axis.other() } else { bench.axis },
+  )
+}
+
+// With nothing left to lay, the player needs to hear what keeps the window from being finished.
+fn on_full_table(table: Table) -> Remark {
+  if is_finished(table) {
+    return Remark { text: "Every pane has its place.", tone: :good }
+  }
+
+  for cell, id in table.laid {
+    if is_settled(table, cell, table.panes[id]) { continue }
+    return Remark { text: fault_at(table, cell), tone: :wrong }
+  }
+
+  Remark { text: "These are all words, but they don't join into one window.", tone: :wrong }
+}
+
+fn fault_at(table: Table, cell: Cell) -> Text {
+  for axis in Axis.all {
+    remark = on_pane(table, cell, axis)
+    if not is_alone(table, cell, axis) and remark.tone != :good { return remark.text }
+  }
+
+  pane = table.panes[table.laid[cell]]
+  if not pane.is_crossing() { return "{pane.label()} isn't in a word yet." }
+  missing = if is_alone(table, cell, :across) { "across" } else { "down" }
+  "The crossing {Char(pane.letter)} still needs its word {missing}."
+}
+
+fn on_pane(table: Table, cell: Cell, axis: Axis) -> Remark {
+  pane = table.panes[table.laid[cell]]
+  letter = Char(pane.letter)
+  if is_overworked(table, cell) {
+    return Remark {
+      text: "That {letter} has one number, so it can be in only one word.",
+      tone: :wrong,
+    }
+  }
+
+  if not is_alone(table, cell, axis) { return on_run(run_through(table, cell, axis)) }
+  match pane.numbers {
+    :single(number) => Remark { text: "{letter} is letter {number} of its word." }
+    :crossing(across, down) => Remark {
+      text: "{letter} is letter {across} of a word across, and letter {down} of a word down.",
+    }
+  }
+}
+
+fn on_run(run: Run) -> Remark {
+  letters = run.text()
+  match run.reading() {
+    :word => Remark { text: "{letters} is a word.", tone: :good }
+    :beginning => Remark { text: "{letters} isn't a built-in word yet." }
+    :fragment => Remark { text: "…{letters} needs its beginning." }
+    :sideways => Remark {
+      text: "By its crossing's numbers, {letters} runs {run.axis.other().name}. Turn it.",
+      tone: :wrong,
+    }
+    :misnumbered(before, after) => Remark {
+      text: "In {letters}, the numbers jump from {before} to {after}.",
+      tone: :wrong,
+    }
+  }
+}

@@ -1,0 +1,54 @@
+// The remark and the buttons below the table, and the tally beside it.
+import icons { Icon }
+import ./game
+
+pub view Tools() {
+  live has_subject = game.bench.subject() is not none
+
+  <div class="tools">
+    <p class="remark" role="status" data-tone={game.remark.tone.name}>{game.remark.text}</p>
+    <div class="buttons">
+      <button
+        disabled={not @has_subject}
+        data-tip="Turn this run across or down"
+        on.click={game.turn()}
+      >
+        <Icon name={icons.corner_right_down}/>"Turn"
+      </button>
+      <button
+        disabled={not @has_subject}
+        data-tip="Return this pane to the rack"
+        on.click={game.put_back()}
+      >
+        <Icon name={icons.delete}/>"Put back"
+      </button>
+      <button
+        disabled={game.table.laid.is_empty()}
+        data-tip="Return every pane to the rack"
+        on.click={game.clear_table()}
+      >
+        <Icon name={icons.eraser}/>"Clear"
+      </button>
+      <button disabled={not game.can_undo} on.click={game.undo()}>
+        <Icon name={icons.undo_2}/>"Undo"
+      </button>
+      <button disabled={not game.can_redo} on.click={game.redo()}>
+        <Icon name={icons.redo_2}/>"Redo"
+      </button>
+    </div>
+  </div>
+}
+
+pub view Tally() {
+  live loose = game.table.loose().size
+
+  <section class="tally" aria-label="Progress">
+    <p>
+      <span>"{game.words_made.size} of {game.puzzle.word_count()} words"</span>
+      <span>"{@loose.with_noun("pane", "panes")} loose"</span>
+    </p>
+    <ul>
+      for i, word in game.words_made.map(run => run.text()).sorted() key i { <li>{word}</li> }
+    </ul>
+  </section>
+}

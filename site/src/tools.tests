@@ -1,0 +1,42 @@
+import test_tabs { css }
+import ./player { click_cell, open_orchard, place, tap_panes }
+
+with test_tabs
+
+test "the tally counts the words made and the panes left" {
+  tab = open_orchard()
+  expect tab.texts(css(".tally span")) == ["0 of 3 words", "8 panes loose"]
+  tap_panes(tab, "B11 E2 E32")
+  click_cell(tab, 0, 1)
+  tap_panes(tab, "U2 D3")
+  expect tab.texts(css(".remark")) == ["BUD is a word."]
+  click_cell(tab, 2, -1)
+  tap_panes(tab, "P1 R4")
+  expect tab.texts(css(".tally span")) == ["2 of 3 words", "1 pane loose"]
+  expect tab.texts(css(".tally li")) == ["BEE", "BUD"]
+}
+
+test "a run that's laid the wrong way is flagged, and Turn mends it" {
+  tab = open_orchard()
+  tap_panes(tab, "P1 E32 A3 R4")
+  expect tab.is_visible("By its crossing's numbers, PEAR runs down. Turn it.")
+  expect tab.count(css(".clash")) == 2
+  tab.click("Turn")
+  expect tab.is_visible("PEAR is a word.") and tab.count(css(".clash")) == 0
+  expect tab.texts(css(".chalk")) == ["1", "2"]
+}
+
+test "Put back and Clear can be undone and redone, and moving the cursor isn't a step" {
+  tab = open_orchard()
+  expect ["Turn", "Put back", "Clear", "Undo", "Redo"].all(button => tab.is_disabled(button))
+  tap_panes(tab, "B11 E2 E32")
+  tab.click("Put back")
+  tab.click("Clear")
+  click_cell(tab, 2, 2)
+  tab.click("Undo")
+  expect place(tab, "E2") == "1,0" and place(tab, "E32") is none
+  tab.click("Undo")
+  expect place(tab, "E32") == "2,0"
+  tab.click("Redo")
+  expect place(tab, "E32") is none
+}
