@@ -51,7 +51,7 @@ pub fn Bench.lay(edit self, id: Int) {
   @skip_laid_panes()
 }
 
-fn Bench.skip_laid_panes(edit self) {
+pub fn Bench.skip_laid_panes(edit self) {
   while @table.laid.has(@cursor) { @cursor = @cursor.step(@axis) }
 }
 

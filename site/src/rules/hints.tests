@@ -1,0 +1,122 @@
+import random
+import ./designer { design }
+import ./drawing { Drawing }
+import ./helpers { laid_out, pane, rows_of }
+import ./runs { Run }
+import ./themes { Theme }
+
+const orchard = "..P/BEE/U.A/D.R"
+
+// The bench after one hint, with the cursor starting at the top left corner of the rows.
+fn hinted(window: Str, rows: [Str]) -> (Bench, Hint) {
+  puzzle = Puzzle.of(Drawing.read(window)) else panic("not a window")
+  var bench = Bench { table: laid_out(puzzle.original.panes, rows) }
+  hint = give_hint(edit bench, puzzle) else panic("no hint")
+  (bench, hint)
+}
+
+test "on a bare table, a hint begins the longest word" {
+  expect rows_of(hinted(orchard, []).0.table) == ["P1", "E32"]
+}
+
+test "a hint carries on the player's run, where the player laid it" {
+  (bench, hint) = hinted(orchard, ["", ". . . . . B11 E2"])
+  expect rows_of(bench.table) == ["B11 E2 E32"] and hint.cell == Cell { x: 7, y: 1 }
+}
+
+test "a run that lies the wrong way is turned and carried on" {
+  (bench, hint) = hinted(orchard, ["P1 E32"])
+  expect rows_of(bench.table) == ["P1", "E32", "A3"] and hint.was_turned
+}
+
+test "a whole window that lies the wrong way is just turned" {
+  (bench, hint) = hinted("CAT/..O/..P", ["C1", "A2", "T31 O2 P3"])
+  expect is_finished(bench.table) and hint.kind == :only_turned
+}
+
+test "a wrong pane makes way for the right one" {
+  (bench, hint) = hinted(orchard, ["B11 E2 D3"])
+  expect rows_of(bench.table) == ["B11 E2 E32"] and hint.sent_back == 1
+}
+
+test "two correct runs are joined, and the larger stays still" {
+  (bench, hint) = hinted(orchard, ["U2 D3 . . B11 E2 E32"])
+  expect rows_of(bench.table) == ["B11 E2 E32", "U2 . .", "D3 . ."] and hint.kind == :joined_runs
+  expect bench.table.pane_at(Cell { x: 4, y: 0 }) == pane("B11")
+}
+
+test "the word at the cursor is helped before a larger piece" {
+  (bench, _) = hinted("STARS/....O/....U/CRAMP", ["C1 R2", "", "S1 T2 A3 R4"])
+  expect rows_of(bench.table) == ["C1 R2 A3 .", ". . . .", "S1 T2 A3 R4"]
+}
+
+test "a correct run that's in the way is moved aside whole" {
+  (bench, hint) = hinted("STARS/....O/....U/CRAMP", ["S1 T2 A3 C1 R2"])
+  expect all_runs(bench.table).map(run => run.text()).sorted() == ["CR", "STAR"]
+  expect hint.sent_back == 0
+}
+
+test "a window that's finished another way gets no hint" {
+  puzzle = Puzzle.of(Drawing.read("CAT/..O/..P")) else panic("not a window")
+  var bench = Bench { table: laid_out(puzzle.original.panes, ["C1 O2 T31", ". . A2", ". . P3"]) }
+  expect give_hint(edit bench, puzzle) is none
+}
+
+// Lays stretches of the original's words, each on its own and either way round.
+fn correct_runs(puzzle: Puzzle, edit rng: random.Rng) -> Table {
+  var table = puzzle.bare_table()
+  for word in all_runs(puzzle.original) {
+    from = rng.below(word.panes.size)
+    ids = word.cells()[from..rng.between(from, word.panes.size)].map(it => puzzle.original.laid[it])
+    if ids.any(id => table.place_of(id) is not none) { continue }
+    axis = Axis.all[rng.below(2)]
+    line = List.filled_by(ids.size, k => Cell { x: 0, y: 0 }.step(axis, count: k))
+    shift = shift_to_clear(table, line)
+    for k, id in ids { table.lay(id, line[k].plus(shift)) }
+  }
+
+  table
+}
+
+// Whether the panes of a run still follow one another in a straight line.
+fn is_whole(run: Run, before: Table, after: Table) -> Bool {
+  places = run.cells().map(cell => after.place_of(before.laid[cell]))
+  start = places[0] else return false
+  Axis.all.any(axis => places == List.filled_by(places.size, k => some(start.step(axis, count: k))))
+}
+
+test "a hint breaks none of the player's correct runs, and makes one of them longer" (
+  theme: Theme,
+  seed: u16,
+) {
+  set_time_limit(120s)
+  var rng = random.new(seed)
+  puzzle = design(theme, seed)
+  before = correct_runs(puzzle, edit rng)
+  var bench = Bench { table: copy before }
+  hint = give_hint(edit bench, puzzle) else return
+  expect all_runs(before).all(run => is_whole(run, before, bench.table))
+
+  // The cell that the hint filled touches a pane of one of those runs.
+  ids = all_runs(before).flat_map(run => run.cells()).map(cell => before.laid[cell])
+  touched = hint.cell.neighbors().filter_map(cell => bench.table.laid.get(cell).map(id => copy id))
+  expect ids.is_empty() or touched.any(id => ids.has(id))
+}
+
+test "from any muddle, hints finish the window with no more hints than it has panes" (
+  theme: Theme,
+  seed: u16,
+  strays: u8,
+) {
+  set_time_limit(120s)
+  var rng = random.new(seed)
+  puzzle = design(theme, seed)
+  var bench = Bench { table: correct_runs(puzzle, edit rng) }
+  for _ in 0..strays {
+    bench.cursor = Cell { x: rng.between(-4, 4), y: rng.between(-4, 4) }
+    bench.table.lay(rng.below(bench.table.panes.size), bench.cursor)
+  }
+
+  for _ in bench.table.panes { _ = give_hint(edit bench, puzzle) }
+  expect is_finished(bench.table)
+}
