@@ -4,6 +4,7 @@ import ./rules/bench { Bench }
 import ./rules/designer { design }
 import ./rules/finish
 import ./rules/grid { Cell }
+import ./rules/hints
 import ./rules/pieces { Move }
 import ./rules/remarks { Remark }
 import ./rules/runs
@@ -12,10 +13,12 @@ import ./rules/themes { Theme }
 pub var theme = Theme.orchard
 pub var puzzle = design(:orchard, 0)
 pub var bench = Bench { table: @puzzle.bare_table() }
+pub var hints_taken = 0
 var history = undo.History<Bench>.new()
 
 // What came of the last step, where the table itself doesn't show it.
 var notice: Remark? = none
+pub var hinted_cell: Cell? = none
 
 pub live table = @bench.table
 pub live words_made = runs.words_made(@table)
@@ -28,11 +31,13 @@ pub live can_redo = @history.can_redo()
 fn work(step: fn(edit Bench)) {
   before = copy @bench
   var after = copy @bench
-  @notice = none
+  forget_notice()
   step(edit after)
   @bench = after
   if @bench.table != before.table { @history.record(before) }
 }
+
+fn forget_notice() { (@notice, @hinted_cell) = (none, none) }
 
 fn refuse(text: Str) { @notice = Remark { text, tone: :wrong } }
 
@@ -58,14 +63,22 @@ pub fn put_back_piece(piece: [Cell]) {
   })
 }
 
+pub fn take_hint() {
+  work(it => {
+    hint = hints.give_hint(edit it, @puzzle) else return
+    @hints_taken += 1
+    (@notice, @hinted_cell) = (remarks.on_hint(it.table, hint), hint.cell)
+  })
+}
+
 pub fn clear_table() { work(it => it = Bench { table: @puzzle.bare_table() }) }
 
 pub fn undo() {
-  @notice = none
+  forget_notice()
   @history.undo(edit @bench)
 }
 
 pub fn redo() {
-  @notice = none
+  forget_notice()
   @history.redo(edit @bench)
 }

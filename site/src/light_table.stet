@@ -6,7 +6,7 @@ import ./camera
 import ./game
 import ./glass { left_of, side, top_of }
 import ./hand
-import ./marks { ChalkMarks, Cursor, Leads, Panes }
+import ./marks { ChalkMarks, Cursor, HintGlow, Leads, Panes }
 import ./rules/grid { Bounds, Cell }
 import ./rules/pieces
 import ./rules/runs
@@ -77,6 +77,7 @@ pub view LightTable() {
           <Panes table={game.table}/>
           <Leads table={game.table}/>
           if not hand.is_carrying { <Cursor/> }
+          <HintGlow/>
           <hand.Landing/>
         </g>
       </svg>

@@ -15,6 +15,21 @@
 .cursor rect { fill: none; stroke: #1d5fd0; stroke-width: 3.5 }
 .cursor path { fill: #1d5fd0; stroke: #fff; stroke-width: 1 }
 
+.hint-glow {
+  fill: none;
+  stroke: #ffc21f;
+  stroke-width: 5;
+  filter: drop-shadow(0 0 7px #ffb300);
+  transform-box: fill-box;
+  transform-origin: center;
+  animation: home-in 0.6s ease-out;
+  pointer-events: none;
+}
+
+@keyframes home-in {
+  from { opacity: 0; transform: scale(2.4) }
+}
+
 @keyframes solder {
   from { stroke-dashoffset: 1 }
 }

@@ -70,3 +70,17 @@ pub view Cursor() {
     }
   </g>
 }
+
+pub view HintGlow() {
+  cell = game.hinted_cell else return
+
+  <rect
+    key={game.hints_taken}
+    class="hint-glow"
+    x={left_of(cell)}
+    y={top_of(cell)}
+    width={side}
+    height={side}
+    rx="5"
+  />
+}

@@ -35,6 +35,9 @@ pub view Tools() {
       <button disabled={not game.can_redo} on.click={game.redo()}>
         <Icon name={icons.redo_2}/>"Redo"
       </button>
+      <button class="primary" data-tip="Build on what you have right" on.click={game.take_hint()}>
+        <Icon name={icons.lightbulb}/>"Hint"
+      </button>
     </div>
   </div>
 }

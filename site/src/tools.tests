@@ -40,3 +40,14 @@ test "Put back and Clear can be undone and redone, and moving the cursor isn't a
   tab.click("Redo")
   expect place(tab, "E32") is none
 }
+
+test "a hint builds on the player's run, says what it did, and can be undone" {
+  tab = open_orchard()
+  tap_panes(tab, "B11 E2 D3")
+  tab.click("Hint")
+  expect [place(tab, "B11"), place(tab, "E2"), place(tab, "E32")] == ["0,0", "1,0", "2,0"]
+  expect tab.texts(css(".remark")) == ["The old window had E here. 1 pane went back."]
+  expect tab.attribute(css(".hint-glow"), "x") == "120"
+  tab.click("Undo")
+  expect place(tab, "D3") == "2,0" and tab.count(css(".hint-glow")) == 0
+}

@@ -1,7 +1,8 @@
-// A sentence about the work in hand. It goes only by the panes, and never by the original window.
+// A sentence about the work in hand. Only a hint's says anything of the original window.
 import ./bench { Bench }
 import ./finish { is_alone, is_finished, is_settled }
 import ./grid { Axis, Cell }
+import ./hints { Hint }
 import ./runs { Run, is_overworked, run_through }
 import ./table { Table }
 
@@ -85,4 +86,19 @@ fn on_run(run: Run) -> Remark {
       tone: :wrong,
     }
   }
+}
+
+pub fn on_hint(table: Table, hint: Hint) -> Remark {
+  var text = match hint.kind {
+    :laid_pane => "The old window had {Char(table.panes[table.laid[hint.cell]].letter)} here."
+    :joined_runs => "Two of your runs met here in the old window."
+    :only_turned => "The old window lay the other way."
+  }
+
+  if hint.was_turned { text.add(" Your work is turned to match.") }
+  if hint.sent_back > 0 {
+    text.add(" {hint.sent_back.with_noun("pane", "panes")} went back.")
+  }
+
+  Remark { text, tone: :hint }
 }
