@@ -3,12 +3,13 @@ import widgets/tooltips
 import ./game
 import ./glass
 import ./hand
+import ./keys
 import ./light_table { LightTable }
 import ./rack { Rack }
 import ./tools { Tally, Tools }
 
 view Page() {
-  <div class="page dark">
+  <div class="page dark" on.keydown={keys.press(event)}>
     <glass.Sheen/>
     <header class="masthead">
       <hgroup>

@@ -3,12 +3,15 @@ import extra/undo
 import ./rules/bench { Bench }
 import ./rules/designer { design }
 import ./rules/finish
-import ./rules/grid { Cell }
+import ./rules/grid { Axis, Cell }
 import ./rules/hints
 import ./rules/pieces { Move }
 import ./rules/remarks { Remark }
 import ./rules/runs
 import ./rules/themes { Theme }
+import ./rules/typing
+
+const no_room = "Other panes are in the way."
 
 pub var theme = Theme.orchard
 pub var puzzle = design(:orchard, 0)
@@ -45,6 +48,28 @@ pub fn choose(cell: Cell) { work(it => it.choose(cell)) }
 
 pub fn lay(id: Int) { work(it => it.lay(id)) }
 
+pub fn step_cursor(axis: Axis, count: Int) {
+  work(it => it.cursor = it.cursor.step(axis, count: count))
+}
+
+pub fn start_new_run() { work(it => it.start_new_run(copy it.axis)) }
+
+pub fn type_letter(letter: u8) {
+  work(it => {
+    if typing.type_letter(edit it, letter) { return }
+    refuse(match typing.number_wanted(it) {
+      some(number) => "No loose {Char(letter)} is numbered {number}. Enter starts a new word."
+      none => "There's no loose {Char(letter)}."
+    })
+  })
+}
+
+pub fn slide(axis: Axis, count: Int) {
+  work(it => {
+    if not it.slide(axis, count) { refuse(no_room) }
+  })
+}
+
 pub fn turn() { work(it => it.turn()) }
 
 pub fn put_back() { work(it => it.put_back()) }
@@ -53,7 +78,7 @@ pub fn drop_loose(id: Int, cell: Cell) { work(it => it.drop_loose(id, cell)) }
 
 pub fn drop_piece(piece: [Cell], move: Move) {
   work(it => {
-    if not it.drop_piece(piece, move) { refuse("Other panes are in the way.") }
+    if not it.drop_piece(piece, move) { refuse(no_room) }
   })
 }
 

@@ -19,6 +19,7 @@
   user-select: none;
 }
 
+.frame:has(#table:focus-visible) { outline: 2px solid var(--gold) }
 #table > svg { position: absolute; width: 100%; height: 100% }
 .carrying { cursor: grabbing }
 .gliding { transition: transform 0.35s ease }

@@ -55,6 +55,9 @@ pub view LightTable() {
   <div class="frame">
     <div
       id="table"
+      role="application"
+      aria-label="Light table. Type to lay panes, and move with the arrow keys."
+      tabindex="0"
       class.carrying={hand.is_carrying}
       on.mount={watch_size(element)}
       on.pointerdown={press(event)}
@@ -66,7 +69,7 @@ pub view LightTable() {
       }
       on.wheel.prevent={camera.steer(gestures.wheel(event))}
     >
-      <svg role="group" aria-label="Light table">
+      <svg>
         <g
           class="surface"
           class.gliding={not camera.is_steered}

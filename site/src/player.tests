@@ -51,3 +51,7 @@ pub fn drag(tab: BrowserTab, from: (Int, Int), to: (Int, Int)) {
   carry(tab, from, to)
   tab.pointer_up()
 }
+
+pub fn press_keys(tab: BrowserTab, keys: Str) {
+  for key in keys.words() { tab.press(key) }
+}

@@ -94,6 +94,15 @@ pub fn Bench.drop_piece(edit self, piece: [Cell], move: Move) -> Bool {
   true
 }
 
+// Slides the subject's piece, and the cursor with it. Returns false if other panes are in the way.
+pub fn Bench.slide(edit self, axis: Axis, count: Int) -> Bool {
+  from = @subject() else return true
+  move = Move { from, to: from.step(axis, count: count) }
+  @table = pieces.moved(@table, pieces.piece_at(@table, from), move) else return false
+  @cursor = move.of(@cursor)
+  true
+}
+
 // Turns the subject's piece between across and down. If there isn't room, it moves to where there
 // is.
 pub fn Bench.turn(edit self) {

@@ -1,0 +1,51 @@
+import test_tabs { css }
+import ./player { carry, loose, open_orchard, place, press_keys, tap_panes }
+
+with test_tabs
+
+test "words are typed across and down" {
+  tab = open_orchard()
+  press_keys(tab, "b e e left up space p e a r")
+  expect tab.texts(css(".tally li")) == ["BEE", "PEAR"]
+  expect place(tab, "R4") == "2,2"
+}
+
+test "a letter that doesn't suit is explained, and Enter starts a new word" {
+  tab = open_orchard()
+  press_keys(tab, "z")
+  expect tab.is_visible("There's no loose Z.")
+  press_keys(tab, "b e e p")
+  expect tab.is_visible("No loose P is numbered 4. Enter starts a new word.")
+  press_keys(tab, "enter p")
+  expect place(tab, "P1") is not none
+}
+
+test "keys slide, turn, put back, undo and ask for a hint" {
+  tab = open_orchard()
+  press_keys(tab, "b u d shift+down shift+right")
+  expect place(tab, "B11") == "1,1"
+  press_keys(tab, "/")
+  expect place(tab, "B11") == "3,-1"
+  press_keys(tab, "backspace backspace ctrl+z")
+  expect place(tab, "U2") == "3,0" and place(tab, "D3") is none
+  press_keys(tab, "?")
+  expect place(tab, "D3") == "3,1"
+}
+
+test "Enter presses a button that has the focus, but not once typing has begun" {
+  tab = open_orchard()
+  tab.press_in(loose("B11"), "enter")
+  expect place(tab, "B11") == "0,0"
+  tab.focus("Clear")
+  press_keys(tab, "e enter")
+  expect tab.count(css(".pane")) == 2
+}
+
+test "Escape calls off a drag, and so does a change to the table" {
+  tab = open_orchard()
+  tap_panes(tab, "B11 E2")
+  carry(tab, (0, 0), (2, 2))
+  tab.press(each("escape", "ctrl+z"))
+  tab.pointer_up()
+  expect place(tab, "B11") == "0,0" and tab.count(css(".carried")) == 0
+}

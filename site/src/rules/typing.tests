@@ -1,0 +1,31 @@
+import ./grid { Cell }
+import ./helpers { rows_of, table_of }
+
+fn typed(take bench: Bench, letters: Str) -> List<Text> {
+  for letter in letters.bytes { _ = type_letter(edit bench, letter) }
+  rows_of(bench.table)
+}
+
+test "each letter takes the pane whose number comes next" {
+  expect typed(Bench { table: table_of([], loose: "E3 B2 E2 B1") }, "BEE") == ["B1 E2 E3"]
+}
+
+test "a letter with no suitable pane does nothing" {
+  expect typed(Bench { table: table_of([], loose: "B1 E3") }, "BEX") == ["B1"]
+}
+
+test "a plain pane is preferred, and a crossing will do, even sideways" {
+  expect typed(Bench { table: table_of([], loose: "C1 A21 A2") }, "CA") == ["C1 A2"]
+  expect typed(Bench { table: table_of([], loose: "P1 E32 A3 R4") }, "PEAR") == ["P1 E32 A3 R4"]
+}
+
+test "a word that's typed through another swaps in their crossing" {
+  table = table_of(["", "B1 E2 E3"], loose: "P1 E31 E32 A3 R4")
+  expect typed(Bench { table, cursor: Cell { x: 2, y: 0 }, axis: :down }, "PEAR")
+    == [". . P1", "B1 E2 E32", ". . A3", ". . R4"]
+}
+
+test "chalk says which number to take" {
+  table = table_of([". . T31"], loose: "A1 A2")
+  expect typed(Bench { table, cursor: Cell { x: 1, y: 0 } }, "A") == ["A2 T31"]
+}
