@@ -1,11 +1,13 @@
 // The window that's being restored, and each thing that the player can do to it.
+import json { Json }
+import storage
 import extra/undo
 import ./rules/bench { Bench }
-import ./rules/designer { design }
 import ./rules/finish
 import ./rules/grid { Axis, Cell }
 import ./rules/hints
 import ./rules/pieces { Move }
+import ./rules/records { Record }
 import ./rules/remarks { Remark }
 import ./rules/runs
 import ./rules/themes { Theme }
@@ -13,10 +15,16 @@ import ./rules/typing
 
 const no_room = "Other panes are in the way."
 
-pub var theme = Theme.orchard
-pub var puzzle = design(:orchard, 0)
-pub var bench = Bench { table: @puzzle.bare_table() }
-pub var hints_taken = 0
+// The records are kept by their subjects' names.
+data Chapel is Json { records: Map<Text, Record> = Map() }
+
+live chapel = storage.slot("chapel", Chapel {}, on.outside_change: follow_other_tab())
+live last_theme = storage.slot("theme", "")
+
+pub var theme = Theme.from_name(@last_theme.value) else Theme.all[0]
+pub var puzzle = record_of(@theme).resume(@theme).0
+pub var bench = Bench.resume(record_of(@theme).resume(@theme).1)
+pub var hints_taken = record_of(@theme).hints
 var history = undo.History<Bench>.new()
 
 // What came of the last step, where the table itself doesn't show it.
@@ -30,6 +38,40 @@ pub live remark = @notice else remarks.remark_on(@bench)
 pub live can_undo = @history.can_undo()
 pub live can_redo = @history.can_redo()
 
+pub fn record_of(theme: Theme) -> Record { @chapel.value.records.get(theme.name) else Record {} }
+
+pub fn open(theme: Theme) {
+  @last_theme.set(theme.name)
+  start(theme, record_of(theme))
+}
+
+pub fn open_next_edition() {
+  (name, record) = (@theme.name, record_of(@theme).next_edition())
+  @chapel.change(it => it.records[name] = record)
+  start(@theme, record)
+}
+
+fn start(theme: Theme, record: Record) {
+  (puzzle_to_do, table_so_far) = record.resume(theme)
+  (@theme, @puzzle, @hints_taken) = (theme, puzzle_to_do, record.hints)
+  @bench = Bench.resume(table_so_far)
+  @history.clear()
+  forget_notice()
+}
+
+// Undo would erase what the other tab did, so the history goes too.
+fn follow_other_tab() {
+  record = record_of(@theme)
+  if record.resume(@theme).1 != @table { start(@theme, record) }
+}
+
+fn save() {
+  (name, puzzle_now, table_now, hints) = (@theme.name, copy @puzzle, copy @table, @hints_taken)
+  @chapel.change(
+    it => it.records.get_or_insert(name, Record {}).update(puzzle_now, table_now, hints)
+  )
+}
+
 // Every step goes through here. One that only moves the cursor isn't a step for Undo.
 fn work(step: fn(edit Bench)) {
   before = copy @bench
@@ -37,7 +79,9 @@ fn work(step: fn(edit Bench)) {
   forget_notice()
   step(edit after)
   @bench = after
-  if @bench.table != before.table { @history.record(before) }
+  if @bench.table == before.table { return }
+  @history.record(before)
+  save()
 }
 
 fn forget_notice() { (@notice, @hinted_cell) = (none, none) }
@@ -100,10 +144,10 @@ pub fn clear_table() { work(it => it = Bench { table: @puzzle.bare_table() }) }
 
 pub fn undo() {
   forget_notice()
-  @history.undo(edit @bench)
+  if @history.undo(edit @bench) { save() }
 }
 
 pub fn redo() {
   forget_notice()
-  @history.redo(edit @bench)
+  if @history.redo(edit @bench) { save() }
 }

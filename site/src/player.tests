@@ -4,10 +4,15 @@
 //     B E E
 //     U . A
 //     D . R
-import test_tabs { BrowserTab, css, open_tab, wait }
+import test_tabs { BrowserTab, css, open_blank_tab, wait }
 import ./rules/helpers
 
-pub fn open_orchard() -> BrowserTab { open_tab("/") }
+pub fn open_orchard() -> BrowserTab {
+  tab = open_blank_tab()
+  tab.store(:local, "theme", `"orchard"`)
+  tab.visit("/")
+  tab
+}
 
 // The loose pane with this mark, such as "B11".
 pub fn loose(mark: Str) -> Text { css(".loose[aria-label='{helpers.pane(mark).label()}']") }

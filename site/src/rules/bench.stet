@@ -1,6 +1,6 @@
 // The table with the player's cursor on it, which says where the next pane goes.
 import ./finish { is_alone }
-import ./grid { Axis, Cell, origin }
+import ./grid { Axis, Bounds, Cell, origin }
 import ./pane { Pane }
 import ./pieces { Move }
 import ./room { shift_to_clear }
@@ -11,6 +11,13 @@ import ./table { Table }
 const room_for_a_word = 6
 
 pub data Bench { table: Table, cursor: Cell = origin, axis: Axis = :across }
+
+// Takes up a table that may be partly laid, with the cursor on a clear line beside the work.
+pub fn Bench.resume(take table: Table) -> Bench {
+  var bench = Bench { cursor: Bounds.around(table.laid.keys()).first, table }
+  bench.start_new_run(:across)
+  bench
+}
 
 // The pane that the tools act on. It's under the cursor, or else it's the one that was just laid.
 pub fn Bench.subject(self) -> Cell? {

@@ -1,0 +1,38 @@
+import test_tabs { css, open_tab, wait }
+import ./player { open_orchard, place, press_keys, tap_panes }
+
+with test_tabs
+
+test "the table is as it was after a reload, even if the last step was Undo" {
+  tab = open_orchard()
+  tap_panes(tab, "B11 E2 E32")
+  tab.click("Undo")
+  tab.reload()
+  expect [place(tab, "B11"), place(tab, "E2"), place(tab, "E32")] == ["0,0", "1,0", none]
+}
+
+test "two tabs work on one table, and neither can undo the other's work" {
+  first = open_orchard()
+  second = open_tab("/")
+  tap_panes(first, "B11 E2")
+  wait(1s)
+  tap_panes(second, "P1")
+  wait(1s)
+  expect first.count(css(".pane")) == 3 and second.count(css(".pane")) == 3
+  expect first.is_disabled("Undo")
+}
+
+test "saved text that can't be read gives a fresh table" {
+  tab = open_orchard()
+  tab.store(:local, "chapel", each("not JSON", `{"records":{"orchard":{"original":"XYZ"}}}`))
+  tab.reload()
+  expect tab.count(css(".loose")) == 8
+}
+
+test "play goes on when nothing can be saved" {
+  tab = open_orchard()
+  tab.set_storage_full(true)
+  press_keys(tab, "b e e")
+  wait(1s)
+  expect tab.texts(css(".tally li")) == ["BEE"]
+}

@@ -1,0 +1,56 @@
+// What's kept of each subject's window between visits.
+import json { Json }
+import ./designer { design }
+import ./drawing { Drawing }
+import ./finish { is_finished }
+import ./grid { Cell }
+import ./puzzle { Puzzle }
+import ./table { Table }
+import ./themes { Theme }
+
+pub data Laid is Json { pane: Int, x: i32, y: i32 }
+
+pub data Record is Json {
+  edition: u32 = 0,
+  // The original's rows are kept, so that a change to the designer can't spoil a game that's begun.
+  original: Text = "",
+  laid: List<Laid> = [],
+  hints: u32 = 0,
+  // The rows of the window that the player last finished, which hangs in the chapel.
+  restored: Text? = none,
+}
+
+// Makes a record's puzzle and table again. If it's new or damaged, its edition starts afresh.
+pub fn Record.resume(self, theme: Theme) -> (Puzzle, Table) {
+  claim result.1.panes == result.0.original.panes
+
+  if Puzzle.of(Drawing.read(@original)) is some(puzzle)
+      and table_from(puzzle, @laid) is some(table) {
+    return (puzzle, table)
+  }
+
+  puzzle = design(theme, @edition)
+  (puzzle, puzzle.bare_table())
+}
+
+fn table_from(puzzle: Puzzle, laid: [Laid]) -> Table? {
+  var table = puzzle.bare_table()
+  for one in laid {
+    if not (0 <= one.pane < table.panes.size) { return none }
+    table.lay(one.pane, Cell { x: one.x, y: one.y })
+  }
+
+  table
+}
+
+pub fn Record.update(edit self, puzzle: Puzzle, table: Table, hints: u32) {
+  @original = Drawing.of(puzzle.original).rows()
+  @laid = table.laid.map((cell, pane) => Laid { pane, x: i32(cell.x), y: i32(cell.y) })
+  @hints = hints
+  if is_finished(table) { @restored = Drawing.of(table).rows() }
+}
+
+// A new window on the same subject. The finished one stays in the chapel meanwhile.
+pub fn Record.next_edition(self) -> Record {
+  Record { edition: @edition +% 1, restored: @restored }
+}
