@@ -24,23 +24,29 @@
 
 body { background: var(--night) }
 
-.page { display: flex; flex-direction: column; height: 100dvh; min-height: 340px; background: var(--night); outline: none }
+.page { position: relative; display: flex; flex-direction: column; height: 100dvh; min-height: 340px; background: var(--night); outline: none }
 
-.masthead { display: flex; align-items: center; gap: 6px; padding: 10px 20px }
+.masthead { z-index: 1; display: flex; align-items: center; gap: 6px; padding: 10px 20px }
 .masthead hgroup { display: block; min-width: 0; margin-right: auto }
 .masthead p { margin: 0; color: var(--faded); font-size: 0.72rem; letter-spacing: 0.16em; text-transform: uppercase; white-space: nowrap }
 .masthead h1 { margin: 0; color: var(--gold); font-size: 1.55rem; font-weight: 500; line-height: 1.15; white-space: nowrap }
+
+main { display: flex; flex: 1; min-height: 0 }
 
 .workshop {
   display: grid;
   flex: 1;
   grid-template: "table side" minmax(0, 1fr) "tools side" auto / minmax(0, 1fr) clamp(250px, 30vw, 410px);
   gap: 10px 18px;
-  min-height: 0;
+  min-width: 0;
   padding: 0 20px 14px;
 }
 
 .workshop aside { display: flex; flex-direction: column; grid-area: side; gap: 12px; min-height: 0 }
+
+@keyframes appear {
+  from { opacity: 0 }
+}
 
 @media (max-width: 760px) and (orientation: portrait) {
   .masthead { gap: 0; padding: 6px 10px }

@@ -38,6 +38,11 @@ pub live remark = @notice else remarks.remark_on(@bench)
 pub live can_undo = @history.can_undo()
 pub live can_redo = @history.can_redo()
 
+// The next window along that isn't yet restored, going round to the first if need be.
+pub live next_theme = Theme.all
+  .filter(other => other != @theme and record_of(other).restored is none)
+  .min_by(other => (Int(other) - Int(@theme)).floor_mod(Theme.all.size))
+
 pub fn record_of(theme: Theme) -> Record { @chapel.value.records.get(theme.name) else Record {} }
 
 pub fn open(theme: Theme) {
@@ -72,8 +77,10 @@ fn save() {
   )
 }
 
-// Every step goes through here. One that only moves the cursor isn't a step for Undo.
+// Every step goes through here. One that only moves the cursor isn't a step for Undo, and a
+// finished window takes no more.
 fn work(step: fn(edit Bench)) {
+  if @is_finished { return }
   before = copy @bench
   var after = copy @bench
   forget_notice()

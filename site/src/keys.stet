@@ -43,6 +43,8 @@ const movements: List<Command<Order>> = [
 var listener = shortcuts.Listener()
 
 pub fn press(event: KeyEvent) {
+  if game.is_finished { return }
+
   // A button that has the focus keeps the keys that press it.
   if event.key is " " | "Enter" and document.active_element?.tag_name == "BUTTON" { return }
   if letter_of(event) is some(letter) {

@@ -27,7 +27,13 @@ table ordinal(number: Int) -> Text {
 pub view Rack() {
   live loose = game.table.loose()
 
-  <section id="rack" aria-label="Loose panes" tabindex="-1" class.receiving={hand.is_over_rack}>
+  <section
+    id="rack"
+    aria-label="Loose panes"
+    tabindex="-1"
+    class.crowded={game.table.panes.size > 30}
+    class.receiving={hand.is_over_rack}
+  >
     for shelf in shelves_for(game.table.panes) {
       <div
         class="shelf"

@@ -22,6 +22,11 @@ pub fn Puzzle.bare_table(self) -> Table {
   Table(@original.panes)
 }
 
+// Whether the table shows the old window, wherever on it that lies.
+pub fn Puzzle.is_original(self, table: Table) -> Bool {
+  Drawing.of(table).rows() == Drawing.of(@original).rows()
+}
+
 // Each word starts at a 1, so every solution has this many words.
 pub fn Puzzle.word_count(self) -> Int { @original.panes.sum(words_started) }
 

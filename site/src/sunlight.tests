@@ -1,0 +1,56 @@
+import test_tabs { BrowserTab, css }
+import ./player { click_cell, open_orchard, press_keys, tap_panes }
+
+with test_tabs
+
+fn lay_all_but_r(tab: BrowserTab) {
+  press_keys(tab, "b e e left up space p e a")
+  click_cell(tab, 0, 1)
+  tap_panes(tab, "U2 D3")
+}
+
+test "the sun comes through once the last pane is set, and not before" {
+  tab = open_orchard()
+  lay_all_but_r(tab)
+  expect tab.count(css(".sunlight")) == 0
+  click_cell(tab, 2, 2)
+  tap_panes(tab, "R4")
+  expect tab.texts(css(".plaque .words")) == ["BEE, BUD, PEAR"]
+  expect tab.texts(css(".account")) == ["8 panes, set without a hint."]
+  expect tab.count(css(".scene .set-pane")) == 8
+  expect tab.attribute(css(".scene .set-pane[data-letter=R]"), "transform") == "translate(120 120)"
+}
+
+test "a full table that's wrong stays dark, and says why" {
+  tab = open_orchard()
+  lay_all_but_r(tab)
+  tap_panes(tab, "R4")
+  expect tab.count(css(".sunlight")) == 0 and tab.count(css(".loose")) == 0
+  expect tab.attribute(css(".remark"), "data-tone") == "wrong"
+}
+
+test "another arrangement of the panes is accepted" {
+  tab = open_orchard()
+  tab.store(:local, "chapel", `{"records":{"orchard":{"original":"CAT/..O/..P"}}}`)
+  tab.reload()
+  press_keys(tab, "c o t left space t a p")
+  expect tab.texts(css(".plaque .words")) == ["COT, TAP"]
+  expect tab.is_visible("The old window was different, but yours satisfies every pane.")
+}
+
+test "hints finish a window and are counted, and it stays finished" {
+  tab = open_orchard()
+  press_keys(tab, "? ? ? ? ? ? ? ? ? backspace ctrl+z")
+  tab.reload()
+  expect tab.texts(css(".account")) == ["8 panes, set with 7 hints."]
+}
+
+test "a finished window leads on to the next subject, or to another edition" {
+  tab = open_orchard()
+  press_keys(tab, "? ? ? ? ? ? ?")
+  (button, title) = each(("Next: Weather", "Weather"), ("Another on this subject", "The Orchard"))
+  tab.click(button)
+  tab.reload()
+  expect tab.texts(css("h1")) == [title]
+  expect tab.count(css(".sunlight")) == 0 and tab.count(css(".pane")) == 0
+}
