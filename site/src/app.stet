@@ -1,5 +1,7 @@
 // The Numbered Panes: rebuild a crossword window from its loose panes.
+import icons { Icon }
 import widgets/tooltips
+import ./chapel { Chapel }
 import ./game
 import ./glass
 import ./hand
@@ -11,6 +13,8 @@ import ./sunlight { Sunlight }
 import ./tools { Tally, Tools }
 
 view Page() {
+  var shows_chapel = false
+
   <div class="page dark" on.keydown={keys.press(event)}>
     <glass.Sheen/>
     <lancet.Patterns/>
@@ -19,6 +23,9 @@ view Page() {
         <p>"The Numbered Panes"</p>
         <h1>{game.theme.title}</h1>
       </hgroup>
+      <button class="ghost" on.click={@shows_chapel = true}>
+        <Icon name={icons.church}/>"Chapel"
+      </button>
     </header>
     <main>
       <div class="workshop" inert={game.is_finished}>
@@ -28,6 +35,7 @@ view Page() {
       </div>
       if game.is_finished { <Sunlight/> }
     </main>
+    if @shows_chapel { <Chapel on.close={@shows_chapel = false}/> }
     <hand.Carried/>
     <tooltips.Tooltips/>
   </div>

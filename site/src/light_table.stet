@@ -46,6 +46,12 @@ fn lift(event: PointerEvent) {
 }
 
 pub view LightTable() {
+  task frame_new_window {
+    restart on game.puzzle
+
+    camera.fit(@work_area)
+  }
+
   task follow_work {
     restart on @work_area, game.bench.cursor
 

@@ -1,0 +1,39 @@
+import test_tabs { BrowserTab, css }
+import ./player { open_orchard, place, press_keys }
+
+with test_tabs
+
+fn choose_window(tab: BrowserTab, title: Str) {
+  tab.click("Chapel")
+  tab.click(css(".bay", showing: title))
+}
+
+test "each window keeps its own table, and Undo doesn't reach into another" {
+  tab = open_orchard()
+  press_keys(tab, "b e")
+  choose_window(tab, "Pets")
+  expect tab.count(css(".loose")) == 6 and tab.is_disabled("Undo")
+  choose_window(tab, "The Orchard")
+  expect place(tab, "E2") == "1,0"
+}
+
+test "the chapel shows what's restored, what's begun and what's untouched" {
+  tab = open_orchard()
+  press_keys(tab, "b e")
+  choose_window(tab, "Pets")
+  press_keys(tab, "p o n y left left left up space d o g")
+  tab.click("Another on this subject")
+  tab.click("Chapel")
+  expect tab.texts(css(".count")) == ["1 of 12 windows restored"]
+  expect tab.texts(css(".bay"))[1..3] == ["The Orchard 2 panes laid", "Weather 4 words"]
+  expect tab.texts(css(".bay.lit small")) == ["Restored"]
+  expect tab.texts(css(".bay.lit .letter")) == ["D", "P", "G", "N", "Y", "O"]
+  expect tab.attribute(css(".bay.lit [data-letter=G]"), "transform") == "translate(60 120)"
+}
+
+test "keys don't reach the table while the chapel is open" {
+  tab = open_orchard()
+  tab.click("Chapel")
+  press_keys(tab, "b escape")
+  expect tab.count(css(".pane")) == 0 and tab.count(css(".bay")) == 0
+}
