@@ -5,6 +5,7 @@ import ./chapel { Chapel }
 import ./game
 import ./glass
 import ./hand
+import ./help { Help }
 import ./keys
 import ./lancet
 import ./light_table { LightTable }
@@ -14,6 +15,12 @@ import ./tools { Tally, Tools }
 
 view Page() {
   var shows_chapel = false
+  var shows_help = game.is_first_visit
+
+  fn close_help() {
+    @shows_help = false
+    game.note_visit()
+  }
 
   <div class="page dark" on.keydown={keys.press(event)}>
     <glass.Sheen/>
@@ -26,6 +33,14 @@ view Page() {
       <button class="ghost" on.click={@shows_chapel = true}>
         <Icon name={icons.church}/>"Chapel"
       </button>
+      <button
+        class="ghost icon"
+        aria-label="How to play"
+        data-tip="How to play"
+        on.click={@shows_help = true}
+      >
+        <Icon name={icons.circle_question_mark}/>
+      </button>
     </header>
     <main>
       <div class="workshop" inert={game.is_finished}>
@@ -36,6 +51,7 @@ view Page() {
       if game.is_finished { <Sunlight/> }
     </main>
     if @shows_chapel { <Chapel on.close={@shows_chapel = false}/> }
+    if @shows_help { <Help on.close={close_help()}/> }
     <hand.Carried/>
     <tooltips.Tooltips/>
   </div>

@@ -1,11 +1,23 @@
-import test_tabs { css }
-import ./player { open_orchard }
+import test_tabs { css, open_tab }
+import ./player { open_orchard, place, press_keys, tap_panes }
 
 with test_tabs
 
+test "a first visit explains the game, once, and the explanation can be had again" {
+  tab = open_tab("/")
+  expect tab.is_visible("The drawing is lost")
+  tab.click("To the light table")
+  press_keys(tab, "p")
+  expect tab.texts(css("h1")) == ["Pets"] and place(tab, "P1") == "0,0"
+  tab.reload()
+  expect not tab.is_visible("The drawing is lost")
+  tab.click("How to play")
+  expect tab.is_visible("The drawing is lost")
+}
+
 test "tapping loose panes lays them in a row, and a word is leaded" {
   tab = open_orchard()
-  for label in ["B 1 across 1 down", "E 2", "E 3 across 2 down"] { tab.click(label) }
-  expect tab.attribute(css(".pane[aria-label='E 2']"), "data-cell") == "1,0"
+  tap_panes(tab, "B11 E2 E32")
+  expect place(tab, "E2") == "1,0"
   expect tab.count(css(".pane.in-word")) == 3 and tab.count(css(".loose")) == 5
 }

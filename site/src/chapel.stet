@@ -6,12 +6,12 @@ import ./rules/puzzle { Puzzle }
 import ./rules/records { Record }
 import ./rules/table { Table }
 import ./rules/themes { Theme }
-import ./sheet { Sheet }
+import ./panel { Panel }
 
 pub view Chapel(on.close) {
   live restored = Theme.all.count(theme => game.record_of(theme).restored is not none)
 
-  <Sheet title="The chapel" is_wide={true} on.close={on.close()}>
+  <Panel title="The chapel" is_wide={true} on.close={on.close()}>
     <p class="count">"{@restored} of {Theme.all.size} windows restored"</p>
     <ul class="bays">
       for theme in Theme.all {
@@ -27,7 +27,7 @@ pub view Chapel(on.close) {
         </li>
       }
     </ul>
-  </Sheet>
+  </Panel>
 }
 
 view Bay(theme: Theme, record: Record, on.choose) {

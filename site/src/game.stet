@@ -31,6 +31,7 @@ var history = undo.History<Bench>.new()
 var notice: Remark? = none
 pub var hinted_cell: Cell? = none
 
+pub live is_first_visit = @last_theme.found is none
 pub live table = @bench.table
 pub live words_made = runs.words_made(@table)
 pub live is_finished = finish.is_finished(@table)
@@ -45,9 +46,11 @@ pub live next_theme = Theme.all
 
 pub fn record_of(theme: Theme) -> Record { @chapel.value.records.get(theme.name) else Record {} }
 
+pub fn note_visit() { @last_theme.set(@theme.name) }
+
 pub fn open(theme: Theme) {
-  @last_theme.set(theme.name)
   start(theme, record_of(theme))
+  note_visit()
 }
 
 pub fn open_next_edition() {

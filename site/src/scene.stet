@@ -60,7 +60,7 @@ pub view Scene(table: Table) {
           <polygon class="tint-{light.tint}" points={light.patch()}/>
         }
       </g>
-      <g class="glazing"><Lancet table={table}/></g>
+      <g class="glazing"><Lancet table={copy table}/></g>
       <g class="beams sunlit" mask="url(#beam-fade)">
         for i, light in @lights key i { <polygon class="tint-{light.tint}" points={light.beam()}/> }
       </g>

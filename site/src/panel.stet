@@ -2,9 +2,9 @@
 import icons { Icon }
 import widgets/dialog
 
-pub view Sheet(title: Str, is_wide: Bool = false, on.close, children: view()) {
+pub view Panel(title: Str, is_wide: Bool = false, on.close, children: view()) {
   <dialog.Dialog
-    class={if is_wide { "sheet wide-sheet" } else { "sheet" }}
+    class={if is_wide { "panel wide-panel" } else { "panel" }}
     aria-label={title}
     on.close={on.close()}
   >
