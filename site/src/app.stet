@@ -2,6 +2,7 @@
 import icons { Icon }
 import widgets/tooltips
 import ./chapel { Chapel }
+import ./chimes
 import ./game
 import ./glass
 import ./hand
@@ -32,6 +33,15 @@ view Page() {
       </hgroup>
       <button class="ghost" on.click={@shows_chapel = true}>
         <Icon name={icons.church}/>"Chapel"
+      </button>
+      <button
+        class="ghost icon"
+        aria-label="Sound"
+        data-tip="Sound"
+        aria-pressed={chimes.is_on}
+        on.click={chimes.toggle()}
+      >
+        <Icon name={if chimes.is_on { icons.volume_2 } else { icons.volume_x }}/>
       </button>
       <button
         class="ghost icon"

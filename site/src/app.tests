@@ -21,3 +21,11 @@ test "tapping loose panes lays them in a row, and a word is leaded" {
   expect place(tab, "E2") == "1,0"
   expect tab.count(css(".pane.in-word")) == 3 and tab.count(css(".loose")) == 5
 }
+
+test "sound stays off once it's turned off" {
+  tab = open_orchard()
+  expect tab.attribute("Sound", "aria-pressed") == "true"
+  tab.click("Sound")
+  tab.reload()
+  expect tab.attribute("Sound", "aria-pressed") == "false"
+}

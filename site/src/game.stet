@@ -2,6 +2,7 @@
 import json { Json }
 import storage
 import extra/undo
+import ./chimes
 import ./rules/bench { Bench }
 import ./rules/finish
 import ./rules/grid { Axis, Cell }
@@ -10,6 +11,7 @@ import ./rules/pieces { Move }
 import ./rules/records { Record }
 import ./rules/remarks { Remark }
 import ./rules/runs
+import ./rules/table { Table }
 import ./rules/themes { Theme }
 import ./rules/typing
 
@@ -90,8 +92,19 @@ fn work(step: fn(edit Bench)) {
   step(edit after)
   @bench = after
   if @bench.table == before.table { return }
+  chime_for(before.table)
   @history.record(before)
   save()
+}
+
+fn chime_for(before: Table) {
+  known = runs.words_made(before).map(run => run.text())
+  if @is_finished { chimes.for_window() }
+  if @words_made.first_where(run => not known.has(run.text())) is some(word) {
+    chimes.for_word(word.panes.size)
+  } else if before.loose().first_where(id => @table.place_of(id) is not none) is some(id) {
+    chimes.for_pane(@table.panes[id].number(@bench.axis))
+  }
 }
 
 fn forget_notice() { (@notice, @hinted_cell) = (none, none) }

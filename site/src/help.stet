@@ -12,11 +12,15 @@ pub view Help(on.close) {
     <div class="lessons">
       <figure>
         <Example rows="GLOW"/>
-        <figcaption>"A pane's number is its place in its word. The word may run across or down."</figcaption>
+        <figcaption>
+          "A pane's number is its place in its word. The word may run across or down."
+        </figcaption>
       </figure>
       <figure>
         <Example rows="..I/SUN/..K"/>
-        <figcaption>"A crossing has two numbers, one across and one down. Words join only there."</figcaption>
+        <figcaption>
+          "A crossing has two numbers, one across and one down. Words join only there."
+        </figcaption>
       </figure>
     </div>
     <p>
@@ -25,7 +29,9 @@ pub view Help(on.close) {
     <details>
       <summary>"Moving glass, and the keys"</summary>
       <ul>
-        <li>"Panes whose numbers follow on are dragged as one piece. Hold Shift to take just one, or tap it and choose Put back."</li>
+        <li>
+          "Panes whose numbers follow on are dragged as one piece. Hold Shift to take just one, or tap it and choose Put back."
+        </li>
         <li>"Drop a run over another at their shared letter, and the crossing pane joins them."</li>
         <li>"Drag the bare table to move it, and pinch to zoom."</li>
         <li>"The arrow keys move the blue square, and with Shift they slide the piece there."</li>
@@ -41,6 +47,7 @@ view Example(rows: Str) {
   drawing = Drawing.read(rows)
   table = drawing.cut()
   (width, height) = (F64(drawing.bounds().width()) * side, F64(drawing.bounds().height()) * side)
+
   <svg viewBox="0 0 {width} {height}" width={0.85 * width} aria-hidden="true">
     for cell, id in table.laid key id {
       <g transform="translate({left_of(cell)} {top_of(cell)})"><Glass pane={table.panes[id]}/></g>
