@@ -36,3 +36,15 @@ test "play goes on when nothing can be saved" {
   wait(1s)
   expect tab.texts(css(".tally li")) == ["BEE"]
 }
+
+test "with no room to save, a window still keeps its table until the page is closed" {
+  tab = open_orchard()
+  tab.set_storage_full(true)
+  press_keys(tab, "b e")
+  for title in ["Pets", "The Orchard"] {
+    tab.click("Chapel")
+    tab.click(css(".bay", showing: title))
+  }
+
+  expect place(tab, "E2") == "1,0"
+}

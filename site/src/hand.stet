@@ -34,6 +34,13 @@ live carried: Grip? = if @held is some(it) and it.is_lifted and it.table == game
   none
 }
 
+// The held pane may be gone by then, and with it the handler that would hear the pointer let go.
+task end_drag {
+  restart on game.table
+
+  cancel()
+}
+
 pub live is_carrying = @carried is not none
 pub live is_over_rack = @carried?.target == :rack
 

@@ -49,3 +49,15 @@ test "Escape calls off a drag, and so does a change to the table" {
   tab.pointer_up()
   expect place(tab, "B11") == "0,0" and tab.count(css(".carried")) == 0
 }
+
+test "a drag whose pane is typed away doesn't come back with Undo" {
+  tab = open_orchard()
+  tab.hover(loose("P1"))
+  tab.pointer_down()
+  tab.point_at(css("h1"), 5.0, 5.0)
+  expect tab.count(css(".carried")) == 1
+  tab.press("p")
+  tab.pointer_up()
+  tab.press("ctrl+z")
+  expect tab.count(css(".carried")) == 0
+}
