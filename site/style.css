@@ -33,6 +33,8 @@ body { background: var(--night) }
 
 main { display: flex; flex: 1; min-height: 0 }
 
+.masthead [aria-pressed="true"]:not(:hover) { background: none }
+
 .workshop {
   display: grid;
   flex: 1;
@@ -48,11 +50,21 @@ main { display: flex; flex: 1; min-height: 0 }
   from { opacity: 0 }
 }
 
-@media (max-width: 760px) and (orientation: portrait) {
+@media (max-width: 1000px) and (orientation: portrait) {
   .masthead { gap: 0; padding: 6px 10px }
   .masthead h1 { font-size: 1.25rem }
   .workshop { grid-template: "table" minmax(0, 1fr) "tools" auto "side" auto / minmax(0, 1fr); gap: 6px; padding: 0 6px 6px }
   .workshop aside { gap: 4px }
+}
+
+@media (max-height: 520px) and (orientation: landscape) {
+  .masthead { padding-block: 2px }
+  .masthead p { display: none }
+  .workshop { grid-template-columns: minmax(0, 1fr) 42vw; gap: 2px 10px; padding: 0 10px 4px }
+}
+
+@media (max-width: 400px) {
+  .masthead button span { display: none }
 }
 
 @media (prefers-reduced-motion: reduce) {

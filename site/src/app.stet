@@ -31,8 +31,8 @@ view Page() {
         <p>"The Numbered Panes"</p>
         <h1>{game.theme.title}</h1>
       </hgroup>
-      <button class="ghost" on.click={@shows_chapel = true}>
-        <Icon name={icons.church}/>"Chapel"
+      <button class="ghost" aria-label="Chapel" on.click={@shows_chapel = true}>
+        <Icon name={icons.church}/><span>"Chapel"</span>
       </button>
       <button
         class="ghost icon"

@@ -1,5 +1,5 @@
 import test_tabs { css, open_tab }
-import ./player { open_orchard, place, press_keys, tap_panes }
+import ./player { loose, open_orchard, place, press_keys, tap_panes }
 
 with test_tabs
 
@@ -28,4 +28,30 @@ test "sound stays off once it's turned off" {
   tab.click("Sound")
   tab.reload()
   expect tab.attribute("Sound", "aria-pressed") == "false"
+}
+
+test "on a phone, the largest window's panes and buttons are all on the screen" {
+  (width, height) = each((390, 700), (320, 600), (844, 390))
+  tab = open_orchard()
+  tab.resize(width, height)
+  tab.click("Chapel")
+  tab.click(css(".bay", showing: "The Cathedral"))
+  expect tab.count(css(".loose")) == 45
+  for box in tab.bounding_boxes(css("button")) {
+    expect box.x >= 0.0 and box.x + box.width <= F64(width) and box.y + box.height <= F64(height)
+  }
+
+  expect tab.bounding_box(css("#table")).height > 150.0
+}
+
+test "a finger lays a pane with a tap, just once" {
+  tab = open_orchard()
+  tab.tap(loose("B11"))
+  tab.tap(loose("E2"))
+  expect place(tab, "E2") == "1,0" and tab.count(css(".pane")) == 2
+}
+
+test "nothing that's done at random breaks the page" {
+  set_time_limit(120s)
+  open_orchard().run_random_steps(80)
 }

@@ -39,7 +39,9 @@ view Bay(theme: Theme, record: Record, on.choose) {
     aria-current={theme == game.theme}
     on.click={on.choose()}
   >
-    <svg viewBox="0 -6 400 626" aria-hidden="true"><Lancet table={@glass}/></svg>
+    <svg viewBox="0 -6 400 626" aria-hidden="true">
+      <Lancet table={@glass} hue={lancet.ground_hue(theme)}/>
+    </svg>
     <span>{theme.title}</span>
     <small>{progress(theme, record)}</small>
   </button>

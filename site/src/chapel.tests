@@ -1,4 +1,4 @@
-import test_tabs { BrowserTab, css }
+import test_tabs { BrowserTab, css, wait }
 import ./player { open_orchard, place, press_keys }
 
 with test_tabs
@@ -22,6 +22,7 @@ test "the chapel shows what's restored, what's begun and what's untouched" {
   press_keys(tab, "b e")
   choose_window(tab, "Pets")
   press_keys(tab, "p o n y left left left up space d o g")
+  wait(3s)
   tab.click("Another on this subject")
   tab.click("Chapel")
   expect tab.texts(css(".count")) == ["1 of 12 windows restored"]

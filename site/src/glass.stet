@@ -28,7 +28,9 @@ pub view Glass(pane: Pane) {
     }
     <Flaws seed={Int(pane.letter) * 7 + pane.number(:down) * 13}/>
     <rect class="sheen" x="2" y="2" width="56" height="56" rx="3"/>
-    <text class="letter" x="30" y="42">"{Char(pane.letter)}"</text>
+    <text class="letter" class.broad={pane.letter is 'M' | 'W'} x="30" y="42">
+      "{Char(pane.letter)}"
+    </text>
     <text class="number" x="11" y="18">"{pane.number(:across)}"</text>
     if pane.is_crossing() {
       <path class="arrow" d="M17.5 8.5l6 3.5l-6 3.5Z"/>

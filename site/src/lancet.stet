@@ -2,6 +2,7 @@
 import ./glass { Glass, left_of, side, top_of }
 import ./rules/grid { Bounds }
 import ./rules/table { Table }
+import ./rules/themes { Theme }
 
 pub const arch = "M20 600V260Q20 96 200 14Q380 96 380 260V600Z"
 
@@ -25,12 +26,23 @@ pub fn Setting.of(table: Table) -> Setting {
   }
 }
 
+// The plain glass is blue, turned this many degrees round the color wheel.
+pub table ground_hue(theme: Theme) -> Int {
+  :pets or :harbor or :sky or :cathedral => 0
+  :orchard or :farm or :garden           => -85
+  :weather or :birds                     => -35
+  :music                                 => 45
+  :kitchen or :castle                    => 100
+}
+
 // With no table, the window is boarded up.
-pub view Lancet(table: Table?) {
+pub view Lancet(table: Table?, hue: Int) {
   <path class="stonework" d={arch}/>
   if table is some(finished) {
-    <path class="quarries" d={arch}/>
-    <path class="daylight" d={arch}/>
+    <g style.filter="hue-rotate({hue}deg) brightness(0.8)">
+      <path class="quarries" d={arch}/>
+      <path class="daylight" d={arch}/>
+    </g>
     <Border/>
     <Rose/>
     <Crossword table={finished}/>

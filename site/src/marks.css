@@ -1,7 +1,8 @@
 .chalk rect { fill: var(--tint); fill-opacity: 0.16; stroke: var(--tint); stroke-width: 2; stroke-dasharray: 5 4 }
 .chalk text { fill: #7d6a50; font: italic 22px var(--font-heading); text-anchor: middle }
 
-.pane { cursor: grab; opacity: 0.8; transition: transform 0.16s ease-out, opacity 0.3s }
+.pane { cursor: grab; opacity: 0.8; transition: opacity 0.3s }
+.pane.hinted { transition: transform 0.3s ease-out, opacity 0.3s }
 .pane.in-word { opacity: 1 }
 .pane.lifted { opacity: 0.2; transition: none }
 

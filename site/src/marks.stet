@@ -23,6 +23,7 @@ pub view Panes(table: Table) {
     cell = table.place_of(id) else continue
     <g
       class="pane"
+      class.hinted={game.hinted_cell is not none}
       class.lifted={hand.is_carrying_pane(id)}
       class.in-word={game.words_made.any(word => word.cells().has(cell))}
       role="img"

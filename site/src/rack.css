@@ -11,7 +11,7 @@
   outline: none;
 }
 
-#rack.crowded { --slot: clamp(36px, 5vh, 50px); gap: 4px }
+#rack.crowded { --slot: clamp(36px, 5.3vh, 50px); gap: 4px }
 #rack.receiving { box-shadow: 0 0 0 2px var(--gold) }
 
 .shelf { display: flex; align-items: flex-start; gap: 4px; padding-bottom: 6px; border-bottom: 2px solid #17110e }
@@ -31,9 +31,9 @@
 }
 
 /* On a phone the shelves run together, and the colors tell them apart. */
-@media (max-width: 760px) and (orientation: portrait) {
-  #rack, #rack.crowded { --slot: 44px; flex-flow: row wrap; justify-content: center; gap: 1px; padding: 5px }
-  #rack.crowded { --slot: 35px }
+@media (max-width: 1000px) and (orientation: portrait), (max-height: 520px) {
+  #rack, #rack.crowded { --slot: clamp(44px, 8vmin, 60px); flex-flow: row wrap; justify-content: center; gap: 1px; padding: 5px }
+  #rack.crowded { --slot: clamp(35px, 6.5vmin, 56px) }
   .shelf, .slots { display: contents }
   .shelf-name { display: none }
 }

@@ -12,7 +12,7 @@
 .halo { fill: url(#halo) }
 .patches { filter: blur(2.5px) }
 .patches polygon { fill: var(--tint); fill-opacity: 0.78 }
-.patches .wash { fill: #3556c8; fill-opacity: 0.3; filter: blur(7px) }
+.patches .wash { fill: #3556c8; fill-opacity: 0.3 }
 .beams polygon { fill: var(--tint); fill-opacity: 0.15 }
 .shafts { filter: blur(5px) }
 .shafts path { fill: url(#shaft); opacity: 0.34 }

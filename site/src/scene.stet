@@ -47,7 +47,7 @@ fn Opening.beam(self) -> Text {
   outline([@corners[3], @corners[2], on_floor(@corners[2]), on_floor(@corners[3])])
 }
 
-pub view Scene(table: Table) {
+pub view Scene(table: Table, hue: Int) {
   live lights = openings(table)
 
   <div class="scene">
@@ -55,12 +55,16 @@ pub view Scene(table: Table) {
       <Stonework/>
       <ellipse class="halo sunlit" cx="200" cy="340" rx="520" ry="560"/>
       <g class="patches sunlit">
-        <polygon class="wash" points={outline(whole_window.map(on_floor))}/>
+        <polygon
+          class="wash"
+          style.filter="blur(7px) hue-rotate({hue}deg)"
+          points={outline(whole_window.map(on_floor))}
+        />
         for i, light in @lights key i {
           <polygon class="tint-{light.tint}" points={light.patch()}/>
         }
       </g>
-      <g class="glazing"><Lancet table={copy table}/></g>
+      <g class="glazing"><Lancet table={copy table} hue={hue}/></g>
       <g class="beams sunlit" mask="url(#beam-fade)">
         for i, light in @lights key i { <polygon class="tint-{light.tint}" points={light.beam()}/> }
       </g>
@@ -92,7 +96,7 @@ view Stonework() {
       <stop offset="1" stop-color="#ffd98a" stop-opacity="0"/>
     </linearGradient>
     <linearGradient id="fade-in" x1="0" y1="0" x2="0" y2="1">
-      <stop offset="0.1" stop-color="#222"/>
+      <stop offset="0.35" stop-color="#181818"/>
       <stop offset="0.65" stop-color="#fff"/>
     </linearGradient>
     <mask id="beam-fade">

@@ -10,7 +10,7 @@
   animation: appear 0.9s 0.6s backwards;
 }
 
-.plaque { position: relative; padding: 0 24px; animation: appear 1.2s 1.5s backwards }
+.plaque { position: relative; padding: 0 24px; animation: arrive 1.2s 1.5s backwards }
 .plaque p { margin: 0 0 10px }
 .eyebrow { color: var(--faded); font-size: 0.8rem; letter-spacing: 0.2em; text-transform: uppercase }
 h2 { margin: 0 0 16px; color: var(--gold); font: 500 2.3rem / 1.1 var(--font-heading); outline: none }
@@ -18,7 +18,12 @@ h2 { margin: 0 0 16px; color: var(--gold); font: 500 2.3rem / 1.1 var(--font-hea
 .account { color: var(--faded); font: italic 1rem / 1.4 var(--font-heading) }
 .choices { display: flex; flex-wrap: wrap; gap: 8px; margin: 20px 0 12px }
 
-@media (max-width: 760px) and (orientation: portrait) {
+/* A late tap that was meant for the table mustn't land on a button that can't be seen yet. */
+@keyframes arrive {
+  from { opacity: 0; pointer-events: none }
+}
+
+@media (max-width: 1000px) and (orientation: portrait) {
   .sunlight { grid-template: minmax(0, 1fr) auto / minmax(0, 1fr); padding-top: 44px }
   .plaque { padding: 0 16px 8px; text-align: center }
   .plaque p { margin-bottom: 4px }

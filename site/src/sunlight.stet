@@ -1,12 +1,13 @@
 // What the player sees on finishing a window, and where they can go next.
 import ./game
+import ./lancet
 import ./scene { Scene }
 
 pub view Sunlight() {
   live words = game.words_made.map(run => run.text()).sorted()
 
   <section class="sunlight" aria-label="The finished window">
-    <Scene table={game.table}/>
+    <Scene table={game.table} hue={lancet.ground_hue(game.theme)}/>
     <div class="plaque">
       <p class="eyebrow">"Restored"</p>
       <h2 id="restored" tabindex="-1" autofocus>{game.theme.title}</h2>

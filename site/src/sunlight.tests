@@ -1,4 +1,4 @@
-import test_tabs { BrowserTab, css }
+import test_tabs { BrowserTab, css, wait }
 import ./player { click_cell, open_orchard, press_keys, tap_panes }
 
 with test_tabs
@@ -49,6 +49,7 @@ test "a finished window leads on to the next subject, or to another edition" {
   tab = open_orchard()
   press_keys(tab, "? ? ? ? ? ? ?")
   (button, title) = each(("Next: Weather", "Weather"), ("Another on this subject", "The Orchard"))
+  wait(3s)
   tab.click(button)
   tab.reload()
   expect tab.texts(css("h1")) == [title]
