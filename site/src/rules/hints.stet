@@ -20,6 +20,10 @@ data Opening { place: Cell, axis: Axis, continues_word: Bool }
 
 // Changes the bench, and says what it did. A finished window needs no hint.
 pub fn give_hint(edit bench: Bench, puzzle: Puzzle) -> Hint? {
+  claim bench.table.panes == old bench.table.panes
+  claim (result is none) == is_finished(old bench.table)
+  claim if result is none { identical(bench, old bench) }
+
   if is_finished(bench.table) { return none }
   original = puzzle.original
   if bench.table.laid.is_empty() { lay_first_letter(edit bench, original) }
