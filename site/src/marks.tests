@@ -1,0 +1,35 @@
+import test_tabs { css, wait }
+import ./player { open_orchard, press_keys, tap_panes }
+
+with test_tabs
+
+test "the rack shelves each pane by its number, and shows a crossing's across number first" {
+  tab = open_orchard()
+  expect tab.texts(css(".shelf"))
+    == ["1st P 1", "2nd E 2 U 2", "3rd A 3 D 3", "4th R 4", "Crossings B 1 1 E 3 2"]
+}
+
+test "a word's lead goes round it, whichever way it runs" {
+  tab = open_orchard()
+  press_keys(tab, each("b e e", "space b u d"))
+  is_down = tab.texts(css(".tally li")) == ["BUD"]
+  lead = ["x", "y", "width", "height"].map(name => tab.attribute(css(".word-lead"), name) else "")
+  expect lead == if is_down { ["0", "0", "60", "180"] } else { ["0", "0", "180", "60"] }
+}
+
+test "a clash is marked between the two panes that disagree" {
+  tab = open_orchard()
+  press_keys(tab, each("", "space"))
+  tap_panes(tab, "P1 R4")
+  wait(500ms)
+  clash = tab.bounding_box(css(".clash"))
+  expect tab.bounding_boxes(css(".pane")).all(pane => pane.overlaps(clash))
+}
+
+test "the camera follows the cursor, even after the player has panned" {
+  tab = open_orchard()
+  if each(false, true) { tab.scroll_by(css("#table"), 0.0, 40.0) }
+  for _ in 0..15 { tab.press("down") }
+  wait(1s)
+  expect tab.bounding_box(css(".cursor")).overlaps(tab.bounding_box(css("#table")))
+}
