@@ -44,6 +44,18 @@ task end_drag {
 pub live is_carrying = @carried is not none
 pub live is_over_rack = @carried?.target == :rack
 
+// The table without the piece that's in the air.
+pub live table_left = without(@carried?.load)
+
+fn without(load: Load?) -> Table {
+  var table = copy game.table
+  if load is some(:piece(cells, _)) {
+    for cell in cells { table.lift(cell) }
+  }
+
+  table
+}
+
 pub fn is_carrying_pane(id: Int) -> Bool {
   match (@carried else return false).load {
     :loose(other) => other == id

@@ -82,9 +82,9 @@ pub view LightTable() {
           style.transform="translate({camera.place.x}px, {camera.place.y}px) scale({camera.place.scale})"
         >
           <Squares/>
-          <ChalkMarks table={game.table}/>
+          <ChalkMarks table={hand.table_left}/>
           <Panes table={game.table}/>
-          <Leads table={game.table}/>
+          <Leads table={hand.table_left}/>
           if not hand.is_carrying { <Cursor/> }
           <HintGlow/>
           <hand.Landing/>

@@ -38,7 +38,7 @@ pub view Panes(table: Table) {
 
 // A strip of lead joins panes whose numbers agree, and a whole word is leaded all round.
 pub view Leads(table: Table) {
-  for word in game.words_made key (word.start.x, word.start.y, word.axis) {
+  for word in runs.words_made(table) key (word.start.x, word.start.y, word.axis) {
     (x, y, length) = (left_of(word.start), top_of(word.start), F64(word.panes.size) * side)
     (width, height) = if word.axis == :across { (length, side) } else { (side, length) }
     <rect class="word-lead" x={x} y={y} width={width} height={height} rx="2" pathLength="1"/>

@@ -1,5 +1,5 @@
 import test_tabs { css, wait }
-import ./player { open_orchard, press_keys, tap_panes }
+import ./player { carry, open_orchard, press_keys, tap_panes }
 
 with test_tabs
 
@@ -24,6 +24,14 @@ test "a clash is marked between the two panes that disagree" {
   wait(500ms)
   clash = tab.bounding_box(css(".clash"))
   expect tab.bounding_boxes(css(".pane")).all(pane => pane.overlaps(clash))
+}
+
+test "a piece in the air leaves no leads or chalk behind" {
+  tab = open_orchard()
+  press_keys(tab, "b e e")
+  expect tab.count(css(".lead")) == 2 and tab.count(css(".chalk")) == 4
+  carry(tab, (0, 0), (-2, 2))
+  expect tab.count(css(".lead, .word-lead, .chalk")) == 0
 }
 
 test "the camera follows the cursor, even after the player has panned" {

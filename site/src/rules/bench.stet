@@ -110,8 +110,7 @@ pub fn Bench.slide(edit self, axis: Axis, count: Int) -> Bool {
   true
 }
 
-// Turns the subject's piece between across and down. If there isn't room, it moves to where there
-// is.
+// Turns the subject's piece between across and down. Without room there, it moves to a clear place.
 pub fn Bench.turn(edit self) {
   pivot = @subject() else return
   piece = pieces.piece_at(@table, pivot)
