@@ -1,5 +1,5 @@
 import test_tabs { css }
-import ./player { click_cell, open_orchard, place, tap_panes }
+import ./player { click_cell, open_orchard, place, press_keys, tap_panes }
 
 with test_tabs
 
@@ -50,4 +50,18 @@ test "a hint builds on the player's run, says what it did, and can be undone" {
   expect tab.attribute(css(".hint-glow"), "x") == "120"
   tab.click("Undo")
   expect place(tab, "D3") == "2,0" and tab.count(css(".hint-glow")) == 0
+}
+
+test "a hint exchanges a right word's pane and keeps the word, and one Undo takes that back" {
+  tab = open_orchard()
+  press_keys(tab, "p e a r")
+  tab.click("Hint")
+  expect ["P1", "E32", "A3", "R4"].map(mark => place(tab, mark)) == ["0,0", "0,1", "0,2", "0,3"]
+  expect tab.texts(css(".tally li")) == ["PEAR"]
+  expect tab.count(css(".clash")) == 0 and tab.count(css(".pane")) == 4
+  expect tab.texts(css(".remark"))
+    == ["The old window had another E here. 1 pane was exchanged. Your work is turned to match."]
+  tab.click("Undo")
+  expect ["P1", "E2", "A3", "R4"].map(mark => place(tab, mark)) == ["0,0", "1,0", "2,0", "3,0"]
+  expect place(tab, "E32") is none
 }

@@ -2,8 +2,9 @@ import random
 import ./designer { design }
 import ./drawing { Drawing }
 import ./helpers { laid_out, pane, rows_of }
-import ./runs { Run }
+import ./runs { Run, Seam, seams, words_made }
 import ./themes { Theme }
+import ./typing { type_letter }
 
 const orchard = "..P/BEE/U.A/D.R"
 
@@ -119,4 +120,61 @@ test "from any muddle, hints finish the window with no more hints than it has pa
 
   for _ in bench.table.panes { _ = give_hint(edit bench, puzzle) }
   expect is_finished(bench.table)
+}
+
+// A subject's first window, with these letters typed on its bare table.
+fn typed_in(theme: Theme, letters: Str) -> (Bench, Puzzle) {
+  puzzle = design(theme, 0)
+  var bench = Bench { table: puzzle.bare_table() }
+  for letter in letters.bytes { _ = type_letter(edit bench, letter) }
+  (bench, puzzle)
+}
+
+fn red_crosses(table: Table) -> List<Seam> { seams(table).filter(seam => not seam.is_sound) }
+
+// Whether hints finish the window, with these words in the tally and no red cross after each one.
+fn finishes_keeping(take bench: Bench, puzzle: Puzzle, words: [Str]) -> Bool {
+  for _ in puzzle.original.panes {
+    _ = give_hint(edit bench, puzzle)
+    made = words_made(bench.table).map(run => run.text())
+    if not words.all(word => made.has(word)) or red_crosses(bench.table) != [] { return false }
+  }
+
+  is_finished(bench.table)
+}
+
+test "a run with a plain pane for a crossing gets the crossing, and stays in one line" {
+  (start, puzzle) = typed_in(:orchard, each("PEA", "PEAR"))
+  var bench = start
+  _ = give_hint(edit bench, puzzle)
+  expect rows_of(bench.table) == ["P1", "E32", "A3", "R4"]
+}
+
+test "a typed word lasts through every hint" {
+  word = each("KETTLE", "BUTTER", "PLATE")
+  (bench, puzzle) = typed_in(:kitchen, word)
+  expect finishes_keeping(bench, puzzle, [word])
+}
+
+test "two words that lie apart both last, though one has their crossing" {
+  puzzle = design(:kitchen, 0)
+  rows: List<Str> = ["P1 L2 A3 T4 E5", "", "", "L1", "A32", "D3", "L4", "E25"]
+  cursor = Cell { x: 0, y: each(0, 1, 3) }
+  bench = Bench { table: laid_out(puzzle.original.panes, rows), cursor }
+  expect finishes_keeping(bench, puzzle, ["PLATE", "LADLE"])
+}
+
+test "two words that cross where the original's didn't both last" {
+  puzzle = design(:cathedral, 0)
+  rows = [". . . . A21", ". . . . I2", ". . . . S3", ". . . . L4", "P1 R2 A3 Y4 E55 R6"]
+  cursor = each(Cell { x: 4, y: 0 }, Cell { x: 4, y: 4 }, Cell { x: 6, y: 4 })
+  bench = Bench { table: laid_out(puzzle.original.panes, rows), cursor }
+  expect finishes_keeping(bench, puzzle, ["AISLE", "PRAYER"])
+}
+
+test "a typed word that wasn't in the original loses its wrong pane" {
+  (start, puzzle) = typed_in(:orchard, "BED")
+  var bench = start
+  _ = give_hint(edit bench, puzzle)
+  expect rows_of(bench.table) == ["B11 E2 E32"]
 }
