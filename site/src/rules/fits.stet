@@ -1,7 +1,8 @@
-// Finds what the player has got right. A run fits if its marks are those of a stretch of the
-// original window, wherever it lies on the table and whichever of two like panes it uses.
-import ./grid { Cell, origin }
+// Gives the player's correct runs their places in the original window. Runs that cross as the
+// original's did are placed as one fit, and runs that cross anywhere else are placed apart.
+import ./grid { Axis, Cell }
 import ./pieces { Move, spread }
+import ./stretches { Stretch, find_stretches }
 import ./table { Table }
 
 // Touching panes on the table, and the move that takes them to their places in the original.
@@ -9,69 +10,95 @@ pub data Fit { cells: List<Cell>, to_original: Move }
 
 pub fn Fit.places(self) -> List<Cell> { @cells.map(cell => @to_original.of(cell)) }
 
-// The ways that one group of panes fits. "ST" might begin either STAR or STONE.
-data Group { ways: List<Fit> }
-
-// The fits of two panes or more, largest first. No two share a pane, or a place in the original.
-pub fn find_fits(table: Table, original: Table) -> List<Fit> {
-  var kept = List<Group>(), fits = List<Fit>(), rest = copy table
-  loop {
-    (group, placed) = next_group(rest, original, kept) else return fits
-    for cell in group.ways[0].cells { rest.lift(cell) }
-    kept.push(group)
-    fits = placed
-  }
+// The cells whose panes are marked otherwise than those that the original had there.
+pub fn Fit.stand_ins(self, table: Table, original: Table) -> List<Cell> {
+  @cells.filter(cell => table.pane_at(cell) != original.pane_at(@to_original.of(cell)))
 }
 
-// The largest group that the original has room for beside those that are kept, and a way to place
-// them all. An earlier group may have to give up its first choice.
-fn next_group(rest: Table, original: Table, kept: [Group]) -> (Group, List<Fit>)? {
-  for group in groups(rest, original).sorted_by(it => -it.ways[0].cells.size) {
-    if place_all(kept + [group], Set()) is some(placed) { return (group, placed) }
-  }
-
-  none
-}
-
-fn place_all(groups: [Group], taken: Set<Cell>) -> List<Fit>? {
-  first = groups.first() else return []
-  for way in first.ways {
-    places = Set.of(way.places())
-    if places.has_any(taken) { continue }
-    if place_all(groups[1..], places.union(taken)) is some(others) { return [way] + others }
-  }
-
-  none
-}
-
-fn groups(table: Table, original: Table) -> List<Group> {
-  var found = Map<List<Cell>, Group>()
-
-  // A way that leaves the run as the player laid it comes before one that turns it.
-  for is_turned in [false, true] {
-    for cell, id in table.laid {
-      for place, other in original.laid {
-        if table.panes[id] != original.panes[other] { continue }
-        fit = grow(table, original, Move { from: cell, to: place, is_turned })
-        if fit.cells.size < 2 { continue }
-        edit group = found.get_or_insert(fit.cells, Group { ways: [] })
-        if not group.ways.has(fit) { group.ways.push(fit) }
-      }
+// Its places in words across and in words down. Two fits may share a crossing if each has one half.
+fn Fit.slots(self) -> Set<(Cell, Axis)> {
+  places = @places()
+  var slots = Set<(Cell, Axis)>()
+  for place in places {
+    for axis in Axis.all {
+      if places.has(place.step(axis)) { slots.extend([(place, axis), (place.step(axis), axis)]) }
     }
   }
 
-  found.values()
+  slots
 }
 
-// All that fits along with the pane at `move.from`. The result is in a standard form, so that it's
-// the same whichever of its panes it grew from.
-fn grow(table: Table, original: Table, move: Move) -> Fit {
-  cells = spread(move.from, (_, cell) => {
-    table.pane_at(cell) is some(pane) and original.pane_at(move.of(cell)) == pane
-  })
+// The ways that one group of panes fits, with those that change it least first.
+data Group { ways: List<Fit> }
 
-  Fit {
-    cells: cells.sorted_by(cell => (cell.y, cell.x)),
-    to_original: Move { from: origin, to: move.of(origin), is_turned: move.is_turned },
+// The fits, largest first, and an earlier one may give up its first choice to make room for a
+// later. One that there's no room for overlaps another, and is merged with it if a hint needs its
+// panes.
+pub fn find_fits(table: Table, original: Table) -> List<Fit> {
+  var kept = List<Group>(), placed = List<Fit>(), overlapping = List<Fit>()
+  for group in groups(table, original) {
+    kept.push(group)
+    if place_all(kept, Set()) is some(fits) {
+      placed = fits
+    } else {
+      overlapping.push(kept.remove(kept.size - 1).ways[0])
+    }
   }
+
+  // It's better to turn one run than to exchange another's panes.
+  best = place_all(kept.map(group => closest_ways(group, table, original)), Set()) else placed
+  (best + overlapping).sorted_by(fit => -fit.cells.size)
+}
+
+fn closest_ways(group: Group, table: Table, original: Table) -> Group {
+  fewest = group.ways[0].stand_ins(table, original).size
+  Group { ways: group.ways.filter(way => way.stand_ins(table, original).size == fewest) }
+}
+
+fn place_all(groups: [Group], taken: Set<(Cell, Axis)>) -> List<Fit>? {
+  first = groups.first() else return []
+  for way in first.ways {
+    slots = way.slots()
+    if slots.has_any(taken) { continue }
+    if place_all(groups[1..], slots.union(taken)) is some(others) { return [way] + others }
+  }
+
+  none
+}
+
+// Each correct run is in one group, and the largest group comes first.
+fn groups(table: Table, original: Table) -> List<Group> {
+  var rest = find_stretches(table, original), found = List<Group>()
+  while largest_piece(rest) is some(runs) {
+    cells = cells_of(runs)
+    ways = runs[0].ways
+      .filter(move => runs.all(run => run.ways.has(move)))
+      .map(move => Fit { cells, to_original: move })
+      .sorted_by(fit => (fit.stand_ins(table, original).size, fit.to_original.is_turned))
+    found.push(Group { ways })
+    rest.retain(run => not runs.has(run))
+  }
+
+  found
+}
+
+// The runs that cover most, of those that are joined and that one move takes to their places.
+fn largest_piece(runs: [Stretch]) -> List<Stretch>? {
+  var candidates = List<List<Stretch>>()
+  for first in runs {
+    for move in first.ways {
+      agreeing = runs.filter(run => run.ways.has(move))
+      cells = spread(first.cells[0], (here, there) => {
+        agreeing.any(run => run.cells.has(here) and run.cells.has(there))
+      })
+
+      candidates.push(agreeing.filter(run => cells.has(run.cells[0])))
+    }
+  }
+
+  candidates.max_by(piece => cells_of(piece).size)
+}
+
+fn cells_of(runs: [Stretch]) -> List<Cell> {
+  Set.of(runs.flat_map(run => copy run.cells)).into_list().sorted_by(cell => (cell.y, cell.x))
 }

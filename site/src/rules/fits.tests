@@ -11,6 +11,12 @@ fn fits_of(window: Str, rows: [Str]) -> List<Text> {
   })
 }
 
+// The row of the original that each fit is given.
+fn rows_placed(window: Str, rows: [Str]) -> List<Int> {
+  original = Drawing.read(window).cut()
+  find_fits(laid_out(original.panes, rows), original).map(fit => fit.places()[0].y)
+}
+
 const orchard = "..P/BEE/U.A/D.R"
 
 test "a run fits wherever it lies, and the largest comes first" {
@@ -23,7 +29,16 @@ test "a run that lies the wrong way fits once it's turned" {
 
 test "a word that wasn't in the window doesn't fit, but its right part does" {
   expect fits_of(orchard, ["P1 U2 D3"]) == ["UD*"]
-  expect fits_of(orchard, ["P1 E2 A3"]) == []
+  expect fits_of(orchard, ["P1 E2 D3"]) == ["PE*"]
+}
+
+test "a run fits with a plain pane for its crossing" {
+  expect fits_of(orchard, ["P1 E2 A3"]) == ["PEA*"]
+}
+
+test "runs that cross as the original's did are one fit, and otherwise two" {
+  expect fits_of(orchard, ["B11 E2", "U2"]) == ["BEU"]
+  expect fits_of(orchard, [". P1", "B11 E2"]) == ["PE", "BE"]
 }
 
 test "a run that fits in two places leaves one for a run that fits only there" {
@@ -33,7 +48,14 @@ test "a run that fits in two places leaves one for a run that fits only there" {
   expect fits_of(window, ["S1 T2 A3", "", "A3 M4"]) == ["STA", "AM"]
 }
 
-test "two runs can't have the same place" {
-  expect fits_of("STARS/....O/....U/STOMP", ["S1 T2 A3", "", "S1 T2"]) == ["STA", "ST"]
-  expect fits_of("STARS/....O/....U/CRAMP", ["S1 T2 A3", "", "A3 R4"]) == ["STA"]
+test "two runs have the same place only if there's no other for them" {
+  expect rows_placed("STARS/....O/....U/STOMP", ["S1 T2 A3", "", "S1 T2"]) == [0, 3]
+  expect rows_placed("STARS/....O/....U/STAMP", ["S1 T2 A3", "", "A3 R4"]) == [3, 0]
+  expect rows_placed("STARS/....O/....U/CRAMP", ["S1 T2 A3", "", "A3 R4"]) == [0, 0]
+}
+
+test "one run is turned, if that saves exchanging another's pane" {
+  // VIOLIN has the plain O, so VI is left to begin VIOLA.
+  window = "..S../VIOLA/I.N../O.G../L..../I..../N...."
+  expect fits_of(window, ["V11 . I2", "I2 . O3"]) == ["VI*", "IO"]
 }

@@ -1,19 +1,30 @@
-// A hint makes one of the player's correct runs longer, by a pane or by joining another to it.
-// Correct runs are never broken up, and only a pane that doesn't fit goes back to the rack.
+// A hint builds on one of the player's correct runs. It adds a pane, joins on another run, or gives
+// the run the panes that the original had. No correct run is broken up.
 import ./bench { Bench }
 import ./finish { is_finished }
 import ./fits { Fit, find_fits }
 import ./grid { Axis, Cell }
 import ./pieces { Move }
 import ./puzzle { Puzzle }
-import ./room { shift_to_clear }
-import ./runs { all_runs }
+import ./runs { all_runs, run_through }
+import ./setting { Setting, set_fit }
 import ./table { Table }
 
-// `cell` is where the run grew, and `sent_back` counts the wrong panes that were in the way.
-pub data Hint { cell: Cell, axis: Axis, kind: Kind, was_turned: Bool, sent_back: Int }
+// `cell` is where the run grew or changed. `exchanged` counts the panes that stood in for the
+// original's, and `sent_back` the others that went to the rack.
+pub data Hint {
+  cell: Cell,
+  axis: Axis,
+  kind: Kind,
+  was_turned: Bool,
+  exchanged: Int,
+  sent_back: Int,
+}
 
-pub type Kind = laid_pane | joined_runs | only_turned
+pub type Kind = laid_pane | joined_runs | only_exchanged | only_turned
+
+// What a hint will do, at which place in the original.
+data Step { kind: Kind, place: Cell, axis: Axis }
 
 // A place in the original that's next to a fit, and whether it carries on a word that's begun.
 data Opening { place: Cell, axis: Axis, continues_word: Bool }
@@ -31,14 +42,14 @@ pub fn give_hint(edit bench: Bench, puzzle: Puzzle) -> Hint? {
   if fits.is_empty() { fits.push(lone_pane(bench, original)) }
 
   chosen = fit_in_hand(bench, fits, original) else fits[0]
-  hint = match best_opening(chosen, fits, original) {
-    some(opening) => fill(edit bench.table, original, fits, chosen, opening)
-    none => turn_whole_window(edit bench.table, chosen)
-  }
-
-  (bench.cursor, bench.axis) = (hint.cell, hint.axis)
+  Step { kind, place, axis } = next_step(bench, original, fits, chosen)
+  new_place = if kind is :laid_pane | :joined_runs { some(place) } else { none }
+  Setting { to_table, was_turned, exchanged, sent_back } =
+    set_fit(edit bench.table, original, fits, chosen, new_place)
+  cell = to_table.of(place)
+  (bench.cursor, bench.axis) = (cell, axis)
   bench.skip_laid_panes()
-  hint
+  Hint { cell, axis, kind, was_turned, exchanged, sent_back }
 }
 
 // The longest word has the most to build on.
@@ -54,24 +65,56 @@ fn lone_pane(bench: Bench, original: Table) -> Fit {
   Fit { cells: [cell], to_original: Move { from: cell, to: place } }
 }
 
-// The fit at the cursor, if the player is partway through one of its words.
+// The fit at the cursor, if the player is partway through one of its words or has used a stand-in.
+// One that only repeats what earlier fits have is passed over.
 fn fit_in_hand(bench: Bench, fits: [Fit], original: Table) -> Fit? {
   cell = try bench.subject()
-  fits.first_where(
-    fit => fit.cells.has(cell) and openings(fit, original).any(it => it.continues_word)
-  )
+  in_need = fits.filter(fit => {
+    fit.cells.has(cell)
+      and fit.places().any(place => fit_with(fits, place) == fit)
+      and (openings(fit, original).any(it => it.continues_word)
+        or not fit.stand_ins(bench.table, original).is_empty())
+  })
+
+  // Where two fits cross, the cursor points along one of them.
+  in_need.max_by(fit => runs_along(fit.cells, cell, bench.axis))
 }
 
-// It's most use to finish a word, and next most to join two of the player's runs.
-fn best_opening(fit: Fit, fits: [Fit], original: Table) -> Opening? {
-  openings(fit, original).max_by(it => (it.continues_word, fit_with(fits, it.place) is not none))
+fn runs_along(cells: [Cell], cell: Cell, axis: Axis) -> Bool {
+  cells.has(cell.step(axis)) or cells.has(cell.step(axis, count: -1))
 }
 
-// A fit with no openings is the whole window, which is unfinished only if it lies the wrong way.
-fn turn_whole_window(edit table: Table, fit: Fit) -> Hint {
-  corner = fit.cells[0]
-  pieces.carry(edit table, fit.cells, Move { from: corner, to: corner, is_turned: true })
-  Hint { cell: corner, axis: :across, kind: :only_turned, was_turned: true, sent_back: 0 }
+// It's most use to finish a word, the cursor's before any other, then to exchange a stand-in, and
+// then to join two of the player's runs.
+fn next_step(bench: Bench, original: Table, fits: [Fit], fit: Fit) -> Step {
+  found = openings(fit, original)
+  stand_ins = fit.stand_ins(bench.table, original)
+  if not found.any(it => it.continues_word) and stand_ins.first() is some(cell) {
+    place = fit.to_original.of(cell)
+    axis: Axis = if runs_along(fit.places(), place, :across) { :across } else { :down }
+    return Step { kind: :only_exchanged, place, axis }
+  }
+
+  best = found.max_by(it => {
+    (
+      it.continues_word,
+      continues_at_cursor(it, fit, bench, original),
+      fit_with(fits, it.place) is not none,
+    )
+  })
+
+  // A fit with no openings is the whole window, which is unfinished only if it lies the wrong way.
+  opening = best else return Step { kind: :only_turned, place: fit.places()[0], axis: :across }
+  kind: Kind = if fit_with(fits, opening.place) is none { :laid_pane } else { :joined_runs }
+  Step { kind, place: opening.place, axis: opening.axis }
+}
+
+// Whether the opening carries on a word that the cursor's pane is in.
+fn continues_at_cursor(opening: Opening, fit: Fit, bench: Bench, original: Table) -> Bool {
+  cell = bench.subject() else return false
+  opening.continues_word
+    and fit.cells.has(cell)
+    and run_through(original, opening.place, opening.axis).cells().has(fit.to_original.of(cell))
 }
 
 fn fit_with(fits: [Fit], place: Cell) -> Fit? { fits.first_where(fit => fit.places().has(place)) }
@@ -94,70 +137,4 @@ fn openings(fit: Fit, original: Table) -> List<Opening> {
   }
 
   found
-}
-
-// Of two fits that are joined, the larger stays where it is, turning only if it has to.
-fn fill(edit table: Table, original: Table, fits: [Fit], chosen: Fit, opening: Opening) -> Hint {
-  joined = fit_with(fits, opening.place)
-  var parts: List<Fit> = [chosen]
-  if joined is some(other) {
-    parts.insert(if other.cells.size > chosen.cells.size { 0 } else { 1 }, other)
-  }
-
-  host = parts[0]
-  to_table = Move { from: host.to_original.of(host.cells[0]), to: host.cells[0] }
-  cell = to_table.of(opening.place)
-
-  var wanted = Map<Cell, Int>()
-  for part in parts {
-    for own in part.cells {
-      wanted[to_table.of(part.to_original.of(own))] = table.laid[own]
-    }
-  }
-
-  if joined is none {
-    wanted[cell] = spare_pane(table, original, fits, opening.place)
-  }
-
-  loose_before = table.loose()
-  lay_among(edit table, wanted, fits.filter(fit => not parts.has(fit)))
-  Hint {
-    cell,
-    axis: opening.axis,
-    kind: if joined is none { :laid_pane } else { :joined_runs },
-    was_turned: host.to_original.is_turned,
-    sent_back: table.loose().count(id => not loose_before.has(id)),
-  }
-}
-
-// A pane for this place, from the rack if one is there. The fits each use only as many of a mark
-// as they have places for it, so there's always one to spare.
-fn spare_pane(table: Table, original: Table, fits: [Fit], place: Cell) -> Int {
-  strays = table.laid.filter_map((cell, id) => if fits.any(fit => fit.cells.has(cell)) {
-    none
-  } else {
-    id
-  })
-
-  spare = (table.loose() + strays).first_where(id => original.pane_at(place) == table.panes[id])
-  spare else panic("there's a pane for every place")
-}
-
-// Lays the wanted panes. Any other fit that they would cover or crowd is moved aside whole.
-fn lay_among(edit table: Table, wanted: Map<Cell, Int>, others: [Fit]) {
-  arrivals = wanted.filter((cell, id) => table.laid.get(cell) != id)
-  in_the_way = others.filter(fit => {
-    fit.cells.any(cell => arrivals.has(cell) or cell.neighbors().any(next => arrivals.has(next)))
-  })
-
-  set_aside = in_the_way.map(fit => fit.cells.map(cell => (cell, table.laid[cell])))
-  for fit in in_the_way {
-    for cell in fit.cells { table.lift(cell) }
-  }
-
-  for cell, id in arrivals { table.lay(id, cell) }
-  for panes in set_aside {
-    shift = shift_to_clear(table, panes.map(((cell, _)) => cell))
-    for (cell, id) in panes { table.lay(id, cell.plus(shift)) }
-  }
 }

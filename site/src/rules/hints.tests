@@ -2,11 +2,13 @@ import random
 import ./designer { design }
 import ./drawing { Drawing }
 import ./helpers { laid_out, pane, rows_of }
+import ./room { shift_to_clear }
 import ./runs { Run, Seam, seams, words_made }
 import ./themes { Theme }
 import ./typing { type_letter }
 
 const orchard = "..P/BEE/U.A/D.R"
+const kitchen = "..L...B/PLATE.U/..D...T/..L...T/.KETTLE/....E.R/....A.."
 
 // The bench after one hint, with the cursor starting at the top left corner of the rows.
 fn hinted(window: Str, rows: [Str]) -> (Bench, Hint) {
@@ -55,6 +57,47 @@ test "a correct run that's in the way is moved aside whole" {
   (bench, hint) = hinted("STARS/....O/....U/CRAMP", ["S1 T2 A3 C1 R2"])
   expect all_runs(bench.table).map(run => run.text()).sorted() == ["CR", "STAR"]
   expect hint.sent_back == 0
+}
+
+test "of two runs that could only have the same place, the longer gets it" {
+  (bench, _) = hinted("STARS/....O/....U/CRAMP", ["A3 R4", "", "S1 T2 A3"])
+  expect rows_of(bench.table) == ["S1 T2 A3 R4"]
+  expect bench.table.pane_at(Cell { x: 0, y: 2 }) == pane("S1")
+}
+
+test "a run at the cursor that only repeats a longer one is passed over" {
+  (bench, _) = hinted(kitchen, ["A3 T4", "", "", "P1 L2 A32 T4"])
+  expect all_runs(bench.table).map(run => run.text()).sorted() == ["AT", "PLATE"]
+}
+
+test "a run that has the pane that's needed gets its own in exchange, and stays apart" {
+  (bench, hint) = hinted(kitchen, ["L1 . . . E25 R6", "A32", "D3", "L4"])
+  expect rows_of(bench.table)
+    == ["L1 . . . E65", "A32 . . . R6", "D3 . . . .", "L4 . . . .", "E25 . . . ."]
+  expect hint.exchanged == 1 and hint.sent_back == 0
+}
+
+test "in a piece with two unfinished words, the one at the cursor is helped" {
+  puzzle = Puzzle.of(Drawing.read(orchard)) else panic("not a window")
+  (cursor, grown) = each((Cell { x: 1, y: 0 }, "E32"), (Cell { x: 0, y: 1 }, "D3"))
+  var bench = Bench { table: laid_out(puzzle.original.panes, ["B11 E2", "U2"]), cursor }
+  hint = give_hint(edit bench, puzzle) else panic("no hint")
+  expect bench.table.pane_at(hint.cell) == pane(grown)
+}
+
+test "a whole word at the cursor gets its own panes before a larger piece is helped" {
+  (bench, hint) = hinted(kitchen, ["P1 L2 A3 T4 E5", "", "", "K1 E25 T3 T41 L5 E65"])
+  expect rows_of(bench.table)[0] == "P1 L2 A32 T4 E5 ." and hint.kind == :only_exchanged
+}
+
+test "a right pane that the new one comes to touch stays, and a wrong one goes back" {
+  (bench, hint) = hinted("STARS/....O/....U/CRAMP", ["S1 T2 . R4", ". . M4 . . . U3"])
+  expect rows_of(bench.table) == ["S1 T2 A3 R4 . . .", ". . . . . . U3"] and hint.sent_back == 1
+}
+
+test "a wrong word may go on hanging from a crossing that the hint doesn't touch" {
+  (bench, hint) = hinted(orchard, ["B11 E2", "A3"])
+  expect rows_of(bench.table) == ["B11 E2 E32", "A3 . ."] and hint.sent_back == 0
 }
 
 test "a window that's finished another way gets no hint" {
@@ -177,4 +220,10 @@ test "a typed word that wasn't in the original loses its wrong pane" {
   var bench = start
   _ = give_hint(edit bench, puzzle)
   expect rows_of(bench.table) == ["B11 E2 E32"]
+}
+
+test "a run that's merged into part of a wrong line is left in a correct one" {
+  rows: List<Str> = ["T41", "R2 R11", "E3 E4", "E4", "P3"]
+  (bench, _) = hinted("ROOT/I..R/P..E/E..E", rows)
+  expect words_made(bench.table).map(run => run.text()) == ["TREE"]
 }

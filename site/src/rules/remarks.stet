@@ -89,10 +89,16 @@ fn on_run(run: Run) -> Remark {
 }
 
 pub fn on_hint(table: Table, hint: Hint) -> Remark {
+  letter = Char(table.panes[table.laid[hint.cell]].letter)
   var text = match hint.kind {
-    :laid_pane => "The old window had {Char(table.panes[table.laid[hint.cell]].letter)} here."
+    :laid_pane => "The old window had {letter} here."
     :joined_runs => "Two of your runs met here in the old window."
+    :only_exchanged => "The old window had another {letter} here."
     :only_turned => "The old window lay the other way."
+  }
+
+  if hint.exchanged > 0 {
+    text.add(" {hint.exchanged.with_noun("pane was", "panes were")} exchanged.")
   }
 
   if hint.was_turned { text.add(" Your work is turned to match.") }
