@@ -1,5 +1,8 @@
+import ./designer { design }
 import ./grid { Cell }
 import ./helpers { rows_of, table_of }
+import ./runs { words_made }
+import ./themes { Theme }
 
 fn typed(take bench: Bench, letters: Str) -> List<Text> {
   for letter in letters.bytes { _ = type_letter(edit bench, letter) }
@@ -28,4 +31,15 @@ test "a word that's typed through another swaps in their crossing" {
 test "chalk says which number to take" {
   table = table_of([". . T31"], loose: "A1 A2")
   expect typed(Bench { table, cursor: Cell { x: 1, y: 0 } }, "A") == ["A2 T31"]
+}
+
+test "a word that has to be turned is numbered the one way throughout" {
+  (theme, word, row) =
+    each((Theme.weather, "GUST", "G1 U2 S13 T4"), (Theme.music, "DRUM", "D1 R12 U3 M4"))
+
+  var bench = Bench { table: design(theme, 0).bare_table() }
+  for letter in word.bytes { expect type_letter(edit bench, letter) }
+  expect rows_of(bench.table) == [row]
+  bench.turn()
+  expect words_made(bench.table).map(run => run.text()) == [word]
 }
