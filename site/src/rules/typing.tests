@@ -1,7 +1,7 @@
 import ./designer { design }
-import ./grid { Cell }
+import ./grid { Axis, Cell }
 import ./helpers { rows_of, table_of }
-import ./runs { words_made }
+import ./runs { all_runs, words_made }
 import ./themes { Theme }
 
 fn typed(take bench: Bench, letters: Str) -> List<Text> {
@@ -42,4 +42,20 @@ test "a word that has to be turned is numbered the one way throughout" {
   expect rows_of(bench.table) == [row]
   bench.turn()
   expect words_made(bench.table).map(run => run.text()) == [word]
+}
+
+test "each of the original's words can be typed, as it lies or after one Turn" (
+  theme: Theme,
+  edition: u16,
+  axis: Axis,
+) {
+  set_time_limit(120s)
+  puzzle = design(theme, edition)
+  for word in all_runs(puzzle.original).map(run => run.text()) {
+    var bench = Bench { table: puzzle.bare_table(), axis }
+    for letter in word.bytes { expect type_letter(edit bench, letter) }
+    if words_made(bench.table) == [] { bench.turn() }
+    expect words_made(bench.table).map(run => run.text()) == [word]
+    expect bench.table.laid.size == word.size
+  }
 }
