@@ -61,3 +61,19 @@ test "a drag whose pane is typed away doesn't come back with Undo" {
   tab.press("ctrl+z")
   expect tab.count(css(".carried")) == 0
 }
+
+test "a key that exchanges an earlier pane is still one step for Undo" {
+  tab = open_orchard()
+  tab.store(
+    :local,
+    "chapel",
+    `{"records":{"orchard":{"original":"SALT../P..O.B/O..A.R/O..S.E/N..TEA/.....D"}}}`,
+  )
+  tab.reload()
+  press_keys(tab, "t o a s t")
+  expect [place(tab, "T41"), place(tab, "T15")] == ["0,0", "4,0"]
+  press_keys(tab, "/")
+  expect tab.texts(css(".tally li")) == ["TOAST"]
+  press_keys(tab, "ctrl+z ctrl+z")
+  expect [place(tab, "T41"), place(tab, "T15"), place(tab, "S4")] == [none, "0,0", "3,0"]
+}

@@ -1,9 +1,11 @@
 // Chooses the pane that a typed letter means, from the numbers round the cursor.
 import ./bench { Bench }
 import ./finish { is_alone }
+import ./grid { Axis, Cell }
 import ./pane { Pane }
 import ./pieces { stands_in_for }
 import ./runs { chalk_marks }
+import ./table { Table }
 
 // Returns false, and changes nothing, if no loose pane suits. As in a crossword, the cursor goes on
 // by one cell, so that a word can be typed straight through a crossing.
@@ -14,7 +16,7 @@ pub fn type_letter(edit bench: Bench, letter: u8) -> Bool {
     return true
   }
 
-  id = best_pane(bench, letter) else return false
+  id = continue_run(edit bench, letter) else best_pane(bench, letter) else return false
   bench.lay(id)
   bench.cursor = (bench.table.place_of(id) else panic("it was just laid")).step(bench.axis)
   true
@@ -30,6 +32,75 @@ pub fn number_wanted(bench: Bench) -> Int? {
   if chalk.axis == bench.axis { chalk.number } else { none }
 }
 
+// The pane that carries on the run being typed, so that all its numbers count up across, or all of
+// them down. The player can't yet know which, so earlier panes are exchanged if need be.
+fn continue_run(edit bench: Bench, letter: u8) -> Int? {
+  (cells, first_number) = try run_being_typed(bench)
+  as_laid = cells.map(cell => bench.table.laid[cell])
+  ids = try [bench.axis, bench.axis.other()]
+    .filter_map(numbering => spell(bench, cells, letter, first_number, numbering))
+    .min_by(it => it[..cells.size] != as_laid)
+  for k, cell in cells { bench.table.lay(ids[k], cell) }
+  ids[cells.size]
+}
+
+// The cells that count up to the cursor, and the number that they start at. Crossings may count up
+// both ways, and then a start at 1 is the likelier.
+fn run_being_typed(bench: Bench) -> (List<Cell>, Int)? {
+  [bench.axis, bench.axis.other()]
+    .filter_map(numbering => counted_cells(bench, numbering))
+    .max_by(((cells, first_number)) => (cells.size, cells.size > 1 and first_number == 1))
+}
+
+fn counted_cells(bench: Bench, numbering: Axis) -> (List<Cell>, Int)? {
+  var cells: List<Cell> = [bench.previous_cell()]
+  var first = try bench.table.pane_at(cells[0])
+  loop {
+    cell = cells[0].step(bench.axis, count: -1)
+    earlier = bench.table.pane_at(cell) else break
+    if not first.follows(earlier, numbering) { break }
+    cells.insert(0, cell)
+    first = earlier
+  }
+
+  (cells, first.number(numbering))
+}
+
+// Panes for the cells and then for the new letter, counting up by their numbers along `numbering`.
+// A pane that's also in another run stays where it is.
+fn spell(
+  bench: Bench,
+  cells: [Cell],
+  letter: u8,
+  first_number: Int,
+  numbering: Axis,
+) -> List<Int>? {
+  table = bench.table
+  free_cells = cells.filter(cell => is_alone(table, cell, bench.axis.other()))
+  free = table.loose() + free_cells.map(cell => table.laid[cell])
+  var ids = List<Int>()
+  for k, cell in cells {
+    own = table.laid[cell]
+    if table.panes[own].number(numbering) == first_number + k {
+      ids.push(own)
+      continue
+    }
+
+    if not free_cells.has(cell) { return none }
+    suitable = marked(table, free, table.panes[own].letter, first_number + k, numbering)
+    ids.push(try suitable.min_by(id => table.panes[id].is_crossing()))
+  }
+
+  suitable = marked(table, free, letter, first_number + cells.size, numbering)
+  ids.push(try suitable.min_by(id => table.panes[id].is_crossing() != is_crossed(bench)))
+  ids
+}
+
+fn marked(table: Table, ids: [Int], letter: u8, number: Int, numbering: Axis) -> List<Int> {
+  ids.filter(id => table.panes[id].letter == letter and table.panes[id].number(numbering) == number)
+}
+
+// The pane that starts a run, or that follows on from just the pane before it.
 fn best_pane(bench: Bench, letter: u8) -> Int? {
   panes = bench.table.panes
   bench.table.loose()

@@ -59,3 +59,26 @@ test "each of the original's words can be typed, as it lies or after one Turn" (
     expect bench.table.laid.size == word.size
   }
 }
+
+test "an earlier pane is exchanged when the word turns out to need the other numbers" {
+  table = table_of([], loose: "C1 A25 A42 T53")
+  expect typed(Bench { table }, "CA") == ["C1 A25"]
+  expect typed(Bench { table }, "CAT") == ["C1 A42 T53"]
+}
+
+test "a pane that's given up can serve later in the word" {
+  expect typed(Bench { table: table_of([], loose: "B1 E23 E52") }, "BEE") == ["B1 E52 E23"]
+}
+
+test "a run whose crossings count up both ways is carried on from 1" {
+  expect typed(Bench { table: table_of([], loose: "S15 S31 T42 O5 O3") }, "STO") == ["S31 T42 O3"]
+}
+
+test "a pane that's also in another run isn't exchanged" {
+  table = table_of(["C1 A25", ". B6"], loose: "A42 T53")
+  expect typed(Bench { table, cursor: Cell { x: 2, y: 0 } }, "T") == ["C1 A25", ". B6"]
+}
+
+test "a letter that's refused exchanges nothing" {
+  expect typed(Bench { table: table_of([], loose: "C1 A25 A42 T54") }, "CAT") == ["C1 A25"]
+}
