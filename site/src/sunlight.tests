@@ -55,3 +55,20 @@ test "a finished window leads on to the next subject, or to another edition" {
   expect tab.texts(css("h1")) == [title]
   expect tab.count(css(".sunlight")) == 0 and tab.count(css(".pane")) == 0
 }
+
+test "another window on a subject has other words, twenty times over" {
+  set_time_limit(120s)
+  tab = open_orchard()
+  tab.store(:local, "theme", `"pets"`)
+  tab.reload()
+  var words = List<Text>()
+  for _ in 0..=20 {
+    while tab.count(css(".sunlight")) == 0 { tab.press("?") }
+    words.extend(tab.texts(css(".plaque .words")))
+    wait(3s)
+    tab.click("Another on this subject")
+  }
+
+  expect words.size == 21 and words[0] == "DOG, PONY"
+  for k in 1..words.size { expect words[k] != words[k - 1] }
+}
