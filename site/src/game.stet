@@ -56,7 +56,7 @@ pub fn open(theme: Theme) {
 }
 
 pub fn open_next_edition() {
-  (name, record) = (@theme.name, record_of(@theme).next_edition())
+  (name, record) = (@theme.name, record_of(@theme).next_edition(@theme))
   @chapel.change(it => it.records[name] = record)
   start(@theme, record)
 }

@@ -13,7 +13,7 @@ test "a window has as many words as its subject asks for, all different and all 
   puzzle = design(theme, edition)
   words = words_in(puzzle)
   expect words.size == theme.word_count and puzzle.word_count() == theme.word_count
-  expect Set.of(words).size == words.size
+  expect Set.of(words).size == words.size and puzzle.words() == Set.of(words)
   expect words.all(word => theme.words().has(word))
 }
 

@@ -2,6 +2,7 @@
 import ./drawing { Drawing }
 import ./finish { is_finished }
 import ./pane { Pane }
+import ./runs { all_runs }
 import ./table { Table }
 
 // Every puzzle can be solved, since its panes once made a finished window.
@@ -26,6 +27,9 @@ pub fn Puzzle.bare_table(self) -> Table {
 pub fn Puzzle.is_original(self, table: Table) -> Bool {
   Drawing.of(table).rows() == Drawing.of(@original).rows()
 }
+
+// The original's words.
+pub fn Puzzle.words(self) -> Set<Text> { Set.of(all_runs(@original).map(run => run.text())) }
 
 // Each word starts at a 1, so every solution has this many words.
 pub fn Puzzle.word_count(self) -> Int { @original.panes.sum(words_started) }

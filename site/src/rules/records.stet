@@ -51,6 +51,8 @@ pub fn Record.update(edit self, puzzle: Puzzle, table: Table, hints: u32) {
 }
 
 // A new window on the same subject. The finished one stays in the chapel meanwhile.
-pub fn Record.next_edition(self) -> Record {
+pub fn Record.next_edition(self, theme: Theme) -> Record {
+  claim result.resume(theme).0.words() != @resume(theme).0.words()
+
   Record { edition: @edition +% 1, restored: @restored }
 }

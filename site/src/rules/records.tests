@@ -25,5 +25,5 @@ test "a finished window is kept through the next edition" {
   record.update(puzzle, puzzle.bare_table(), 0)
   expect record.restored is none
   record.update(puzzle, puzzle.original, 2)
-  expect record.next_edition() == Record { edition: 1, restored: ".D../PONY/.G.." }
+  expect record.next_edition(:pets) == Record { edition: 1, restored: ".D../PONY/.G.." }
 }
