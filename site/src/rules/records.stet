@@ -50,9 +50,13 @@ pub fn Record.update(edit self, puzzle: Puzzle, table: Table, hints: u32) {
   if is_finished(table) { @restored = Drawing.of(table).rows() }
 }
 
-// A new window on the same subject. The finished one stays in the chapel meanwhile.
+// A new window on the same subject. The finished one stays in the chapel meanwhile. An edition that
+// repeats its words is skipped and not redrawn, since a saved game may have only its number.
 pub fn Record.next_edition(self, theme: Theme) -> Record {
   claim result.resume(theme).0.words() != @resume(theme).0.words()
 
-  Record { edition: @edition +% 1, restored: @restored }
+  words = @resume(theme).0.words()
+  var next = Record { edition: @edition +% 1, restored: @restored }
+  while next.resume(theme).0.words() == words { next.edition = next.edition +% 1 }
+  next
 }

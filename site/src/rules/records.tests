@@ -25,5 +25,26 @@ test "a finished window is kept through the next edition" {
   record.update(puzzle, puzzle.bare_table(), 0)
   expect record.restored is none
   record.update(puzzle, puzzle.original, 2)
-  expect record.next_edition(:pets) == Record { edition: 1, restored: ".D../PONY/.G.." }
+  expect record.next_edition(:pets) == Record { edition: 19, restored: ".D../PONY/.G.." }
+}
+
+test "every subject has a next window with other words" (theme: Theme, edition: u32) {
+  set_time_limit(120s)
+  next = Record { edition }.next_edition(theme)
+  expect design(theme, next.edition).words() != design(theme, edition).words()
+}
+
+test "the next window differs from the one that was saved, whatever its edition would draw" {
+  next = Record { edition: 18, original: "..P../MOUSE/..P../..P../..Y.." }.next_edition(:pets)
+  expect next.resume(:pets).0.words() == Set.of(["DOG", "PONY"])
+}
+
+test "a game that was saved with only its edition is the window that it always was" {
+  (theme, edition, rows) = each(
+    (Theme.pets, u32(0), ".D../PONY/.G.."),
+    (Theme.pets, u32(1), ".P./DOG/.N./.Y."),
+    (Theme.weather, u32(0), "G.F.../U.R.../SNOW../T.S.../.STORM"),
+  )
+
+  expect Drawing.of(Record { edition }.resume(theme).0.original).rows() == rows
 }
