@@ -60,8 +60,15 @@ test "a hint exchanges a right word's pane and keeps the word, and one Undo take
   expect tab.texts(css(".tally li")) == ["PEAR"]
   expect tab.count(css(".clash")) == 0 and tab.count(css(".pane")) == 4
   expect tab.texts(css(".remark"))
-    == ["The old window had another E here. 1 pane was exchanged. Your work is turned to match."]
+    == ["The old window had another E here. Your panes are turned and exchanged."]
   tab.click("Undo")
   expect ["P1", "E2", "A3", "R4"].map(mark => place(tab, mark)) == ["0,0", "1,0", "2,0", "3,0"]
   expect place(tab, "E32") is none
+}
+
+test "a hint that only exchanges a pane says so" {
+  tab = open_orchard()
+  press_keys(tab, "space p e a r ?")
+  expect tab.texts(css(".remark"))
+    == ["The old window had another E here. Your panes are exchanged to match."]
 }

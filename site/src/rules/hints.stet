@@ -10,14 +10,14 @@ import ./runs { all_runs, run_through }
 import ./setting { Setting, set_fit }
 import ./table { Table }
 
-// `cell` is where the run grew or changed. `exchanged` counts the panes that stood in for the
-// original's, and `sent_back` the others that went to the rack.
+// `cell` is where the run grew or changed. `sent_back` counts the panes that went to the rack,
+// apart from those that were exchanged for the original's.
 pub data Hint {
   cell: Cell,
   axis: Axis,
   kind: Kind,
   was_turned: Bool,
-  exchanged: Int,
+  was_exchanged: Bool,
   sent_back: Int,
 }
 
@@ -44,12 +44,12 @@ pub fn give_hint(edit bench: Bench, puzzle: Puzzle) -> Hint? {
   chosen = fit_in_hand(bench, fits, original) else fits[0]
   Step { kind, place, axis } = next_step(bench, original, fits, chosen)
   new_place = if kind is :laid_pane | :joined_runs { some(place) } else { none }
-  Setting { to_table, was_turned, exchanged, sent_back } =
+  Setting { to_table, was_turned, was_exchanged, sent_back } =
     set_fit(edit bench.table, original, fits, chosen, new_place)
   cell = to_table.of(place)
   (bench.cursor, bench.axis) = (cell, axis)
   bench.skip_laid_panes()
-  Hint { cell, axis, kind, was_turned, exchanged, sent_back }
+  Hint { cell, axis, kind, was_turned, was_exchanged, sent_back }
 }
 
 // The longest word has the most to build on.

@@ -74,7 +74,7 @@ test "a run that has the pane that's needed gets its own in exchange, and stays 
   (bench, hint) = hinted(kitchen, ["L1 . . . E25 R6", "A32", "D3", "L4"])
   expect rows_of(bench.table)
     == ["L1 . . . E65", "A32 . . . R6", "D3 . . . .", "L4 . . . .", "E25 . . . ."]
-  expect hint.exchanged == 1 and hint.sent_back == 0
+  expect hint.was_exchanged and hint.sent_back == 0
 }
 
 test "in a piece with two unfinished words, the one at the cursor is helped" {

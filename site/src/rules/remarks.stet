@@ -97,14 +97,18 @@ pub fn on_hint(table: Table, hint: Hint) -> Remark {
     :only_turned => "The old window lay the other way."
   }
 
-  if hint.exchanged > 0 {
-    text.add(" {hint.exchanged.with_noun("pane was", "panes were")} exchanged.")
-  }
-
-  if hint.was_turned { text.add(" Your work is turned to match.") }
+  text.add(changes(hint.was_turned, hint.was_exchanged))
   if hint.sent_back > 0 {
     text.add(" {hint.sent_back.with_noun("pane", "panes")} went back.")
   }
 
   Remark { text, tone: :hint }
+}
+
+// These are short, since a phone has room for only two lines.
+table changes(was_turned: Bool, was_exchanged: Bool) -> Str {
+  true  | true  => " Your panes are turned and exchanged."
+  true  | false => " Your work is turned to match."
+  false | true  => " Your panes are exchanged to match."
+  false | false => ""
 }

@@ -13,8 +13,8 @@ type Layout = Map<Cell, Int>
 data Plan { parts: List<Fit>, others: List<Fit>, panes: Layout }
 
 // `to_table` takes a place in the original to its cell in the piece that was built. `sent_back`
-// counts the panes that went to the rack, apart from those that were `exchanged`.
-pub data Setting { to_table: Move, was_turned: Bool, exchanged: Int, sent_back: Int }
+// counts the panes that went to the rack, apart from those that were exchanged.
+pub data Setting { to_table: Move, was_turned: Bool, was_exchanged: Bool, sent_back: Int }
 
 // Builds one piece from the chosen fit and, if there's a `new_place` beside it, whatever goes
 // there. Of the fits that are joined, the largest stays where it is, turning only if it has to.
@@ -63,7 +63,7 @@ pub fn set_fit(
   Setting {
     to_table: to_table(host),
     was_turned: host.to_original.is_turned,
-    exchanged: Set.of(stand_ins).size,
+    was_exchanged: not stand_ins.is_empty(),
     sent_back: before.laid.count((_, id) => table.place_of(id) is none and not stand_ins.has(id)),
   }
 }
