@@ -5,6 +5,7 @@ import ./bench { Bench }
 import ./designer { design }
 import ./finish { is_finished }
 import ./grid { Axis, Cell }
+import ./helpers { table_of }
 import ./hints { give_hint }
 import ./pane { Pane }
 import ./puzzle { Puzzle }
@@ -24,13 +25,14 @@ fn can_spell(pane: Pane, letter: u8, position: Int) -> Bool {
   pane.letter == letter and (pane.number(:across) == position or pane.number(:down) == position)
 }
 
-// The stretches of the original's words that a line matches. It's correct if there are any.
-fn spellings(line: Run, original: Table) -> List<Spelling> {
+// The stretches of the original's words that some panes match. They're correct if there are any.
+fn spellings(panes: [Pane], words: [Run]) -> List<Spelling> {
   var found = List<Spelling>()
-  for word in all_runs(original) {
-    for from in 0..=word.panes.size - line.panes.size {
-      stretch = spelling_of(word)[from..from + line.panes.size]
-      if stretch.all(((letter, at)) => can_spell(line.panes[at - 1 - from], letter, at)) {
+  for word in words {
+    for from in 0..=word.panes.size - panes.size {
+      if panes[0].letter != word.panes[from].letter { continue }
+      stretch = spelling_of(word)[from..from + panes.size]
+      if stretch.all(((letter, at)) => can_spell(panes[at - 1 - from], letter, at)) {
         found.push(stretch)
       }
     }
@@ -39,11 +41,49 @@ fn spellings(line: Run, original: Table) -> List<Spelling> {
   found
 }
 
-// How many of the table's lines are correct, and read as this one does or longer.
-fn lines_reading(line: Run, table: Table, original: Table) -> Int {
-  own = spellings(line, original)
-  all_runs(table).count(other => {
-    spellings(other, original).any(longer => own.any(it => it.all(mark => longer.has(mark))))
+// Two or more panes in a row that are correct, whatever the rest of their line is.
+data Part { line: Run, from: Int, to: Int, spellings: List<Spelling> }
+
+fn Part.size(self) -> Int { @to - @from }
+
+fn Part.is_whole_line(self) -> Bool { @size() == @line.panes.size }
+
+// Whether the other could have one of this part's panes, as EAR has the E of BE in BEAR.
+fn Part.yields_to(self, other: Part) -> Bool {
+  other.line == @line and other.from < @to and @from < other.to and other.size() >= @size()
+}
+
+fn correct_parts(table: Table, original: Table) -> List<Part> {
+  words = all_runs(original)
+  var parts = List<Part>()
+  for line in all_runs(table) {
+    for from in 0..line.panes.size {
+      for to in from + 2..=line.panes.size {
+        found = spellings(line.panes[from..to], words)
+        if found == [] { break }
+        parts.push(Part { line, from, to, spellings: found })
+      }
+    }
+  }
+
+  parts
+}
+
+fn Part.is_within(self, longer: Spelling) -> Bool {
+  @spellings.any(own => own.all(mark => longer.has(mark)))
+}
+
+// The parts that read as this one does, or longer.
+fn Part.readings(self, parts: [Part]) -> List<Part> {
+  parts.filter(other => other.spellings.any(it => @is_within(it)))
+}
+
+// A correct line has to be left in a correct line. A part of a wrong one has to be left too, unless
+// one that it yields to is.
+fn keeps_correct_runs(before: [Part], after: [Part]) -> Bool {
+  before.all(part => {
+    if part.is_whole_line() { return part.readings(after).any(it => it.is_whole_line()) }
+    before.any(kept => part.yields_to(kept) and kept.readings(after) != [])
   })
 }
 
@@ -72,10 +112,7 @@ fn check_hints(take bench: Bench, puzzle: Puzzle) {
   for _ in original.panes {
     before = copy bench.table
     _ = give_hint(edit bench, puzzle) else break
-    for line in all_runs(before) {
-      expect spellings(line, original) == [] or lines_reading(line, bench.table, original) > 0
-    }
-
+    expect keeps_correct_runs(correct_parts(before, original), correct_parts(bench.table, original))
     expect red_crosses(before).has_all(red_crosses(bench.table))
     expect touches_rightly(before, bench.table, original)
   }
@@ -108,6 +145,13 @@ fn spell_through(edit table: Table, spelling: [(u8, Int)], edit rng: Rng) {
   spell(edit table, spelling, cell.step(axis, count: -k), axis, edit rng)
 }
 
+// Puts any loose pane at an end of some line, as the D of BED is, which nearly always spoils it.
+fn spoil_a_line(edit table: Table, edit rng: Rng) {
+  line = rng.choice(all_runs(table)) else return
+  end = line.start.step(line.axis, count: if rng.chance(0.5) { -1 } else { line.panes.size })
+  table.lay(rng.choice(table.loose()) else return, end)
+}
+
 // A whole word half of the time, and otherwise a part of it.
 fn some_of(word: Run, edit rng: Rng) -> Spelling {
   whole = spelling_of(word)
@@ -128,10 +172,11 @@ fn muddle(puzzle: Puzzle, edit rng: Rng) -> Bench {
   for _ in 0..rng.below(4 * words.size) {
     spelling = some_of(words[rng.below(words.size)], edit rng)
     cell = near_the_glass(table, edit rng)
-    match rng.below(8) {
+    match rng.below(9) {
       0..=1 => spell_apart(edit table, spelling, edit rng)
       2..=5 => spell_through(edit table, spelling, edit rng)
       6 => spell(edit table, spelling, cell, Axis.all[rng.below(2)], edit rng)
+      7 => spoil_a_line(edit table, edit rng)
       else => table.lay(rng.below(table.panes.size), cell)
     }
   }
@@ -149,7 +194,10 @@ test "hints keep every correct run, add no red cross, touch no wrong pane, and f
   check_hints(muddle(puzzle, edit rng), puzzle)
 }
 
-test "runs that can each have a place of their own aren't made into one" (theme: Theme, seed: u16) {
+test "runs that can each have a place of their own aren't made into one, even in wrong lines" (
+  theme: Theme,
+  seed: u16,
+) {
   set_time_limit(120s)
   var rng = random.new(seed)
   puzzle = design(theme, seed)
@@ -158,10 +206,51 @@ test "runs that can each have a place of their own aren't made into one" (theme:
     spell_apart(edit before, some_of(word, edit rng), edit rng)
   }
 
+  // A pane that happens to suit its line could take another run's place, so it's left off.
+  var parts = correct_parts(before, puzzle.original)
+  for _ in 0..each(0, 4) {
+    var spoiled = copy before
+    spoil_a_line(edit spoiled, edit rng)
+    parts_now = correct_parts(spoiled, puzzle.original)
+    if parts_now.size == parts.size { (before, parts) = (spoiled, parts_now) }
+  }
+
   var bench = Bench { cursor: near_the_glass(before, edit rng), table: copy before }
   _ = give_hint(edit bench, puzzle)
-  for line in all_runs(before) {
-    expect lines_reading(line, bench.table, puzzle.original)
-      >= lines_reading(line, before, puzzle.original)
+  after = correct_parts(bench.table, puzzle.original)
+  for part in parts {
+    // T14 E52 may begin TEMPO or end FLUTE, so it's owed to neither.
+    owed = parts.filter(other => other.spellings.all(it => part.is_within(it)))
+    kept = part.readings(after)
+    expect kept.count(it => it.size() == part.size()) >= owed.count(it => it.size() == part.size())
+    expect kept.count(it => it.is_whole_line()) >= owed.count(it => it.is_whole_line())
   }
+}
+
+test "hints keep their rules from every line of three panes in The Orchard, lying either way" {
+  set_time_limit(120s)
+  puzzle = design(:orchard, 0)
+  (axis, count) = (each(Axis.across, Axis.down), puzzle.original.panes.size)
+  for choice in 0..count.pow(3) {
+    var table = puzzle.bare_table()
+    for k in 0..3 {
+      table.lay(choice / count.pow(k) % count, grid.origin.step(axis, count: k))
+    }
+
+    check_hints(Bench { table, axis }, puzzle)
+  }
+}
+
+test "the check itself wants the BE of BED kept, and of BE and EAR in BEAR, just the longer" {
+  original = design(:orchard, 0).original
+  (before, after, is_kept) = each(
+    ("B11 E2 D3", "B11 E2 E32", true),
+    ("B11 E2 D3", "B11 U2 D3", false),
+    ("B11 E2 A3 R4", "P1 E32 A3 R4", true),
+    ("B11 E2 A3 R4", "B11 E2 E32", false),
+  )
+
+  [was, now] =
+    [before, after].map(row => correct_parts(table_of([row]), original)) else panic("there are two")
+  expect keeps_correct_runs(was, now) == is_kept
 }
