@@ -227,3 +227,8 @@ test "a run that's merged into part of a wrong line is left in a correct one" {
   (bench, _) = hinted("ROOT/I..R/P..E/E..E", rows)
   expect words_made(bench.table).map(run => run.text()) == ["TREE"]
 }
+
+test "a pane that a hint lays where it already lay is left in a correct line" {
+  (bench, hint) = hinted(".SOUP/.P..A/.OVEN/.O.../ONION", ["S11 V2 U3 P41 A2 N43"])
+  expect rows_of(bench.table) == ["S11 . U3 P41", ". . . A2", ". . . N43"] and hint.sent_back == 1
+}

@@ -6,11 +6,11 @@ import ./designer { design }
 import ./finish { is_finished }
 import ./grid { Axis, Cell }
 import ./helpers { table_of }
-import ./hints { give_hint }
+import ./hints { Hint, give_hint }
 import ./pane { Pane }
 import ./puzzle { Puzzle }
 import ./room { shift_to_clear }
-import ./runs { Run, all_runs, seams }
+import ./runs { Run, all_runs, run_through, seams }
 import ./table { Table }
 import ./themes { Theme }
 
@@ -106,12 +106,37 @@ fn touches_rightly(before: Table, after: Table, original: Table) -> Bool {
   })
 }
 
+// Whether the line is a stretch of one of the original's words, with its panes and its way round.
+fn is_as_it_was(line: Run, original: Table) -> Bool {
+  from = line.panes[0].number(line.axis) - 1
+  all_runs(original).any(word => {
+    word.axis == line.axis
+      and from + line.panes.size <= word.panes.size
+      and word.panes[from..from + line.panes.size] == line.panes
+  })
+}
+
+// The table changes, the hint's line holds no wrong pane, and what the remark is made from is true.
+fn check_progress(before: Table, after: Table, hint: Hint, original: Table) {
+  expect after != before
+  line = run_through(after, hint.cell, hint.axis)
+  expect is_as_it_was(line, original)
+  gone = before.laid.count((_, id) => after.place_of(id) is none)
+  expect if hint.was_exchanged { hint.sent_back <= gone } else { hint.sent_back == gone }
+  match hint.kind {
+    :laid_pane | :joined_runs => expect line.panes.size >= 2
+    :only_exchanged => expect hint.was_exchanged and line.panes.size >= 2
+    :only_turned => expect hint.was_turned and is_finished(after)
+  }
+}
+
 // Takes hints until the window is finished, and checks each one.
 fn check_hints(take bench: Bench, puzzle: Puzzle) {
   original = puzzle.original
   for _ in original.panes {
     before = copy bench.table
-    _ = give_hint(edit bench, puzzle) else break
+    hint = give_hint(edit bench, puzzle) else break
+    check_progress(before, bench.table, hint, original)
     expect keeps_correct_runs(correct_parts(before, original), correct_parts(bench.table, original))
     expect red_crosses(before).has_all(red_crosses(bench.table))
     expect touches_rightly(before, bench.table, original)

@@ -47,10 +47,11 @@ pub fn set_fit(
     if table.place_of(id) is some(cell) { table.lift(cell) }
   }
 
-  // A run that's merged into the host arrives too, even where no pane changes.
+  // All that's added to the host or merged into it arrives, even where no pane changes.
   wanted = layout_of(plan, built)
   joined = plan.parts.filter(part => part != host).flat_map(part => part.places())
-  merged = joined.map(place => to_table(host).of(place))
+  added = built.filter(place => not host.places().has(place))
+  merged = (joined + added).map(place => to_table(host).of(place))
   arrivals = wanted.filter((cell, id) => before.laid.get(cell) != id or merged.has(cell)).keys()
   set_aside.append(make_room(edit table, original, wanted, arrivals, host, plan.others))
   for cell, id in wanted { table.lay(id, cell) }
