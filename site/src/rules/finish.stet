@@ -3,8 +3,11 @@
 // satisfies the panes is accepted.
 import ./grid { Axis, Cell }
 import ./pane { Pane }
+import ./runs { Run, is_line }
 import ./table { Table }
 import ./words { is_word }
+
+part proofs/finish
 
 // The letter that lies `distance` cells along the axis from this one, if any does.
 spec fn letter_at(table: Table, cell: Cell, axis: Axis, distance: Int) -> u8? {
@@ -72,6 +75,19 @@ pub fn is_finished(table: Table) -> Bool {
   table.loose().is_empty()
     and table.laid.all((cell, id) => is_settled(table, cell, table.panes[id]))
     and is_connected(table)
+}
+
+// In a finished window, every line is a built-in word whose panes count up from 1. This is rule 2
+// as a player reads it, where the claim above goes pane by pane.
+pub proof fn lines_are_words(table: Table, run: Run) {
+  require is_finished(table) and is_line(table, run)
+  claim is_word(run.letters())
+  claim every k in 0..run.panes.size { run.panes[k].number(run.axis) == k + 1 }
+
+  pane_is_in_line(table, run, 0)
+  prove every k in 0..run.panes.size { run.panes[k].number(run.axis) == k + 1 } by {
+    pane_is_in_line(table, run, k)
+  }
 }
 
 // Whether this pane has all that its numbers ask for.

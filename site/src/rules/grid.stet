@@ -15,10 +15,21 @@ pub const origin = Cell { x: 0, y: 0 }
 
 // The cell that's `count` further along the axis, or back along it if that's negative.
 pub fn Cell.step(self, axis: Axis, count: Int = 1) -> Cell {
+  claim @along(axis, count) == result
+
   match axis {
     :across => Cell { x: @x + count, y: @y }
     :down => Cell { x: @x, y: @y + count }
   }
+}
+
+// The same for a claim, whose numbers have no limit. It's none past the end of an Int.
+pub spec fn Cell.along(self, axis: Axis, count: Int) -> Cell? {
+  x = if axis == :across { @x + count } else { @x }
+  y = if axis == :down { @y + count } else { @y }
+  if not (Int.min_value() <= x <= Int.max_value()) { return none }
+  if not (Int.min_value() <= y <= Int.max_value()) { return none }
+  Cell { x, y }
 }
 
 pub fn Cell.plus(self, offset: Cell) -> Cell { Cell { x: @x + offset.x, y: @y + offset.y } }

@@ -1,9 +1,10 @@
 // A window that's been taken down.
 import ./drawing { Drawing }
-import ./finish { is_finished }
+import ./finish { is_finished, lines_are_words }
 import ./pane { Pane }
-import ./runs { all_runs }
+import ./runs { Run, all_runs, is_line }
 import ./table { Table }
+import ./words { is_word }
 
 // Every puzzle can be solved, since its panes once made a finished window.
 pub type Puzzle { pub readonly original: Table }
@@ -29,7 +30,19 @@ pub fn Puzzle.is_original(self, table: Table) -> Bool {
 }
 
 // The original's words.
-pub fn Puzzle.words(self) -> Set<Text> { Set.of(all_runs(@original).map(run => run.text())) }
+pub fn Puzzle.words(self) -> Set<Text> {
+  claim every word: Text {
+    result.has(word) == any run: Run { is_line(@original, run) and run.letters() == word.bytes }
+  }
+
+  prove every run: Run {
+    if is_line(@original, run) { is_word(run.letters()) }
+  } by {
+    lines_are_words(@original, run)
+  }
+
+  Set.of(all_runs(@original).map(run => run.text()))
+}
 
 // Each word starts at a 1, so every solution has this many words.
 pub fn Puzzle.word_count(self) -> Int { @original.panes.sum(words_started) }

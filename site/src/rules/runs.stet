@@ -9,6 +9,22 @@ import ./words { is_word }
 // An unbroken line of panes, with an empty cell at either end.
 pub data Run { start: Cell, axis: Axis, panes: List<Pane> }
 
+// The table has these two panes or more in a row, and an empty cell at either end.
+pub spec fn is_line(table: Table, run: Run) -> Bool {
+  run.panes.size >= 2 and is_unbroken(table, run)
+}
+
+spec fn is_unbroken(table: Table, run: Run) -> Bool {
+  lies_on(table, run)
+    and table.pane_along(run.start, run.axis, -1) is none
+    and table.pane_along(run.start, run.axis, run.panes.size) is none
+}
+
+// The table has these panes in a row, whatever is at their ends.
+pub spec fn lies_on(table: Table, run: Run) -> Bool {
+  every k in 0..run.panes.size { table.pane_along(run.start, run.axis, k) == run.panes[k] }
+}
+
 pub type Reading =
   | word
   | beginning  // Its numbers count up from 1, but it isn't a word as it stands.
@@ -18,6 +34,9 @@ pub type Reading =
 
 // The run through a cell, which has to hold a pane.
 pub fn run_through(table: Table, cell: Cell, axis: Axis) -> Run {
+  claim result.axis == axis and is_unbroken(table, result)
+  claim if table.pane_along(cell, axis, -1) is none { result.start == cell }
+
   var start = cell
   while table.laid.has(start.step(axis, count: -1)) { start = start.step(axis, count: -1) }
   var panes = List<Pane>()
@@ -27,16 +46,51 @@ pub fn run_through(table: Table, cell: Cell, axis: Axis) -> Run {
 
 // Every run of two panes or more.
 pub fn all_runs(table: Table) -> List<Run> {
+  claim every run in result { is_line(table, run) }
+  claim every run: Run {
+    if is_line(table, run) { result.has(run) }
+  }
+
   var runs = List<Run>()
   for cell, _ in table.laid {
-    for axis in Axis.all {
-      if table.laid.has(cell.step(axis)) and not table.laid.has(cell.step(axis, count: -1)) {
-        runs.push(run_through(table, cell, axis))
-      }
+    invariant every run in runs { is_line(table, run) }
+    invariant every run: Run {
+      if is_line(table, run) and not _rest.has(run.start) { runs.has(run) }
     }
+
+    if run_from(table, cell, :across) is some(across) { runs.push(across) }
+    if run_from(table, cell, :down) is some(down) { runs.push(down) }
   }
 
   runs
+}
+
+// The run of two panes or more that starts in this cell, which has to hold a pane.
+fn run_from(table: Table, cell: Cell, axis: Axis) -> Run? {
+  proved require table.laid.has(cell)
+  claim if result is some(run) { is_line(table, run) }
+  claim every run: Run {
+    if is_line(table, run) and run.start == cell and run.axis == axis { result == run }
+  }
+
+  if not table.laid.has(cell.step(axis)) or table.laid.has(cell.step(axis, count: -1)) {
+    return none
+  }
+
+  found = run_through(table, cell, axis)
+  prove every run: Run {
+    if is_line(table, run) and run.start == cell and run.axis == axis { run == found }
+  } by {
+    has_one_line(table, run, found)
+  }
+
+  found
+}
+
+proof fn has_one_line(table: Table, run: Run, other: Run) {
+  require is_line(table, run) and is_unbroken(table, other)
+  require run.start == other.start and run.axis == other.axis
+  claim run == other
 }
 
 // A word doesn't count while it shares a pane that isn't a crossing.
@@ -46,7 +100,13 @@ pub fn words_made(table: Table) -> List<Run> {
   })
 }
 
-pub fn Run.text(self) -> Text { @panes.map(pane => pane.letter).utf8_lossy() }
+pub spec fn Run.letters(self) -> [u8] { @panes.map(pane => pane.letter) }
+
+pub fn Run.text(self) -> Text {
+  claim if is_utf8(@letters()) { result.bytes == @letters() }
+
+  @panes.map(pane => pane.letter).utf8_lossy()
+}
 
 pub fn Run.cells(self) -> List<Cell> {
   List.filled_by(@panes.size, k => @start.step(@axis, count: k))

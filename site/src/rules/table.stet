@@ -1,5 +1,5 @@
 // The light table. A pane's id is its index in `panes`, and one that isn't laid is in the rack.
-import ./grid { Cell }
+import ./grid { Axis, Cell }
 import ./pane { Pane }
 
 pub type Table { pub readonly panes: List<Pane>, pub readonly laid: Map<Cell, Int> }
@@ -8,6 +8,7 @@ pub type Table { pub readonly panes: List<Pane>, pub readonly laid: Map<Cell, In
   claim every here, id in @laid {
     every there, other in @laid { id != other or here == there }
   }
+  claim every method { @panes == old @panes }
 
 pub fn Table.new(take panes: List<Pane>) -> Table {
   claim result.panes == panes and result.laid.is_empty()
@@ -15,7 +16,18 @@ pub fn Table.new(take panes: List<Pane>) -> Table {
   Table { panes, laid: Map() }
 }
 
-pub fn Table.pane_at(self, cell: Cell) -> Pane? { @panes[try @laid.get(cell)] }
+pub fn Table.pane_at(self, cell: Cell) -> Pane? {
+  claim (result is none) == not @laid.has(cell)
+  claim if @laid.get(cell) is some(id) { result == @panes[id] }
+  claim never panics
+
+  @panes[try @laid.get(cell)]
+}
+
+// The pane that lies `count` cells along the axis from this one, if any does.
+pub spec fn Table.pane_along(self, cell: Cell, axis: Axis, count: Int) -> Pane? {
+  @pane_at(try cell.along(axis, count))
+}
 
 pub fn Table.place_of(self, id: Int) -> Cell? {
   claim if result is some(cell) { @laid.get(cell) == id }

@@ -28,7 +28,12 @@ fn with_s(word: Str) -> Text {
   "{word}S"
 }
 
-pub fn is_word(letters: [u8]) -> Bool { letters.utf8() is some(text) and built_in.has(text) }
+pub fn is_word(letters: [u8]) -> Bool {
+  claim result == any word in built_in { word.bytes == letters }
+  claim never panics
+
+  letters.utf8() is some(text) and built_in.has(text)
+}
 
 expect ["PEAR", "PEARS", "FOXES", "BERRIES", "KEYS", "GEESE", "AURORA"].all(word => is_word(word))
 expect not ["", "A", "PEA R", "pear", "GEESES", "BERRYS"].any(word => is_word(word))
