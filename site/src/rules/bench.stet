@@ -2,7 +2,9 @@
 import ./finish { is_alone }
 import ./grid { Axis, Bounds, Cell, origin }
 import ./pane { Pane }
-import ./pieces { Move }
+import ./pieces {
+  Move, covers_nothing, is_blocked, is_carried, is_dropped, loses_only_stand_ins, piece_at,
+}
 import ./room { shift_to_clear }
 import ./runs { chalk_marks }
 import ./table { Table }
@@ -29,6 +31,8 @@ pub fn Bench.previous_cell(self) -> Cell { @cursor.step(@axis, count: -1) }
 // Moves the cursor, and points it the way that the panes there suggest. Choosing the cursor's own
 // cell points it the other way, as in a crossword.
 pub fn Bench.choose(edit self, cell: Cell) {
+  claim identical(@table, old @table) and @cursor == cell
+
   if cell == @cursor {
     @axis = @axis.other()
     return
@@ -46,9 +50,25 @@ fn Bench.point_at(edit self, cell: Cell) {
   }
 }
 
+// The pane is in this cell, and no other cell has changed but the one that it left.
+pub spec fn is_laid(before: Table, after: Table, id: Int, cell: Cell) -> Bool {
+  after.laid.get(cell) == id and every other: Cell {
+    was = before.laid.get(other)
+    other == cell or after.laid.get(other) == if was == id { none } else { was }
+  }
+}
+
 // Lays a pane at the cursor, which goes on to the next empty cell. A first letter can't follow
 // another pane, so it starts a run of its own.
 pub fn Bench.lay(edit self, id: Int) {
+  claim @table.panes == old @table.panes
+
+  // It goes to the cursor or to an empty cell, so it covers no pane but the cursor's.
+  claim @table.place_of(id) is some(cell)
+    and is_laid(old @table, @table, id, cell)
+    and (cell == old @cursor or not (old @table).laid.has(cell))
+  claim if (old @table).laid.has(old @cursor) { @table.laid.get(old @cursor) == id }
+
   pane = @table.panes[id]
   if not @table.laid.has(@cursor) and Axis.all.any(axis => pane.number(axis) == 1) {
     @prepare_first_letter(pane)
@@ -73,6 +93,8 @@ fn Bench.prepare_first_letter(edit self, pane: Pane) {
 
 // Takes the cursor to a clear line near the start of the run that it was on.
 pub fn Bench.start_new_run(edit self, axis: Axis) {
+  claim identical(@table, old @table) and not @table.laid.has(@cursor)
+
   var start = @cursor
   while @table.laid.has(start.step(@axis, count: -1)) { start = start.step(@axis, count: -1) }
   line = List.filled_by(room_for_a_word, k => start.step(axis, count: k))
@@ -81,6 +103,11 @@ pub fn Bench.start_new_run(edit self, axis: Axis) {
 }
 
 pub fn Bench.put_back(edit self) {
+  claim @table.panes == old @table.panes
+  claim every cell: Cell {
+    @table.laid.get(cell) == if old @subject() == cell { none } else { (old @table).laid.get(cell) }
+  }
+
   cell = @subject() else return
   @table.lift(cell)
   @cursor = cell
@@ -88,6 +115,9 @@ pub fn Bench.put_back(edit self) {
 
 // Lays a loose pane just where it was dropped.
 pub fn Bench.drop_loose(edit self, id: Int, cell: Cell) {
+  claim @table.panes == old @table.panes
+  claim is_laid(old @table, @table, id, cell)
+
   @table.lay(id, cell)
   @point_at(cell)
   @skip_laid_panes()
@@ -95,6 +125,12 @@ pub fn Bench.drop_loose(edit self, id: Int, cell: Cell) {
 
 // Returns false, and changes nothing, if other panes are in the way.
 pub fn Bench.drop_piece(edit self, piece: [Cell], move: Move) -> Bool {
+  claim @table.panes == old @table.panes
+  claim result == not any cell in piece { is_blocked(old @table, piece, move, cell) }
+  claim if result { is_dropped(old @table, @table, piece, move) } else { identical(self, old self) }
+
+  claim loses_only_stand_ins(old @table, @table, piece, move)
+
   @table = pieces.moved(@table, piece, move) else return false
   @point_at(move.to)
   @skip_laid_panes()
@@ -103,20 +139,52 @@ pub fn Bench.drop_piece(edit self, piece: [Cell], move: Move) -> Bool {
 
 // Slides the subject's piece, and the cursor with it. Returns false if other panes are in the way.
 pub fn Bench.slide(edit self, axis: Axis, count: Int) -> Bool {
+  claim @table.panes == old @table.panes
+  claim if old @subject() is some(from) {
+    spec piece = piece_at(old @table, from)
+    spec move = Move { from, to: from.step(axis, count: count) }
+    result == (not any cell in piece { is_blocked(old @table, piece, move, cell) })
+      and (not result or is_dropped(old @table, @table, piece, move))
+      and loses_only_stand_ins(old @table, @table, piece, move)
+  }
+
+  claim if not result or old @subject() is none { identical(self, old self) }
+
   from = @subject() else return true
   move = Move { from, to: from.step(axis, count: count) }
-  @table = pieces.moved(@table, pieces.piece_at(@table, from), move) else return false
+  @table = pieces.moved(@table, piece_at(@table, from), move) else return false
   @cursor = move.of(@cursor)
   true
 }
 
 // Turns the subject's piece between across and down. Without room there, it moves to a clear place.
 pub fn Bench.turn(edit self) {
+  claim @table.panes == old @table.panes
+  claim if old @subject() is some(pivot) {
+    spec piece = piece_at(old @table, pivot)
+    spec in_place = Move { from: pivot, to: pivot, is_turned: true }
+    if covers_nothing(old @table, piece, in_place) {
+      is_carried(old @table, @table, piece, in_place)
+    } else {
+      any move: Move {
+        move.is_turned and is_carried(old @table, @table, piece, move)
+      }
+    }
+  } else {
+    identical(self, old self)
+  }
+
+  // No pane goes back to the rack, and none comes from it.
+  claim every id: Int {
+    (@table.place_of(id) is none) == ((old @table).place_of(id) is none)
+  }
+
   pivot = @subject() else return
-  piece = pieces.piece_at(@table, pivot)
+  piece = piece_at(@table, pivot)
   var move = Move { from: pivot, to: pivot, is_turned: true }
   if not pieces.has_room(@table, piece, move) { move = pieces.to_clear_place(@table, piece, move) }
   pieces.carry(edit @table, piece, move)
+  proof pieces.sends_none_back(old @table, @table, piece, move)
   @cursor = move.of(@cursor)
   @axis = @axis.other()
 }

@@ -23,13 +23,19 @@ pub fn Cell.step(self, axis: Axis, count: Int = 1) -> Cell {
   }
 }
 
-// The same for a claim, whose numbers have no limit. It's none past the end of an Int.
-pub spec fn Cell.along(self, axis: Axis, count: Int) -> Cell? {
-  x = if axis == :across { @x + count } else { @x }
-  y = if axis == :down { @y + count } else { @y }
+// A claim's numbers have no limit, so for it there's no cell past the end of an Int.
+pub spec fn cell_at(x: Int, y: Int) -> Cell? {
   if not (Int.min_value() <= x <= Int.max_value()) { return none }
   if not (Int.min_value() <= y <= Int.max_value()) { return none }
   Cell { x, y }
+}
+
+pub spec fn Cell.along(self, axis: Axis, count: Int) -> Cell? {
+  if axis == :across { cell_at(@x + count, @y) } else { cell_at(@x, @y + count) }
+}
+
+pub spec fn Cell.touches(self, other: Cell) -> Bool {
+  (@x - other.x).abs() + (@y - other.y).abs() == 1
 }
 
 pub fn Cell.plus(self, offset: Cell) -> Cell { Cell { x: @x + offset.x, y: @y + offset.y } }
@@ -40,6 +46,8 @@ pub fn Cell.minus(self, other: Cell) -> Cell { Cell { x: @x - other.x, y: @y - o
 pub fn Cell.turned(self) -> Cell { Cell { x: @y, y: @x } }
 
 pub fn Cell.neighbors(self) -> [Cell; 4] {
+  claim every other: Cell { result.has(other) == @touches(other) }
+
   [@step(:across), @step(:down), @step(:across, count: -1), @step(:down, count: -1)]
 }
 

@@ -1,10 +1,14 @@
 // Finds room on the table, of which there's always more.
-import ./grid { Cell }
+import ./grid { Cell, cell_at }
 import ./runs { chalk_marks }
 import ./table { Table }
 
 // A short shift after which none of the cells touches a pane or a chalk mark, even at a corner.
 pub fn shift_to_clear(table: Table, cells: [Cell]) -> Cell {
+  claim every cell in cells {
+    cell_at(cell.x + result.x, cell.y + result.y) is some(target) and not table.laid.has(target)
+  }
+
   taken = Set.of(table.laid.keys() + chalk_marks(table).keys())
   var distance = 0
   loop {
@@ -28,5 +32,7 @@ fn ring(distance: Int) -> List<Cell> {
 }
 
 fn is_clear_around(taken: Set<Cell>, cell: Cell) -> Bool {
+  claim if result { not taken.has(cell) }
+
   [-1, 0, 1].all(x => [-1, 0, 1].all(y => not taken.has(cell.plus(Cell { x, y }))))
 }
