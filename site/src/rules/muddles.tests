@@ -7,6 +7,7 @@ import ./finish { is_finished }
 import ./grid { Axis, Cell }
 import ./helpers { table_of }
 import ./hints { Hint, give_hint }
+import ./moves
 import ./pane { Pane }
 import ./puzzle { Puzzle }
 import ./room { shift_to_clear }
@@ -217,6 +218,17 @@ test "hints keep every correct run, add no red cross, touch no wrong pane, and f
   var rng = random.new(seed)
   puzzle = design(theme, seed)
   check_hints(muddle(puzzle, edit rng), puzzle)
+}
+
+test "hints keep their rules on a table that a player's own steps have made" (
+  theme: Theme,
+  steps: List<moves.Step>,
+) {
+  set_time_limit(120s)
+  puzzle = design(theme, 0)
+  var bench = Bench { table: puzzle.bare_table() }
+  for step in steps { moves.take_step(edit bench, step) }
+  check_hints(bench, puzzle)
 }
 
 test "runs that can each have a place of their own aren't made into one, even in wrong lines" (

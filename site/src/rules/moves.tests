@@ -1,0 +1,140 @@
+// Plays with drawn windows. The claims in pieces.stet and bench.stet say what a move does to the
+// piece that it's given, so these check which piece that is, where the cursor goes, and that the
+// moves which a player needs are allowed.
+import ./bench { Bench }
+import ./designer { design }
+import ./grid { Axis, Cell }
+import ./pane { Pane }
+import ./pieces { Move, piece_at }
+import ./runs { Run, all_runs, run_through, words_made }
+import ./table { Table }
+import ./themes { Theme }
+import ./typing { type_letter }
+
+// The squares are few, so that steps often meet.
+type Near = Int where 0 <= it <= 3
+
+pub type Step =
+  | choose(Near, Near)
+  | tap(pane: u8)
+  | key(pane: u8)
+  | drop_loose(pane: u8, Near, Near)
+  | drag(pane: u8, onto: u8, is_alone: Bool)
+  | slide(Axis, is_back: Bool)
+  | turn
+  | put_back
+
+// A step names a pane by its place in the rack or on the table, and is skipped if there's none.
+pub fn take_step(edit bench: Bench, step: Step) {
+  (loose, laid) = (bench.table.loose(), bench.table.laid.keys())
+  match step {
+    :choose(x, y) => bench.choose(Cell { x, y })
+    :tap(pane) => bench.lay(pick(loose, pane) else return)
+    :key(pane) =>
+      _ = type_letter(edit bench, bench.table.panes[pick(loose, pane) else return].letter)
+    :drop_loose(pane, x, y) => bench.drop_loose(pick(loose, pane) else return, Cell { x, y })
+    :drag(pane, onto, is_alone) => {
+      move = Move { from: pick(laid, pane) else return, to: pick(laid, onto) else return }
+      piece: List<Cell> = if is_alone { [move.from] } else { piece_at(bench.table, move.from) }
+      _ = bench.drop_piece(piece, move)
+    }
+    :slide(axis, is_back) => _ = bench.slide(axis, if is_back { -1 } else { 1 })
+    :turn => bench.turn()
+    :put_back => bench.put_back()
+  }
+}
+
+fn pick<T: Copy>(items: [T], choice: u8) -> T? {
+  if items.is_empty() { none } else { items[Int(choice) % items.size] }
+}
+
+// The plain way to find a piece: keep adding both panes of any pair whose numbers follow on.
+fn plain_piece(table: Table, start: Cell) -> Set<Cell> {
+  var piece = Set.of([start])
+  for _ in table.panes {
+    for cell, id in table.laid {
+      for next in [Cell { x: cell.x + 1, y: cell.y }, Cell { x: cell.x, y: cell.y + 1 }] {
+        (first, second) = (table.panes[id], table.pane_at(next) else continue)
+        follows = Axis.all.any(axis => second.number(axis) == first.number(axis) + 1)
+        if follows and (piece.has(cell) or piece.has(next)) { piece.extend([cell, next]) }
+      }
+    }
+  }
+
+  piece
+}
+
+// The panes under the cursor and just behind it.
+fn at_cursor(bench: Bench) -> List<Int?> {
+  [bench.cursor, bench.previous_cell()].map(cell => bench.table.laid.get(cell).map(id => copy id))
+}
+
+test "after any steps, a piece is just the panes that follow on, and the cursor turns with its piece" (
+  theme: Theme,
+  steps: List<Step>,
+) {
+  set_time_limit(120s)
+  var bench = Bench { table: design(theme, 0).bare_table() }
+  for step in steps {
+    held = at_cursor(bench)
+    take_step(edit bench, step)
+    if step is :turn and held.find_where(id => id is not none) is some(k) {
+      expect at_cursor(bench)[k] == held[k]
+    }
+  }
+
+  for cell, _ in bench.table.laid {
+    expect Set.of(piece_at(bench.table, cell)) == plain_piece(bench.table, cell)
+  }
+}
+
+test "a whole window slides as one, turns as one, and turns back, by any of its panes" (
+  theme: Theme,
+  edition: u16,
+  pane: u8,
+  axis: Axis,
+) {
+  set_time_limit(120s)
+  original = design(theme, edition).original
+  cursor = pick(original.laid.keys(), pane) else panic("a window has panes")
+  var bench = Bench { table: copy original, cursor }
+  bench.turn()
+  expect all_runs(bench.table).map(run => (run.text(), Int(run.axis.other()))).sorted()
+    == all_runs(original).map(run => (run.text(), Int(run.axis))).sorted()
+  bench.turn()
+  expect bench == Bench { table: copy original, cursor }
+
+  expect bench.slide(axis, 1) and bench.cursor == cursor.step(axis)
+  expect original.laid.all((cell, id) => bench.table.laid.get(cell.step(axis)) == id)
+}
+
+fn lay_word(edit table: Table, word: Run, original: Table, shift: Cell) {
+  for cell in word.cells() { table.lay(original.laid[cell], cell.plus(shift)) }
+}
+
+test "two words join at any crossing, whichever has the stand-in and whichever is moved" (
+  theme: Theme,
+  edition: u16,
+  axis: Axis,
+) {
+  set_time_limit(120s)
+  original = design(theme, edition).original
+  for cell, id in original.laid.filter((_, it) => original.panes[it].is_crossing()) {
+    (crossing, far) = (original.panes[id], Cell { x: 40, y: 40 })
+    (word, other) = (run_through(original, cell, axis), run_through(original, cell, axis.other()))
+    plain = Pane { letter: crossing.letter, numbers: :single(crossing.number(axis)) }
+    var table = Table(original.panes + [plain])
+    lay_word(edit table, word, original, far)
+    lay_word(edit table, other, original, grid.origin)
+    table.lay(original.panes.size, cell.plus(far))
+
+    for (from, to) in [(cell, cell.plus(far)), (cell.plus(far), cell)] {
+      var bench = Bench { table: copy table }
+      expect bench.drop_piece(piece_at(table, from), Move { from, to })
+      expect words_made(bench.table).map(run => run.text()).sorted()
+        == [word.text(), other.text()].sorted()
+      expect bench.table.laid.get(to) == id
+      expect bench.table.loose() == table.loose() + [original.panes.size]
+    }
+  }
+}
