@@ -108,7 +108,13 @@ pub fn Run.text(self) -> Text {
   @panes.map(pane => pane.letter).utf8_lossy()
 }
 
+pub spec fn Run.has_cells(self, cells: [Cell]) -> Bool {
+  cells.size == @panes.size and every k, cell in cells { @start.along(@axis, k) == cell }
+}
+
 pub fn Run.cells(self) -> List<Cell> {
+  claim @has_cells(result)
+
   List.filled_by(@panes.size, k => @start.step(@axis, count: k))
 }
 

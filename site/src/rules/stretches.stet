@@ -1,34 +1,125 @@
 // Finds the player's correct runs. A run is correct if its letters, and their positions in the
 // word, match a stretch of one of the original's words, whichever panes it uses.
+import ./correct { has_first_call, is_correct, is_part_of, reads_as }
 import ./grid { Axis, Cell, origin }
 import ./pane { Pane }
 import ./pieces { Move }
-import ./runs { Run, all_runs }
+import ./runs { Run, all_runs, lies_on }
 import ./table { Table }
 
 // A correct run, and a move to each place that it could have in the original. "ST" might begin
 // either STAR or STONE. Every move is from the origin, so moves that do the same are equal.
-pub data Stretch { cells: List<Cell>, ways: List<Move> }
+pub data Stretch { run: Run, cells: List<Cell>, ways: List<Move> }
+
+pub spec fn Stretch.is_sound(self, words: [Run]) -> Bool {
+  @run.panes.size >= 2 and @run.has_cells(@cells) and not @ways.is_empty() and every way in @ways {
+    any word in words { is_way(way, @run, word) }
+  }
+}
+
+// The move takes the run to a stretch of the word that it reads as.
+pub spec fn is_way(move: Move, run: Run, word: Run) -> Bool {
+  any from in 0..word.panes.size {
+    reads_as(run.panes, word, from) and leads_to(move, run, word, from)
+  }
+}
+
+pub spec fn leads_to(move: Move, run: Run, word: Run, from: Int) -> Bool {
+  move.is_turned == (run.axis != word.axis)
+    and move.image(run.start) is some(place)
+    and word.start.along(word.axis, from) == place
+}
+
+// Each correct part of `low..high` in the line is found, or gives way to one that is.
+pub spec fn are_all_found(found: [Stretch], line: Run, low: Int, high: Int, words: [Run]) -> Bool {
+  every from in max(low, 0)..high {
+    every to in from..=min(high, line.panes.size) {
+      if is_correct(line.panes[from..to], words) {
+        any stretch in found { has_first_call(stretch.run, line, from, to) }
+      }
+    }
+  }
+}
 
 // A line that's wrong as a whole may still have correct parts.
 pub fn find_stretches(table: Table, original: Table) -> List<Stretch> {
+  claim every stretch in result {
+    lies_on(table, stretch.run) and stretch.is_sound(all_runs(original))
+  }
+
+  claim every line in all_runs(table) {
+    are_all_found(result, line, 0, line.panes.size, all_runs(original))
+  }
+
   words = all_runs(original)
-  all_runs(table).flat_map(line => stretches_in(line, words))
+  lines = all_runs(table)
+  var found = List<Stretch>()
+  for k, line in lines {
+    invariant every stretch in found { lies_on(table, stretch.run) and stretch.is_sound(words) }
+    invariant every done in lines[..k] { are_all_found(found, done, 0, done.panes.size, words) }
+
+    more = stretches_in(line, 0, line.panes.size, words)
+    prove every stretch in more { lies_on(table, stretch.run) } by {
+      part_lies_on(table, line, stretch.run)
+    }
+
+    found.append(more)
+  }
+
+  found
 }
 
-// The line's longest correct part, and then those on either side of it.
-fn stretches_in(line: Run, words: [Run]) -> List<Stretch> {
-  for size in reverse 2..=line.panes.size {
-    for from in 0..=line.panes.size - size {
+proof fn part_lies_on(table: Table, line: Run, run: Run) {
+  require lies_on(table, line) and is_part_of(line, run)
+  claim lies_on(table, run)
+}
+
+// The longest correct part of `low..high` in the line, and then those on either side of it.
+fn stretches_in(line: Run, low: Int, high: Int, words: [Run]) -> List<Stretch> {
+  proved require 0 <= low <= high <= line.panes.size
+  claim every stretch in result { is_part_of(line, stretch.run) and stretch.is_sound(words) }
+  claim are_all_found(result, line, low, high, words)
+
+  (from, stretch) = longest_stretch(line, low, high, words) else return []
+  to = from + stretch.cells.size
+  [stretch] + stretches_in(line, low, from, words) + stretches_in(line, to, high, words)
+}
+
+// The first of the longest, and where in the line it starts.
+fn longest_stretch(line: Run, low: Int, high: Int, words: [Run]) -> (Int, Stretch)? {
+  proved require 0 <= low <= high <= line.panes.size
+  claim if result is some((from, stretch)) {
+    low <= from
+      and from + stretch.cells.size <= high
+      and line.start.along(line.axis, from) == stretch.run.start
+      and is_part_of(line, stretch.run)
+      and stretch.is_sound(words)
+      and has_none_over(stretch.cells.size, line, low, high, words)
+  } else {
+    has_none_over(1, line, low, high, words)
+  }
+
+  for size in reverse 2..high - low + 1 {
+    invariant has_none_over(size - 1, line, low, high, words)
+
+    for from in low..high - size + 1 {
+      invariant every tried in low..from { not is_correct(line.panes[tried..tried + size], words) }
+
       run = part_of(line, from, from + size)
-      ways = words.flat_map(word => ways_into(run, word))
-      if ways.is_empty() { continue }
-      sides = [part_of(line, 0, from), part_of(line, from + size, line.panes.size)]
-      return [Stretch { cells: run.cells(), ways }] + sides.flat_map(it => stretches_in(it, words))
+      ways = ways_for(run, words)
+      if not ways.is_empty() { return (from, Stretch { cells: run.cells(), run, ways }) }
     }
   }
 
-  []
+  none
+}
+
+spec fn has_none_over(size: Int, line: Run, low: Int, high: Int, words: [Run]) -> Bool {
+  every from in max(low, 0)..high {
+    every to in from..=min(high, line.panes.size) {
+      to - from <= size or not is_correct(line.panes[from..to], words)
+    }
+  }
 }
 
 fn part_of(line: Run, from: Int, to: Int) -> Run {
@@ -39,9 +130,37 @@ fn part_of(line: Run, from: Int, to: Int) -> Run {
   }
 }
 
-fn ways_into(run: Run, word: Run) -> List<Move> {
+fn ways_for(run: Run, words: [Run]) -> List<Move> {
+  proved require run.panes.size >= 2
+  claim result.is_empty() == not is_correct(run.panes, words)
+  claim every way in result {
+    any word in words { is_way(way, run, word) }
+  }
+
   var ways = List<Move>()
-  for from in 0..=word.panes.size - run.panes.size {
+  for k, word in words {
+    invariant ways.is_empty() == not is_correct(run.panes, words[..k])
+    invariant every way in ways {
+      any it in words { is_way(way, run, it) }
+    }
+
+    ways.append(ways_into(run, word))
+  }
+
+  ways
+}
+
+fn ways_into(run: Run, word: Run) -> List<Move> {
+  proved require run.panes.size >= 2
+  claim result.is_empty()
+    == every from in 0..word.panes.size { not reads_as(run.panes, word, from) }
+  claim every way in result { is_way(way, run, word) }
+
+  var ways = List<Move>()
+  for from in 0..word.panes.size - run.panes.size + 1 {
+    invariant ways.is_empty() == every tried in 0..from { not reads_as(run.panes, word, tried) }
+    invariant every way in ways { is_way(way, run, word) }
+
     if not spells(run.panes, word, from) { continue }
     move = Move {
       from: run.start,
@@ -49,7 +168,9 @@ fn ways_into(run: Run, word: Run) -> List<Move> {
       is_turned: run.axis != word.axis,
     }
 
-    ways.push(Move { ..move, from: origin, to: move.of(origin) })
+    way = Move { ..move, from: origin, to: move.of(origin) }
+    prove leads_to(way, run, word, from)
+    ways.push(way)
   }
 
   ways
@@ -57,6 +178,9 @@ fn ways_into(run: Run, word: Run) -> List<Move> {
 
 // Either of a crossing's numbers will do.
 fn spells(panes: [Pane], word: Run, from: Int) -> Bool {
+  proved require 0 <= from and from + panes.size <= word.panes.size
+  claim result == reads_as(panes, word, from)
+
   for k, pane in panes {
     if pane.letter != word.panes[from + k].letter { return false }
     if not Axis.all.any(axis => pane.number(axis) == from + k + 1) { return false }

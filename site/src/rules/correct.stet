@@ -1,0 +1,37 @@
+// What a correct run is, and what it is to keep one, in README.md's words. These are only for
+// claims, and `words` is always the original's.
+import ./pane { Pane }
+import ./runs { Run }
+
+// The panes have the letters of a stretch of the word, and a number for each one's position there.
+pub spec fn reads_as(panes: [Pane], word: Run, from: Int) -> Bool {
+  0 <= from and from + panes.size <= word.panes.size and every k, pane in panes {
+    pane.letter == word.panes[from + k].letter
+      and (pane.number(:across) == from + k + 1 or pane.number(:down) == from + k + 1)
+  }
+}
+
+pub spec fn is_correct(panes: [Pane], words: [Run]) -> Bool {
+  panes.size >= 2 and any word in words {
+    any from in 0..word.panes.size { reads_as(panes, word, from) }
+  }
+}
+
+// The run is a part of the line that has one of the panes in `from..to`, and is at least as long.
+pub spec fn has_first_call(run: Run, line: Run, from: Int, to: Int) -> Bool {
+  at = offset_in(line, run)
+  is_part_of(line, run) and at < to and from < at + run.panes.size and run.panes.size >= to - from
+}
+
+pub spec fn is_part_of(line: Run, run: Run) -> Bool {
+  at = offset_in(line, run)
+  run.axis == line.axis
+    and line.start.along(line.axis, at) == run.start
+    and 0 <= at
+    and at + run.panes.size <= line.panes.size
+    and run.panes == line.panes[at..at + run.panes.size]
+}
+
+spec fn offset_in(line: Run, run: Run) -> Int {
+  if line.axis == :across { run.start.x - line.start.x } else { run.start.y - line.start.y }
+}
