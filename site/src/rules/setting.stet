@@ -1,13 +1,13 @@
 // Sets fits as they were in the original, the same way round and with the same panes, at no cost to
 // any other correct run.
 import ./fits { Fit }
-import ./grid { Axis, Cell }
+import ./grid { Axis, Cell, origin }
+import ./layouts {
+  Join, Layout, are_all_apart, are_apart, has_join, has_join_at, has_no_pane_twice, has_pane,
+  is_alike, is_joined_in, is_parted, part_of, is_split, put_aside, put_down, shifted, take_piece,
+}
 import ./pieces { Move, spread }
-import ./room { shift_to_clear }
 import ./table { Table }
-
-// Panes, by the cells that they're to lie in.
-type Layout = Map<Cell, Int>
 
 // The `parts` are the fits to set, largest first, and `panes` has a pane for each of their places.
 data Plan { parts: List<Fit>, others: List<Fit>, panes: Layout }
@@ -15,6 +15,40 @@ data Plan { parts: List<Fit>, others: List<Fit>, panes: Layout }
 // `to_table` takes a place in the original to its cell in the piece that was built. `sent_back`
 // counts the panes that went to the rack, apart from those that were exchanged.
 pub data Setting { to_table: Move, was_turned: Bool, was_exchanged: Bool, sent_back: Int }
+
+// The `panes` are those that the original had in their places, and lie together as they did there.
+pub spec fn is_rebuilt(table: Table, original: Table, panes: Layout) -> Bool {
+  are_originals(table, original, panes) and every join: Join {
+    if has_join(panes, join) { has_join(table.laid, join) }
+  }
+}
+
+spec fn are_originals(table: Table, original: Table, panes: Layout) -> Bool {
+  every place, id in panes {
+    table.panes.get(id) is some(pane) and original.pane_at(place) == pane
+  }
+}
+
+pub spec fn has_places(panes: Layout, fit: Fit) -> Bool {
+  every cell in fit.cells {
+    fit.to_original.image(cell) is some(place) and panes.has(place)
+  }
+}
+
+// The fit's panes lie together as they did.
+pub spec fn is_whole(fit: Fit, before: Table, after: Table) -> Bool {
+  every join: Join {
+    if is_within(fit, before, join) { has_join(after.laid, join) }
+  }
+}
+
+pub spec fn is_within(fit: Fit, table: Table, join: Join) -> Bool {
+  any cell in fit.cells {
+    has_join_at(table.laid, join, cell)
+      and cell.along(join.axis, 1) is some(next)
+      and fit.cells.has(next)
+  }
+}
 
 // Builds one piece from the chosen fit and, if there's a `new_place` beside it, whatever goes
 // there. Of the fits that are joined, the largest stays where it is, turning only if it has to.
@@ -25,40 +59,18 @@ pub fn set_fit(
   chosen: Fit,
   new_place: Cell?,
 ) -> Setting {
+  claim table.panes == old table.panes
+  claim any panes: Layout {
+    is_rebuilt(table, original, panes)
+      and has_places(panes, chosen)
+      and (new_place is none or (new_place is some(place) and panes.has(place)))
+      and every fit in fits { has_places(panes, fit) or is_whole(fit, old table, table) }
+  }
+
   before = copy table
   plan = plan_for(table, original, fits, chosen, new_place)
-  built = piece_with(plan, chosen)
-  host = host_of(plan, built)
-
-  // Any other part is set on its own, in a clear place.
-  var set_aside = List<Layout>(), done = copy built
-  for part in plan.parts {
-    if done.has(part.places()[0]) { continue }
-    places = piece_with(plan, part)
-    set_aside.push(layout_of(plan, places))
-    done.extend(places)
-  }
-
-  for part in plan.parts {
-    for cell in part.cells { table.lift(cell) }
-  }
-
-  for _, id in plan.panes {
-    if table.place_of(id) is some(cell) { table.lift(cell) }
-  }
-
-  // All that's added to the host or merged into it arrives, even where no pane changes.
-  wanted = layout_of(plan, built)
-  joined = plan.parts.filter(part => part != host).flat_map(part => part.places())
-  added = built.filter(place => not host.places().has(place))
-  merged = (joined + added).map(place => to_table(host).of(place))
-  arrivals = wanted.filter((cell, id) => before.laid.get(cell) != id or merged.has(cell)).keys()
-  set_aside.append(make_room(edit table, original, wanted, arrivals, host, plan.others))
-  for cell, id in wanted { table.lay(id, cell) }
-  for layout in set_aside {
-    shift = shift_to_clear(table, layout.keys())
-    for cell, id in layout { table.lay(id, cell.plus(shift)) }
-  }
+  host = carry_out(edit table, original, plan, chosen)
+  prove is_rebuilt(table, original, plan.panes)
 
   stand_ins = plan.parts.flat_map(it => it.stand_ins(before, original)).map(it => before.laid[it])
   Setting {
@@ -69,9 +81,87 @@ pub fn set_fit(
   }
 }
 
+// Returns the host, which is the part that the chosen one's piece is built round.
+fn carry_out(edit table: Table, original: Table, plan: Plan, chosen: Fit) -> Fit {
+  proved require share_nothing(plan.parts, plan.others)
+  proved require is_picked(plan.panes, table, original, plan.others)
+  claim table.panes == old table.panes
+  claim every join: Join {
+    if has_join(plan.panes, join) { has_join(table.laid, join) }
+  }
+
+  claim every fit in plan.others { is_whole(fit, old table, table) }
+
+  var rest = copy plan.panes
+  built = take_piece(edit rest, chosen.places()[0])
+  host = host_of(plan, built)
+  wanted = at_host(plan, built)
+  arrivals = arrivals_in(wanted, table, plan, built, host)
+
+  // Any other part is set on its own, in a clear place.
+  apart = pieces_of(plan, rest)
+  prove are_all_apart(apart, wanted)
+  lift_parts(edit table, plan)
+  prove are_all_apart(apart, table.laid)
+  prove every fit in plan.others {
+    every join: Join {
+      if is_within(fit, old table, join) { is_within(fit, table, join) }
+    }
+  }
+
+  in_the_way = obstacles(table, original, wanted, arrivals, host)
+  set_down(edit table, wanted, apart, in_the_way, plan.others)
+  host
+}
+
+// All that's added to the host or merged into it arrives, even where no pane changes.
+fn arrivals_in(wanted: Layout, table: Table, plan: Plan, built: Layout, host: Fit) -> List<Cell> {
+  joined = plan.parts.filter(part => part != host).flat_map(part => part.places())
+  added = built.keys().filter(place => not host.places().has(place))
+  merged = (joined + added).map(place => to_table(host).of(place))
+  wanted.filter((cell, id) => table.laid.get(cell) != id or merged.has(cell)).keys()
+}
+
+// Lays the wanted panes in their cells, and finds clear places for the pieces that are `apart` and
+// for any correct run that has to make way.
+fn set_down(edit table: Table, wanted: Layout, apart: [Layout], in_the_way: [Cell], others: [Fit]) {
+  proved require has_no_pane_twice(wanted) and are_apart(wanted, table.laid)
+  proved require are_all_apart(apart, wanted) and are_all_apart(apart, table.laid)
+  claim table.panes == old table.panes
+  claim every join: Join {
+    if is_joined_in(apart, wanted, join) { has_join(table.laid, join) }
+  }
+
+  claim every fit in others { is_whole(fit, old table, table) }
+
+  lifted = make_room(edit table, wanted.keys() + in_the_way, others)
+  put_down(edit table, wanted)
+  prove are_all_apart(apart, table.laid)
+  prove are_all_apart(lifted, table.laid)
+  prove every one in apart {
+    every other in lifted { are_apart(one, other) }
+  }
+
+  aside = apart + copy lifted
+  prove every join: Join {
+    if is_joined_in(apart, table.laid, join) or is_joined_in(lifted, table.laid, join) {
+      is_joined_in(aside, table.laid, join)
+    }
+  }
+
+  put_aside(edit table, aside)
+}
+
 // A fit has to be set too if it shares a pane with one that is, or has a pane that one needs. That
 // comes to an end, since with every fit taken up there's a pane for every place.
 fn plan_for(table: Table, original: Table, fits: [Fit], chosen: Fit, new_place: Cell?) -> Plan {
+  claim result.parts.has(chosen)
+  claim every fit in fits { result.parts.has(fit) or result.others.has(fit) }
+  claim every part in result.parts { has_places(result.panes, part) }
+  claim if new_place is some(place) { result.panes.has(place) }
+  claim share_nothing(result.parts, result.others)
+  claim is_picked(result.panes, table, original, result.others)
+
   var parts: List<Fit> = [chosen], places = Set.of(chosen.places())
   if new_place is some(place) {
     parts.extend(fits.filter(fit => fit.places().has(place)))
@@ -79,8 +169,20 @@ fn plan_for(table: Table, original: Table, fits: [Fit], chosen: Fit, new_place: 
   }
 
   loop {
+    invariant parts.has(chosen)
+    invariant if new_place is some(place) { places.has(place) }
+
     parts.sort_by(fit => -fit.cells.size)
-    for part in parts { places.extend(part.places()) }
+    spec earlier = places
+    for k, part in parts {
+      invariant places.has_all(earlier)
+      invariant every done in parts[..k] {
+        every cell in done.cells { done.to_original.image(cell) is some(it) and places.has(it) }
+      }
+
+      places.extend(part.places())
+    }
+
     others = fits.filter(fit => not parts.has(fit))
     if others.first_where(fit => parts.any(part => share_a_pane(fit, part))) is some(crossing) {
       parts.push(crossing)
@@ -94,6 +196,25 @@ fn plan_for(table: Table, original: Table, fits: [Fit], chosen: Fit, new_place: 
   }
 }
 
+spec fn share_nothing(parts: [Fit], others: [Fit]) -> Bool {
+  every part in parts {
+    every cell in part.cells { not others.any(fit => fit.cells.has(cell)) }
+  }
+}
+
+// None of the other fits has this pane.
+spec fn is_free(id: Int, table: Table, others: [Fit]) -> Bool {
+  every fit in others {
+    every cell in fit.cells { table.laid.get(cell) != id }
+  }
+}
+
+spec fn is_picked(panes: Layout, table: Table, original: Table, others: [Fit]) -> Bool {
+  are_originals(table, original, panes)
+    and has_no_pane_twice(panes)
+    and every _, id in panes { is_free(id, table, others) }
+}
+
 fn share_a_pane(fit: Fit, other: Fit) -> Bool { fit.cells.any(cell => other.cells.has(cell)) }
 
 // A place keeps its pane if that's the right one. Otherwise it gets one from the parts, the rack or
@@ -105,17 +226,33 @@ fn pick_panes(
   others: [Fit],
   places: Set<Cell>,
 ) -> Layout {
+  proved require share_nothing(parts, others)
+  claim is_picked(result, table, original, others)
+
   var picked = Layout()
   for part in parts {
+    invariant is_picked(picked, table, original, others)
+
     for cell in part.cells {
+      invariant is_picked(picked, table, original, others)
+
       offer(edit picked, table, original, table.laid[cell], part.to_original.of(cell))
     }
   }
 
   own = parts.flat_map(part => part.cells.map(cell => table.laid[cell]))
   unclaimed = table.laid.filter((cell, _) => not others.any(fit => fit.cells.has(cell))).values()
+  prove every id in own { is_free(id, table, others) }
+  prove every id in unclaimed { is_free(id, table, others) }
   for id in own + table.loose() + unclaimed {
-    for place in places { offer(edit picked, table, original, id, place) }
+    invariant is_picked(picked, table, original, others)
+
+    prove is_free(id, table, others)
+    for place in places {
+      invariant is_picked(picked, table, original, others)
+
+      offer(edit picked, table, original, id, place)
+    }
   }
 
   picked
@@ -137,44 +274,128 @@ fn lender(table: Table, original: Table, others: [Fit], places: Set<Cell>, unfil
   }) else panic("there's a pane for every place")
 }
 
-// The planned places that are joined to this part's.
-fn piece_with(plan: Plan, part: Fit) -> List<Cell> {
-  spread(part.places()[0], (_, place) => plan.panes.has(place))
-}
-
-fn host_of(plan: Plan, places: [Cell]) -> Fit {
-  plan.parts.first_where(part => places.has(part.places()[0])) else panic("a piece has a part")
+fn host_of(plan: Plan, piece: Layout) -> Fit {
+  plan.parts.first_where(part => piece.has(part.places()[0])) else panic("a piece has a part")
 }
 
 fn to_table(host: Fit) -> Move { Move { from: host.places()[0], to: host.cells[0] } }
 
-fn layout_of(plan: Plan, places: [Cell]) -> Layout {
-  move = to_table(host_of(plan, places))
-  Map.of(places, place => (move.of(place), plan.panes[place]))
+// A piece of the original, moved to where its host lies on the table.
+fn at_host(plan: Plan, piece: Layout) -> Layout {
+  claim is_alike(piece, result)
+
+  shifted(piece, to_table(host_of(plan, piece)).of(origin))
 }
 
-// Lifts whatever is in the way of the wanted panes, and returns the correct runs among it. Those
-// that cross are kept together.
-fn make_room(
-  edit table: Table,
-  original: Table,
-  wanted: Layout,
-  arrivals: [Cell],
-  host: Fit,
-  others: [Fit],
-) -> List<Layout> {
-  var lifted = List<Layout>()
-  for start in wanted.keys() + obstacles(table, original, wanted, arrivals, host) {
-    if not table.laid.has(start) { continue }
-    cells = spread(start, (here, there) => {
-      others.any(fit => fit.cells.has(here) and fit.cells.has(there))
-    })
+// Parts some of the planned panes into the pieces that they make, each where its host lies.
+fn pieces_of(plan: Plan, panes: Layout) -> List<Layout> {
+  proved require has_no_pane_twice(panes)
+  claim is_split(panes, result, Layout())
+  claim every join: Join {
+    if has_join(panes, join) { result.any(it => has_join(it, join)) }
+  }
 
-    if cells.size > 1 { lifted.push(Map.of(cells, cell => (cell, table.laid[cell]))) }
-    for cell in cells { table.lift(cell) }
+  var pieces = List<Layout>(), rest = copy panes
+  while not rest.is_empty() {
+    invariant is_split(panes, pieces, rest)
+    invariant every join: Join {
+      if has_join(panes, join) { is_joined_in(pieces, rest, join) }
+    }
+
+    start = copy rest.key_at(0)
+    pieces.push(at_host(plan, take_piece(edit rest, start)))
+  }
+
+  pieces
+}
+
+// Lifts the parts, and the planned panes wherever they lie.
+fn lift_parts(edit table: Table, plan: Plan) {
+  proved require share_nothing(plan.parts, plan.others)
+  proved require every _, id in plan.panes { is_free(id, table, plan.others) }
+  claim table.panes == old table.panes and are_apart(plan.panes, table.laid)
+  claim every fit in plan.others {
+    every cell in fit.cells { table.laid.get(cell) == (old table.laid).get(cell) }
+  }
+
+  cells = table.laid
+    .filter((cell, id) => {
+      plan.parts.any(part => part.cells.has(cell)) or plan.panes.values().has(id)
+    })
+    .keys()
+  table.lift_all(cells)
+}
+
+// Lifts whatever is in these cells, and returns the correct runs among it. Those that cross are
+// kept together.
+fn make_room(edit table: Table, in_the_way: [Cell], others: [Fit]) -> List<Layout> {
+  claim table.panes == old table.panes and is_split(old table.laid, result, table.laid)
+  claim every cell in in_the_way { not table.laid.has(cell) }
+  claim every fit in others {
+    every join: Join {
+      if is_within(fit, old table, join) { is_joined_in(result, table.laid, join) }
+    }
+  }
+
+  spec before = table
+  var lifted = List<Layout>()
+  for k, start in in_the_way {
+    invariant table.panes == before.panes and is_split(before.laid, lifted, table.laid)
+    invariant every cell in in_the_way[..k] { not table.laid.has(cell) }
+    invariant every fit in others {
+      every join: Join {
+        if is_within(fit, before, join) {
+          is_within(fit, table, join) or lifted.any(it => has_join(it, join))
+        }
+      }
+    }
+
+    if not table.laid.has(start) { continue }
+    piece = lift_runs(edit table, start, others)
+    if piece.size > 1 { lifted.push(piece) }
   }
 
   lifted
+}
+
+// Lifts a pane, and the correct runs that are joined to it.
+fn lift_runs(edit table: Table, start: Cell, others: [Fit]) -> Layout {
+  claim table.panes == old table.panes and result.has(start)
+  claim is_parted(old table.laid, result, table.laid)
+  claim every fit in others {
+    every join: Join {
+      if is_within(fit, old table, join) {
+        is_within(fit, table, join) or (has_join(result, join) and result.size > 1)
+      }
+    }
+  }
+
+  cells = spread(start, (here, there) => {
+    others.any(fit => fit.cells.has(here) and fit.cells.has(there))
+  })
+
+  spec before = table
+  piece = part_of(table.laid, cells)
+  table.lift_all(cells)
+  prove every fit in others {
+    every here in fit.cells {
+      every there in fit.cells {
+        if here.touches(there) { cells.has(here) == cells.has(there) }
+      }
+    }
+  }
+
+  prove every join: Join {
+    every cell, _ in before.laid {
+      if has_join_at(before.laid, join, cell)
+          and cell.along(join.axis, 1) is some(next)
+          and cells.has(cell) == cells.has(next) {
+        has_join_at(table.laid, join, cell) or (has_join_at(piece, join, cell) and piece.size > 1)
+      }
+    }
+  }
+
+  piece
 }
 
 // The cells that have to be clear of wrong panes. They lie at the ends of each line that an arrival

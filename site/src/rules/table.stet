@@ -76,3 +76,12 @@ pub fn Table.lift(edit self, cell: Cell) {
 
   @laid.swap_remove(cell)
 }
+
+pub fn Table.lift_all(edit self, cells: [Cell]) {
+  claim @panes == old @panes
+  claim every cell: Cell {
+    @laid.get(cell) == if cells.has(cell) { none } else { (old @laid).get(cell) }
+  }
+
+  for cell in cells { @lift(cell) }
+}

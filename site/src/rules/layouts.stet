@@ -1,0 +1,180 @@
+// Glass that's in the air during a hint, and how it's put down again without coming apart.
+import ./grid { Axis, Cell, cell_at }
+import ./pieces { Move, spread }
+import ./room { shift_to_clear }
+import ./table { Table }
+
+// Panes, by the cells that they're to lie in.
+pub type Layout = Map<Cell, Int>
+
+// Two panes, of which the second lies just after the first.
+pub spec data Join { first: Int, second: Int, axis: Axis }
+
+pub spec fn has_join_at(layout: Layout, join: Join, cell: Cell) -> Bool {
+  layout.get(cell) == join.first
+    and cell.along(join.axis, 1) is some(next)
+    and layout.get(next) == join.second
+}
+
+pub spec fn has_join(layout: Layout, join: Join) -> Bool {
+  any cell, _ in layout { has_join_at(layout, join, cell) }
+}
+
+pub spec fn has_pane(layout: Layout, id: Int) -> Bool {
+  any _, own in layout { own == id }
+}
+
+pub spec fn has_no_pane_twice(layout: Layout) -> Bool {
+  every here, id in layout {
+    every there, other in layout { id != other or here == there }
+  }
+}
+
+pub spec fn are_apart(layout: Layout, other: Layout) -> Bool {
+  every _, id in layout { not has_pane(other, id) }
+}
+
+// No pane is in two places, among the layouts and the `rest`.
+pub spec fn are_all_apart(layouts: [Layout], rest: Layout) -> Bool {
+  every k, layout in layouts {
+    has_no_pane_twice(layout)
+      and are_apart(layout, rest)
+      and every earlier in 0..k { are_apart(layouts[earlier], layout) }
+  }
+}
+
+// The layouts were taken out of `whole`, and left the `rest` as it lay.
+pub spec fn is_split(whole: Layout, layouts: [Layout], rest: Layout) -> Bool {
+  are_all_apart(layouts, rest)
+    and (every cell, id in rest { whole.get(cell) == id })
+    and every layout in layouts {
+      every _, id in layout { has_pane(whole, id) }
+    }
+}
+
+pub spec fn is_joined_in(layouts: [Layout], rest: Layout, join: Join) -> Bool {
+  has_join(rest, join) or any layout in layouts { has_join(layout, join) }
+}
+
+// Each of the whole's panes is in just one of the two, in the cell where it was.
+pub spec fn is_parted(whole: Layout, piece: Layout, rest: Layout) -> Bool {
+  (every cell, id in piece { whole.get(cell) == id and not rest.has(cell) })
+    and (every cell, id in rest { whole.get(cell) == id })
+    and every cell, _ in whole { piece.has(cell) or rest.has(cell) }
+}
+
+// The two have the same panes, joined in the same way.
+pub spec fn is_alike(layout: Layout, other: Layout) -> Bool {
+  (every _, id in other { has_pane(layout, id) })
+    and (if has_no_pane_twice(layout) { has_no_pane_twice(other) })
+    and every join: Join {
+      if has_join(layout, join) { has_join(other, join) }
+    }
+}
+
+pub fn part_of(layout: Layout, cells: [Cell]) -> Layout {
+  claim every cell in cells { layout.has(cell) }
+  claim every cell: Cell {
+    result.get(cell) == if cells.has(cell) { layout.get(cell) } else { none }
+  }
+
+  var part = Layout()
+  for cell in cells { part[cell] = layout[cell] }
+  part
+}
+
+// Takes out the panes that touch the one at `start`, however long the way.
+pub fn take_piece(edit rest: Layout, start: Cell) -> Layout {
+  claim is_parted(old rest, result, rest)
+  claim every join: Join {
+    if has_join(old rest, join) { has_join(result, join) or has_join(rest, join) }
+  }
+
+  spec whole = rest
+  piece = part_of(rest, spread(start, (_, cell) => rest.has(cell)))
+  rest.retain((cell, _) => not piece.has(cell))
+  prove is_parted(whole, piece, rest)
+  prove every here, _ in whole {
+    every there, _ in whole {
+      if here.touches(there) { piece.has(here) == piece.has(there) }
+    }
+  }
+
+  prove every join: Join {
+    every cell, _ in whole {
+      if has_join_at(whole, join, cell) {
+        has_join_at(piece, join, cell) or has_join_at(rest, join, cell)
+      }
+    }
+  }
+
+  piece
+}
+
+pub fn shifted(layout: Layout, shift: Cell) -> Layout {
+  claim every cell, id in result {
+    cell_at(cell.x - shift.x, cell.y - shift.y) is some(from) and layout.get(from) == id
+  }
+
+  claim is_alike(layout, result)
+
+  var moved = Layout()
+  for cell, id in layout { moved[cell.plus(shift)] = id }
+  prove every cell, id in layout {
+    cell_at(cell.x + shift.x, cell.y + shift.y) is some(to) and moved.get(to) == id
+  }
+
+  prove every cell, id in moved {
+    cell_at(cell.x - shift.x, cell.y - shift.y) is some(from) and layout.get(from) == id
+  }
+
+  moved
+}
+
+// Lays loose panes in empty cells.
+pub fn put_down(edit table: Table, layout: Layout) {
+  proved require has_no_pane_twice(layout) and are_apart(layout, table.laid)
+  proved require every cell, _ in layout { not table.laid.has(cell) }
+  claim table.panes == old table.panes
+  claim every cell: Cell {
+    table.laid.get(cell)
+      == if layout.has(cell) { layout.get(cell) } else { (old table.laid).get(cell) }
+  }
+
+  claim every join: Join {
+    if has_join(layout, join) or has_join(old table.laid, join) { has_join(table.laid, join) }
+  }
+
+  for cell, id in layout {
+    invariant table.panes == old table.panes
+    invariant every it: Cell {
+      table.laid.get(it)
+        == if layout.has(it) and not _rest.has(it) {
+          layout.get(it)
+        } else {
+          (old table.laid).get(it)
+        }
+    }
+
+    table.lay(id, cell)
+  }
+}
+
+// Lays each layout in a clear place, near its own.
+pub fn put_aside(edit table: Table, layouts: [Layout]) {
+  proved require are_all_apart(layouts, table.laid)
+  claim table.panes == old table.panes
+  claim every join: Join {
+    if is_joined_in(layouts, old table.laid, join) { has_join(table.laid, join) }
+  }
+
+  for k, layout in layouts {
+    invariant table.panes == old table.panes
+    invariant every later in k..layouts.size { are_apart(layouts[later], table.laid) }
+    invariant every join: Join {
+      if is_joined_in(layouts[..k], old table.laid, join) { has_join(table.laid, join) }
+    }
+
+    put_down(edit table, shifted(layout, shift_to_clear(table, layout.keys())))
+  }
+}
