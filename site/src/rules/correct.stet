@@ -1,7 +1,9 @@
 // What a correct run is, and what it is to keep one, in README.md's words. These are only for
 // claims, and `words` is always the original's.
+import ./grid { Axis, Cell }
 import ./pane { Pane }
 import ./runs { Run }
+import ./table { Table }
 
 // The panes have the letters of a stretch of the word, and a number for each one's position there.
 pub spec fn reads_as(panes: [Pane], word: Run, from: Int) -> Bool {
@@ -14,6 +16,38 @@ pub spec fn reads_as(panes: [Pane], word: Run, from: Int) -> Bool {
 pub spec fn is_correct(panes: [Pane], words: [Run]) -> Bool {
   panes.size >= 2 and any word in words {
     any from in 0..word.panes.size { reads_as(panes, word, from) }
+  }
+}
+
+// The table has the run in one line, either as it was, or with the panes and the direction that a
+// stretch which it reads as had in the original.
+pub spec fn still_reads(table: Table, run: Run, words: [Run]) -> Bool {
+  has_row(table, run.axis, run.panes) or any word in words {
+    any from in 0..word.panes.size {
+      reads_as(run.panes, word, from)
+        and has_row(table, word.axis, word.panes[from..from + run.panes.size])
+    }
+  }
+}
+
+pub spec fn has_row(table: Table, axis: Axis, panes: [Pane]) -> Bool {
+  any start: Cell {
+    every k, pane in panes { table.pane_along(start, axis, k) == pane }
+  }
+}
+
+// Each correct part of the line still reads, or gave way to another that does.
+pub spec fn keeps_parts(table: Table, line: Run, words: [Run]) -> Bool {
+  every from in 0..line.panes.size {
+    every to in from..=line.panes.size {
+      if is_correct(line.panes[from..to], words) {
+        any run: Run {
+          has_first_call(run, line, from, to)
+            and is_correct(run.panes, words)
+            and still_reads(table, run, words)
+        }
+      }
+    }
   }
 }
 

@@ -1,14 +1,20 @@
 // A hint builds on one of the player's correct runs. It adds a pane, joins on another run, or gives
 // the run the panes that the original had. No correct run is broken up.
 import ./bench { Bench }
+import ./correct { has_first_call, has_row, is_correct, keeps_parts, reads_as, still_reads }
 import ./finish { is_finished }
 import ./fits { Fit, find_fits }
 import ./grid { Axis, Cell }
+import ./layouts { Join, Layout, has_join, has_join_at }
+import ./pane { Pane }
 import ./pieces { Move }
 import ./puzzle { Puzzle }
-import ./runs { all_runs, run_through }
-import ./setting { Setting, set_fit }
+import ./runs { Run, all_runs, lies_on, run_through }
+import ./setting { Setting, has_places, is_rebuilt, stays_whole, is_within, set_fit }
+import ./stretches { Stretch, are_all_found, find_stretches, is_way, leads_to }
 import ./table { Table }
+
+part proofs/hints
 
 // `cell` is where the run grew or changed. `sent_back` counts the panes that went to the rack,
 // apart from those that were exchanged for the original's.
@@ -35,7 +41,22 @@ pub fn give_hint(edit bench: Bench, puzzle: Puzzle) -> Hint? {
   claim (result is none) == is_finished(old bench.table)
   claim if result is none { identical(bench, old bench) }
 
+  spec words = all_runs(puzzle.original)
+
+  // A hint keeps every correct line, and the correct parts of a wrong one.
+  claim if result is not none {
+    every line in all_runs(old bench.table) {
+      (if is_correct(line.panes, words) { still_reads(bench.table, line, words) })
+        and keeps_parts(bench.table, line, words)
+    }
+  }
+
   if is_finished(bench.table) { return none }
+  prove every line in all_runs(bench.table) {
+    bench.table.pane_along(line.start, line.axis, 0) is not none
+  }
+
+  prove if bench.table.laid.is_empty() { all_runs(bench.table).is_empty() }
   original = puzzle.original
   if bench.table.laid.is_empty() { lay_first_letter(edit bench, original) }
   var fits = find_fits(bench.table, original)
@@ -44,8 +65,10 @@ pub fn give_hint(edit bench: Bench, puzzle: Puzzle) -> Hint? {
   chosen = fit_in_hand(bench, fits, original) else fits[0]
   Step { kind, place, axis } = next_step(bench, original, fits, chosen)
   new_place = if kind is :laid_pane | :joined_runs { some(place) } else { none }
+  spec before = bench.table
   Setting { to_table, was_turned, was_exchanged, sent_back } =
     set_fit(edit bench.table, original, fits, chosen, new_place)
+  proof keeps_runs(before, bench.table, original, fits)
   cell = to_table.of(place)
   (bench.cursor, bench.axis) = (cell, axis)
   bench.skip_laid_panes()

@@ -36,7 +36,7 @@ pub spec fn has_places(panes: Layout, fit: Fit) -> Bool {
 }
 
 // The fit's panes lie together as they did.
-pub spec fn is_whole(fit: Fit, before: Table, after: Table) -> Bool {
+pub spec fn stays_whole(fit: Fit, before: Table, after: Table) -> Bool {
   every join: Join {
     if is_within(fit, before, join) { has_join(after.laid, join) }
   }
@@ -64,7 +64,7 @@ pub fn set_fit(
     is_rebuilt(table, original, panes)
       and has_places(panes, chosen)
       and (new_place is none or (new_place is some(place) and panes.has(place)))
-      and every fit in fits { has_places(panes, fit) or is_whole(fit, old table, table) }
+      and every fit in fits { has_places(panes, fit) or stays_whole(fit, old table, table) }
   }
 
   before = copy table
@@ -90,7 +90,7 @@ fn carry_out(edit table: Table, original: Table, plan: Plan, chosen: Fit) -> Fit
     if has_join(plan.panes, join) { has_join(table.laid, join) }
   }
 
-  claim every fit in plan.others { is_whole(fit, old table, table) }
+  claim every fit in plan.others { stays_whole(fit, old table, table) }
 
   var rest = copy plan.panes
   built = take_piece(edit rest, chosen.places()[0])
@@ -132,7 +132,7 @@ fn set_down(edit table: Table, wanted: Layout, apart: [Layout], in_the_way: [Cel
     if is_joined_in(apart, wanted, join) { has_join(table.laid, join) }
   }
 
-  claim every fit in others { is_whole(fit, old table, table) }
+  claim every fit in others { stays_whole(fit, old table, table) }
 
   lifted = make_room(edit table, wanted.keys() + in_the_way, others)
   put_down(edit table, wanted)

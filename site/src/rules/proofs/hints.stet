@@ -1,0 +1,208 @@
+part of hints
+
+proof fn keeps_runs(before: Table, after: Table, original: Table, fits: [Fit]) {
+  spec runs = find_stretches(before, original)
+  spec words = all_runs(original)
+
+  require after.panes == before.panes
+  require every it in runs { fits.any(fit => fit.holds(it)) }
+  require any panes: Layout {
+    is_rebuilt(after, original, panes)
+      and every fit in fits { has_places(panes, fit) or stays_whole(fit, before, after) }
+  }
+
+  claim every line in all_runs(before) {
+    (if is_correct(line.panes, words) { still_reads(after, line, words) })
+      and keeps_parts(after, line, words)
+  }
+
+  prove every panes: Layout {
+    if is_rebuilt(after, original, panes)
+        and every fit in fits { has_places(panes, fit) or stays_whole(fit, before, after) } {
+      every line in all_runs(before) {
+        (if is_correct(line.panes, words) { still_reads(after, line, words) })
+          and keeps_parts(after, line, words)
+      }
+    }
+  } by {
+    prove every line in all_runs(before) {
+      (if is_correct(line.panes, words) { still_reads(after, line, words) })
+        and keeps_parts(after, line, words)
+    } by {
+      keeps_lines(before, after, original, runs, fits, panes, words, line)
+    }
+  }
+}
+
+// Every correct run is in a fit, and every fit is set or left whole.
+proof fn keeps_lines(
+  before: Table,
+  after: Table,
+  original: Table,
+  runs: [Stretch],
+  fits: [Fit],
+  panes: Layout,
+  words: [Run],
+  line: Run,
+) {
+  require after.panes == before.panes and is_rebuilt(after, original, panes)
+  require every word in words { lies_on(original, word) }
+  require every it in runs {
+    lies_on(before, it.run) and it.is_sound(words) and fits.any(fit => fit.holds(it))
+  }
+
+  require every fit in fits { has_places(panes, fit) or stays_whole(fit, before, after) }
+  require are_all_found(runs, line, 0, line.panes.size, words)
+  claim keeps_parts(after, line, words)
+  claim if is_correct(line.panes, words) { still_reads(after, line, words) }
+
+  prove every it in runs {
+    still_reads(after, it.run, words) and is_correct(it.run.panes, words)
+  } by {
+    if fits.first_where(fit => fit.holds(it)) is some(fit) {
+      prove any word in words { is_way(fit.to_original, it.run, word) }
+      if has_places(panes, fit) {
+        set_run_reads(after, original, it, fit, panes, words)
+      } else {
+        whole_run_reads(before, after, it, fit)
+      }
+    }
+  }
+
+  prove line.panes[0..line.panes.size] == line.panes
+  prove every it in runs {
+    if has_first_call(it.run, line, 0, line.panes.size) { it.run == line }
+  }
+}
+
+proof fn whole_run_reads(before: Table, after: Table, stretch: Stretch, fit: Fit) {
+  require after.panes == before.panes and stays_whole(fit, before, after) and fit.holds(stretch)
+  require lies_on(before, stretch.run)
+    and stretch.run.has_cells(stretch.cells)
+    and stretch.cells.size >= 2
+  claim has_row(after, stretch.run.axis, stretch.run.panes)
+
+  (start, axis) = (stretch.run.start, stretch.run.axis)
+  prove every k in 0..stretch.cells.size {
+    id_along(before.laid, start, axis, k) == before.laid.get(stretch.cells[k])
+      and before.laid.has(stretch.cells[k])
+  }
+
+  prove every k in 1..stretch.cells.size {
+    is_still_joined(before.laid, start, axis, k, after)
+  } by {
+    join = Join {
+      first: before.laid[stretch.cells[k - 1]],
+      second: before.laid[stretch.cells[k]],
+      axis,
+    }
+
+    prove has_join_at(before.laid, join, stretch.cells[k - 1])
+    prove is_within(fit, before, join)
+  }
+
+  joins_make_a_row(before.laid, start, axis, stretch.run.panes, after)
+}
+
+proof fn set_run_reads(
+  after: Table,
+  original: Table,
+  stretch: Stretch,
+  fit: Fit,
+  panes: Layout,
+  words: [Run],
+) {
+  require is_rebuilt(after, original, panes) and has_places(panes, fit) and fit.holds(stretch)
+  require stretch.is_sound(words) and every word in words { lies_on(original, word) }
+  claim still_reads(after, stretch.run, words)
+
+  run = stretch.run
+  if words.first_where(it => is_way(fit.to_original, run, it)) is some(word) {
+    prove every from in 0..word.panes.size {
+      if reads_as(run.panes, word, from) and leads_to(fit.to_original, run, word, from) {
+        has_row(after, word.axis, word.panes[from..from + run.panes.size])
+      }
+    } by {
+      stretch_is_set(after, original, stretch, fit, panes, word, from)
+    }
+  }
+}
+
+proof fn stretch_is_set(
+  after: Table,
+  original: Table,
+  stretch: Stretch,
+  fit: Fit,
+  panes: Layout,
+  word: Run,
+  from: Int,
+) {
+  require is_rebuilt(after, original, panes) and has_places(panes, fit) and fit.holds(stretch)
+  require stretch.run.has_cells(stretch.cells)
+    and stretch.cells.size >= 2
+    and lies_on(original, word)
+  require reads_as(stretch.run.panes, word, from)
+    and leads_to(fit.to_original, stretch.run, word, from)
+  claim has_row(after, word.axis, word.panes[from..from + stretch.run.panes.size])
+
+  size = stretch.cells.size
+  if word.start.along(word.axis, from) is some(start) {
+    prove every k in 0..size {
+      start.along(word.axis, k) is some(place)
+        and fit.to_original.image(stretch.cells[k]) == place
+        and panes.has(place)
+        and original.pane_at(place) == word.panes[from + k]
+    }
+
+    prove every k in 1..size { is_still_joined(panes, start, word.axis, k, after) } by {
+      if start.along(word.axis, k - 1) is some(here) and start.along(word.axis, k) is some(there) {
+        prove panes.has(here) and panes.has(there)
+        prove has_join_at(
+          panes,
+          Join { first: panes[here], second: panes[there], axis: word.axis },
+          here,
+        )
+      }
+    }
+
+    joins_make_a_row(panes, start, word.axis, word.panes[from..from + size], after)
+  }
+}
+
+spec fn id_along(layout: Layout, start: Cell, axis: Axis, count: Int) -> Int? {
+  cell = try start.along(axis, count)
+  if layout.has(cell) { layout[cell] } else { none }
+}
+
+// The table joins pane `k` of a row in the layout to the one before it.
+spec fn is_still_joined(layout: Layout, start: Cell, axis: Axis, k: Int, table: Table) -> Bool {
+  id_along(layout, start, axis, k - 1) is some(first)
+    and id_along(layout, start, axis, k) is some(second)
+    and has_join(table.laid, Join { first, second, axis })
+}
+
+// No pane is in two places, so panes that are each joined to the last lie in one line.
+proof fn joins_make_a_row(layout: Layout, start: Cell, axis: Axis, row: [Pane], table: Table) {
+  require row.size >= 2
+  require every k, pane in row {
+    id_along(layout, start, axis, k) is some(id) and table.panes.get(id) == pane
+  }
+
+  require every k in 1..row.size { is_still_joined(layout, start, axis, k, table) }
+  claim has_row(table, axis, row)
+
+  prove is_still_joined(layout, start, axis, 1, table)
+
+  if id_along(layout, start, axis, 0) is some(id) and table.place_of(id) is some(head) {
+    prove every k in 0..row.size {
+      id_along(table.laid, head, axis, k) == id_along(layout, start, axis, k)
+    } by {
+      if k > 0 {
+        prove is_still_joined(layout, start, axis, k, table)
+        prove id_along(table.laid, head, axis, k - 1) == id_along(layout, start, axis, k - 1)
+      }
+    }
+
+    prove every k, pane in row { table.pane_along(head, axis, k) == pane }
+  }
+}
