@@ -64,7 +64,9 @@ pub fn find_fits(table: Table, original: Table) -> List<Fit> {
     any fit in result { fit.holds(run) }
   }
 
-  claim every fit in result { fit.is_made_of(runs) }
+  claim every fit in result {
+    fit.is_made_of(runs) and fit.cells.size <= result[0].cells.size
+  }
 
   var kept = List<Group>(), placed = List<Fit>(), overlapping = List<Fit>()
   found = groups(table, original)

@@ -206,3 +206,48 @@ proof fn joins_make_a_row(layout: Layout, start: Cell, axis: Axis, row: [Pane], 
     prove every k, pane in row { table.pane_along(head, axis, k) == pane }
   }
 }
+
+proof fn makes_progress(
+  fit: Fit,
+  kind: Kind,
+  place: Cell,
+  before: Table,
+  after: Table,
+  original: Table,
+) {
+  require is_one_piece(original)
+  require any panes: Layout {
+    is_rebuilt(after, original, panes)
+      and has_places(panes, fit)
+      and (kind is :only_exchanged | :only_turned or panes.has(place))
+  }
+
+  require match kind {
+    :laid_pane | :joined_runs => is_beside(fit, place)
+    :only_exchanged => has_a_stand_in(fit, before, original)
+    :only_turned => not fit.cells.is_empty() and has_all_or_none(fit, original)
+  }
+
+  claim builds_on(fit, kind, before, after, original)
+
+  if kind == :only_turned {
+    prove fit.to_original.image(fit.cells[0]) is some(first) and original.laid.has(first)
+  }
+}
+
+proof fn bare_table_has_no_runs(table: Table, original: Table) {
+  claim if table.laid.is_empty() { all_runs(table).is_empty() }
+  claim if table.laid.is_empty() and find_fits(table, original) returns fits { fits.is_empty() }
+
+  prove every line in all_runs(table) { table.pane_along(line.start, line.axis, 0) is not none }
+
+  if find_fits(table, original) returns fits {
+    prove every it in find_stretches(table, original) {
+      table.pane_along(it.run.start, it.run.axis, 0) is not none
+    }
+
+    prove if not fits.is_empty() { not find_stretches(table, original).is_empty() } by {
+      prove not fits[0].cells.is_empty()
+    }
+  }
+}
