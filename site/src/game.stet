@@ -29,6 +29,9 @@ pub var bench = Bench.resume(record_of(@theme).resume(@theme).1)
 pub var hints_taken = record_of(@theme).hints
 var history = undo.History<Bench>.new()
 
+// Hints and the finish both take it that the table has just this window's panes.
+tested claim @bench.table.panes == @puzzle.original.panes
+
 // What came of the last step, where the table itself doesn't show it.
 var notice: Remark? = none
 pub var hinted_cell: Cell? = none
@@ -149,11 +152,7 @@ pub fn drop_piece(piece: [Cell], move: Move) {
   })
 }
 
-pub fn put_back_piece(piece: [Cell]) {
-  work(it => {
-    for cell in piece { it.table.lift(cell) }
-  })
-}
+pub fn put_back_piece(piece: [Cell]) { work(it => it.table.lift_all(piece)) }
 
 pub fn take_hint() {
   work(it => {

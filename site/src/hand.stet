@@ -49,10 +49,7 @@ pub live table_left = without(@carried?.load)
 
 fn without(load: Load?) -> Table {
   var table = copy game.table
-  if load is some(:piece(cells, _)) {
-    for cell in cells { table.lift(cell) }
-  }
-
+  if load is some(:piece(cells, _)) { table.lift_all(cells) }
   table
 }
 

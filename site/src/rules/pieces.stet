@@ -107,7 +107,7 @@ pub fn to_clear_place(table: Table, piece: [Cell], move: Move) -> Move {
   claim covers_nothing(table, piece, result)
 
   var rest = copy table
-  for cell in piece { rest.lift(cell) }
+  rest.lift_all(piece)
   prove every cell, _ in table.laid { rest.laid.has(cell) or piece.has(cell) }
   targets = piece.map(cell => move.of(cell))
   shift = shift_to_clear(rest, targets)

@@ -44,6 +44,9 @@ fn table_from(puzzle: Puzzle, laid: [Laid]) -> Table? {
 }
 
 pub fn Record.update(edit self, puzzle: Puzzle, table: Table, hints: u32) {
+  // Only a finished window is hung in the chapel.
+  claim is_finished(table) or @restored == old @restored
+
   @original = Drawing.of(puzzle.original).rows()
   @laid = table.laid.map((cell, pane) => Laid { pane, x: i32(cell.x), y: i32(cell.y) })
   @hints = hints
@@ -54,6 +57,7 @@ pub fn Record.update(edit self, puzzle: Puzzle, table: Table, hints: u32) {
 // repeats its words is skipped and not redrawn, since a saved game may have only its number.
 pub fn Record.next_edition(self, theme: Theme) -> Record {
   claim result.resume(theme).0.words() != @resume(theme).0.words()
+  claim result.restored == @restored
 
   words = @resume(theme).0.words()
   var next = Record { edition: @edition +% 1, restored: @restored }

@@ -95,6 +95,8 @@ proof fn has_one_line(table: Table, run: Run, other: Run) {
 
 // A word doesn't count while it shares a pane that isn't a crossing.
 pub fn words_made(table: Table) -> List<Run> {
+  claim every run in result { is_line(table, run) and run.reading() == :word }
+
   all_runs(table).filter(run => {
     run.reading() == :word and not run.cells().any(cell => is_overworked(table, cell))
   })
@@ -119,6 +121,9 @@ pub fn Run.cells(self) -> List<Cell> {
 }
 
 pub fn Run.reading(self) -> Reading {
+  claim (result == :word)
+    == (is_word(@text()) and every k, pane in @panes { pane.number(@axis) == k + 1 })
+
   if @first_break(@axis) is some(k) {
     if @first_break(@axis.other()) is none { return :sideways }
     return :misnumbered(@panes[k - 1].number(@axis), @panes[k].number(@axis))
