@@ -36,13 +36,19 @@ pub spec fn has_row(table: Table, axis: Axis, panes: [Pane]) -> Bool {
   }
 }
 
+// A correct line still reads, and so do the correct parts of a wrong one.
+pub spec fn keeps_line(table: Table, line: Run, words: [Run]) -> Bool {
+  (if is_correct(line.panes, words) { still_reads(table, line, words) })
+    and keeps_parts(table, line, words)
+}
+
 // Each correct part of the line still reads, or gave way to another that does.
-pub spec fn keeps_parts(table: Table, line: Run, words: [Run]) -> Bool {
+spec fn keeps_parts(table: Table, line: Run, words: [Run]) -> Bool {
   every from in 0..line.panes.size {
     every to in from..=line.panes.size {
       if is_correct(line.panes[from..to], words) {
         any run: Run {
-          has_first_call(run, line, from, to)
+          may_displace(run, line, from, to)
             and is_correct(run.panes, words)
             and still_reads(table, run, words)
         }
@@ -52,7 +58,7 @@ pub spec fn keeps_parts(table: Table, line: Run, words: [Run]) -> Bool {
 }
 
 // The run is a part of the line that has one of the panes in `from..to`, and is at least as long.
-pub spec fn has_first_call(run: Run, line: Run, from: Int, to: Int) -> Bool {
+pub spec fn may_displace(run: Run, line: Run, from: Int, to: Int) -> Bool {
   at = offset_in(line, run)
   is_part_of(line, run) and at < to and from < at + run.panes.size and run.panes.size >= to - from
 }

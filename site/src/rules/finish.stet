@@ -85,6 +85,8 @@ pub proof fn lines_are_words(table: Table, run: Run) {
   claim every k in 0..run.panes.size { run.panes[k].number(run.axis) == k + 1 }
 
   pane_is_in_line(table, run, 0)
+
+  // Each pane's own word is this line, since both stop at the same empty cells.
   prove every k in 0..run.panes.size { run.panes[k].number(run.axis) == k + 1 } by {
     pane_is_in_line(table, run, k)
   }

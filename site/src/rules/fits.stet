@@ -126,7 +126,6 @@ fn groups(table: Table, original: Table) -> List<Group> {
   while largest_piece(rest) is some(runs) {
     invariant every run in rest { all.has(run) }
     invariant every run in all { rest.has(run) or found.any(group => group.holds(run)) }
-    invariant every group in found { group.is_made_of(all) }
 
     found.push(group_of(runs, table, original))
     rest.retain(run => not runs.has(run))

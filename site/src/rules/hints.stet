@@ -1,17 +1,15 @@
 // A hint builds on one of the player's correct runs. It adds a pane, joins on another run, or gives
 // the run the panes that the original had. No correct run is broken up.
 import ./bench { Bench }
-import ./correct { has_first_call, has_row, is_correct, keeps_parts, reads_as, still_reads }
+import ./correct { keeps_line }
 import ./finish { is_closed, is_finished, is_one_piece }
 import ./fits { Fit, find_fits }
 import ./grid { Axis, Cell }
-import ./layouts { Join, Layout, has_join, has_join_at }
-import ./pane { Pane }
+import ./layouts { Layout }
 import ./pieces { Move }
 import ./puzzle { Puzzle }
-import ./runs { Run, all_runs, lies_on, run_through }
-import ./setting { Setting, has_places, is_rebuilt, stays_whole, is_within, set_fit }
-import ./stretches { Stretch, are_all_found, find_stretches, is_way, leads_to }
+import ./runs { all_runs, run_through }
+import ./setting { Setting, has_places, is_rebuilt, set_fit }
 import ./table { Table }
 
 part proofs/hints
@@ -75,14 +73,10 @@ pub fn give_hint(edit bench: Bench, puzzle: Puzzle) -> Hint? {
   claim (result is none) == is_finished(old bench.table)
   claim if result is none { identical(bench, old bench) }
 
-  spec words = all_runs(puzzle.original)
-
-  // A hint keeps every correct line, and the correct parts of a wrong one.
+  // A hint keeps every correct run.
   claim if result is not none {
-    every line in all_runs(old bench.table) {
-      (if is_correct(line.panes, words) { still_reads(bench.table, line, words) })
-        and keeps_parts(bench.table, line, words)
-    }
+    spec words = all_runs(puzzle.original)
+    every line in all_runs(old bench.table) { keeps_line(bench.table, line, words) }
   }
 
   // If the player has a correct run, the hint builds on the fit at the cursor or on the largest.
@@ -232,18 +226,8 @@ fn openings_toward(count: Int, places: Set<Cell>, original: Table) -> List<Openi
       not places.has(opening.place) and any it in places { it.touches(opening.place) }
     }
 
-    invariant if found.is_empty() {
-      every done in places {
-        _rest.has(done) or every axis: Axis { not is_open(done, axis, count, places, original) }
-      }
-    }
-
     spec earlier = found
     for k, axis in Axis.all {
-      invariant every opening in found {
-        not places.has(opening.place) and any it in places { it.touches(opening.place) }
-      }
-
       invariant if found.is_empty() {
         earlier.is_empty()
           and every done in Axis.all[..k] { not is_open(from, done, count, places, original) }

@@ -93,7 +93,6 @@ pub fn take_piece(edit rest: Layout, start: Cell) -> Layout {
   spec whole = rest
   piece = part_of(rest, spread(start, (_, cell) => rest.has(cell)))
   rest.retain((cell, _) => not piece.has(cell))
-  prove is_parted(whole, piece, rest)
   prove every here, _ in whole {
     every there, _ in whole {
       if here.touches(there) { piece.has(here) == piece.has(there) }
@@ -124,10 +123,6 @@ pub fn shifted(layout: Layout, shift: Cell) -> Layout {
     cell_at(cell.x + shift.x, cell.y + shift.y) is some(to) and moved.get(to) == id
   }
 
-  prove every cell, id in moved {
-    cell_at(cell.x - shift.x, cell.y - shift.y) is some(from) and layout.get(from) == id
-  }
-
   moved
 }
 
@@ -146,7 +141,6 @@ pub fn put_down(edit table: Table, layout: Layout) {
   }
 
   for cell, id in layout {
-    invariant table.panes == old table.panes
     invariant every it: Cell {
       table.laid.get(it)
         == if layout.has(it) and not _rest.has(it) {
@@ -169,11 +163,7 @@ pub fn put_aside(edit table: Table, layouts: [Layout]) {
   }
 
   for k, layout in layouts {
-    invariant table.panes == old table.panes
     invariant every later in k..layouts.size { are_apart(layouts[later], table.laid) }
-    invariant every join: Join {
-      if is_joined_in(layouts[..k], old table.laid, join) { has_join(table.laid, join) }
-    }
 
     put_down(edit table, shifted(layout, shift_to_clear(table, layout.keys())))
   }

@@ -108,15 +108,7 @@ pub fn to_clear_place(table: Table, piece: [Cell], move: Move) -> Move {
 
   var rest = copy table
   rest.lift_all(piece)
-  prove every cell, _ in table.laid { rest.laid.has(cell) or piece.has(cell) }
-  targets = piece.map(cell => move.of(cell))
-  shift = shift_to_clear(rest, targets)
-  further = Move { ..move, to: move.to.plus(shift) }
-  prove every k, cell in piece {
-    further.image(cell) == cell_at(targets[k].x + shift.x, targets[k].y + shift.y)
-  }
-
-  further
+  Move { ..move, to: move.to.plus(shift_to_clear(rest, piece.map(cell => move.of(cell)))) }
 }
 
 // Moves the piece, and sends whatever it lands on back to the rack.
@@ -128,6 +120,8 @@ pub fn carry(edit table: Table, piece: [Cell], move: Move) {
   ids = piece.map(cell => table.laid[cell])
   for k, id in ids {
     invariant table.panes == before.panes
+
+    // The panes so far are where they belong, though one may have covered a later one for now.
     invariant is_carried(before, table, piece[..k], move)
 
     table.lay(id, move.of(piece[k]))
@@ -147,6 +141,7 @@ pub spec fn is_carried(before: Table, after: Table, piece: [Cell], move: Move) -
     }
 }
 
+// A piece that covers nothing leaves the rack as it was.
 pub proof fn sends_none_back(before: Table, after: Table, piece: [Cell], move: Move) {
   require is_carried(before, after, piece, move) and covers_nothing(before, piece, move)
   claim every _, id in before.laid { after.place_of(id) is not none }
@@ -203,6 +198,7 @@ spec fn pane_under(table: Table, piece: [Cell], move: Move, cell: Cell) -> Pane?
   if piece.has(target) { none } else { table.pane_at(target) }
 }
 
+// This cell of a longer piece would land on a pane that it can't share a crossing with.
 pub spec fn is_blocked(table: Table, piece: [Cell], move: Move, cell: Cell) -> Bool {
   piece.size > 1
     and table.pane_at(cell) is some(above)
@@ -222,6 +218,8 @@ spec fn has_landed(before: Table, after: Table, piece: [Cell], move: Move, cell:
     and after.laid.get(target) == before.laid.get(if gives_way { target } else { cell })
 }
 
+// Every pane of the piece has landed, and the rest of the table is as it was, except that a single
+// pane leaves behind the one that it covered.
 pub spec fn is_dropped(before: Table, after: Table, piece: [Cell], move: Move) -> Bool {
   (every cell in piece { has_landed(before, after, piece, move, cell) }) and every cell: Cell {
     left_behind = if piece.size == 1 and move.image(cell) is some(target) {

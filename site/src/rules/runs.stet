@@ -77,20 +77,7 @@ fn run_from(table: Table, cell: Cell, axis: Axis) -> Run? {
     return none
   }
 
-  found = run_through(table, cell, axis)
-  prove every run: Run {
-    if is_line(table, run) and run.start == cell and run.axis == axis { run == found }
-  } by {
-    has_one_line(table, run, found)
-  }
-
-  found
-}
-
-proof fn has_one_line(table: Table, run: Run, other: Run) {
-  require is_line(table, run) and is_unbroken(table, other)
-  require run.start == other.start and run.axis == other.axis
-  claim run == other
+  run_through(table, cell, axis)
 }
 
 // A word doesn't count while it shares a pane that isn't a crossing.

@@ -4,7 +4,7 @@ import ./fits { Fit }
 import ./grid { Axis, Cell, origin }
 import ./layouts {
   Join, Layout, are_all_apart, are_apart, has_join, has_join_at, has_no_pane_twice, has_pane,
-  is_alike, is_joined_in, is_parted, part_of, is_split, put_aside, put_down, shifted, take_piece,
+  is_alike, is_joined_in, is_parted, is_split, part_of, put_aside, put_down, shifted, take_piece,
 }
 import ./pieces { Move, spread }
 import ./table { Table }
@@ -35,6 +35,10 @@ pub spec fn has_places(panes: Layout, fit: Fit) -> Bool {
   }
 }
 
+pub spec fn are_set_or_whole(fits: [Fit], panes: Layout, before: Table, after: Table) -> Bool {
+  every fit in fits { has_places(panes, fit) or stays_whole(fit, before, after) }
+}
+
 // The fit's panes lie together as they did.
 pub spec fn stays_whole(fit: Fit, before: Table, after: Table) -> Bool {
   every join: Join {
@@ -42,6 +46,7 @@ pub spec fn stays_whole(fit: Fit, before: Table, after: Table) -> Bool {
   }
 }
 
+// Both panes of the join are the fit's.
 pub spec fn is_within(fit: Fit, table: Table, join: Join) -> Bool {
   any cell in fit.cells {
     has_join_at(table.laid, join, cell)
@@ -63,8 +68,8 @@ pub fn set_fit(
   claim any panes: Layout {
     is_rebuilt(table, original, panes)
       and has_places(panes, chosen)
-      and (new_place is none or (new_place is some(place) and panes.has(place)))
-      and every fit in fits { has_places(panes, fit) or stays_whole(fit, old table, table) }
+      and (if new_place is some(place) { panes.has(place) })
+      and are_set_or_whole(fits, panes, old table, table)
   }
 
   before = copy table
@@ -137,19 +142,7 @@ fn set_down(edit table: Table, wanted: Layout, apart: [Layout], in_the_way: [Cel
   lifted = make_room(edit table, wanted.keys() + in_the_way, others)
   put_down(edit table, wanted)
   prove are_all_apart(apart, table.laid)
-  prove are_all_apart(lifted, table.laid)
-  prove every one in apart {
-    every other in lifted { are_apart(one, other) }
-  }
-
-  aside = apart + copy lifted
-  prove every join: Join {
-    if is_joined_in(apart, table.laid, join) or is_joined_in(lifted, table.laid, join) {
-      is_joined_in(aside, table.laid, join)
-    }
-  }
-
-  put_aside(edit table, aside)
+  put_aside(edit table, apart + lifted)
 }
 
 // A fit has to be set too if it shares a pane with one that is, or has a pane that one needs. That
@@ -169,7 +162,6 @@ fn plan_for(table: Table, original: Table, fits: [Fit], chosen: Fit, new_place: 
   }
 
   loop {
-    invariant parts.has(chosen)
     invariant if new_place is some(place) { places.has(place) }
 
     parts.sort_by(fit => -fit.cells.size)
@@ -318,12 +310,10 @@ fn lift_parts(edit table: Table, plan: Plan) {
     every cell in fit.cells { table.laid.get(cell) == (old table.laid).get(cell) }
   }
 
-  cells = table.laid
-    .filter((cell, id) => {
-      plan.parts.any(part => part.cells.has(cell)) or plan.panes.values().has(id)
-    })
-    .keys()
-  table.lift_all(cells)
+  planned = plan.panes.values()
+  glass =
+    table.laid.filter((cell, id) => planned.has(id) or plan.parts.any(it => it.cells.has(cell)))
+  table.lift_all(glass.keys())
 }
 
 // Lifts whatever is in these cells, and returns the correct runs among it. Those that cross are
@@ -374,23 +364,12 @@ fn lift_runs(edit table: Table, start: Cell, others: [Fit]) -> Layout {
     others.any(fit => fit.cells.has(here) and fit.cells.has(there))
   })
 
-  spec before = table
   piece = part_of(table.laid, cells)
   table.lift_all(cells)
   prove every fit in others {
     every here in fit.cells {
       every there in fit.cells {
         if here.touches(there) { cells.has(here) == cells.has(there) }
-      }
-    }
-  }
-
-  prove every join: Join {
-    every cell, _ in before.laid {
-      if has_join_at(before.laid, join, cell)
-          and cell.along(join.axis, 1) is some(next)
-          and cells.has(cell) == cells.has(next) {
-        has_join_at(table.laid, join, cell) or (has_join_at(piece, join, cell) and piece.size > 1)
       }
     }
   }

@@ -1,6 +1,6 @@
 // Finds the player's correct runs. A run is correct if its letters, and their positions in the
 // word, match a stretch of one of the original's words, whichever panes it uses.
-import ./correct { has_first_call, is_correct, is_part_of, reads_as }
+import ./correct { may_displace, is_correct, is_part_of, reads_as }
 import ./grid { Axis, Cell, origin }
 import ./pane { Pane }
 import ./pieces { Move }
@@ -35,7 +35,7 @@ pub spec fn are_all_found(found: [Stretch], line: Run, low: Int, high: Int, word
   every from in max(low, 0)..high {
     every to in from..=min(high, line.panes.size) {
       if is_correct(line.panes[from..to], words) {
-        any stretch in found { has_first_call(stretch.run, line, from, to) }
+        any stretch in found { may_displace(stretch.run, line, from, to) }
       }
     }
   }
@@ -58,20 +58,10 @@ pub fn find_stretches(table: Table, original: Table) -> List<Stretch> {
     invariant every stretch in found { lies_on(table, stretch.run) and stretch.is_sound(words) }
     invariant every done in lines[..k] { are_all_found(found, done, 0, done.panes.size, words) }
 
-    more = stretches_in(line, 0, line.panes.size, words)
-    prove every stretch in more { lies_on(table, stretch.run) } by {
-      part_lies_on(table, line, stretch.run)
-    }
-
-    found.append(more)
+    found.append(stretches_in(line, 0, line.panes.size, words))
   }
 
   found
-}
-
-proof fn part_lies_on(table: Table, line: Run, run: Run) {
-  require lies_on(table, line) and is_part_of(line, run)
-  claim lies_on(table, run)
 }
 
 // The longest correct part of `low..high` in the line, and then those on either side of it.
@@ -103,8 +93,6 @@ fn longest_stretch(line: Run, low: Int, high: Int, words: [Run]) -> (Int, Stretc
     invariant has_none_over(size - 1, line, low, high, words)
 
     for from in low..high - size + 1 {
-      invariant every tried in low..from { not is_correct(line.panes[tried..tried + size], words) }
-
       run = part_of(line, from, from + size)
       ways = ways_for(run, words)
       if not ways.is_empty() { return (from, Stretch { cells: run.cells(), run, ways }) }
@@ -138,15 +126,7 @@ fn ways_for(run: Run, words: [Run]) -> List<Move> {
   }
 
   var ways = List<Move>()
-  for k, word in words {
-    invariant ways.is_empty() == not is_correct(run.panes, words[..k])
-    invariant every way in ways {
-      any it in words { is_way(way, run, it) }
-    }
-
-    ways.append(ways_into(run, word))
-  }
-
+  for word in words { ways.append(ways_into(run, word)) }
   ways
 }
 
@@ -158,9 +138,6 @@ fn ways_into(run: Run, word: Run) -> List<Move> {
 
   var ways = List<Move>()
   for from in 0..word.panes.size - run.panes.size + 1 {
-    invariant ways.is_empty() == every tried in 0..from { not reads_as(run.panes, word, tried) }
-    invariant every way in ways { is_way(way, run, word) }
-
     if not spells(run.panes, word, from) { continue }
     move = Move {
       from: run.start,
@@ -168,9 +145,7 @@ fn ways_into(run: Run, word: Run) -> List<Move> {
       is_turned: run.axis != word.axis,
     }
 
-    way = Move { ..move, from: origin, to: move.of(origin) }
-    prove leads_to(way, run, word, from)
-    ways.push(way)
+    ways.push(Move { ..move, from: origin, to: move.of(origin) })
   }
 
   ways

@@ -125,8 +125,6 @@ fn counted_cells(bench: Bench, numbering: Axis) -> (List<Cell>, Int)? {
   var cells: List<Cell> = [bench.previous_cell()]
   var first = try bench.table.pane_at(cells[0])
   loop {
-    invariant cells.size > 0 and lead_to_cursor(bench, cells)
-
     cell = cells[0].step(bench.axis, count: -1)
     earlier = bench.table.pane_at(cell) else break
     if not first.follows(earlier, numbering) { break }

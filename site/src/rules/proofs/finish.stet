@@ -1,18 +1,15 @@
+// The lemmas behind `lines_are_words`.
 part of finish
 
 proof fn pane_is_in_line(table: Table, run: Run, k: Int) {
   require is_finished(table) and is_line(table, run) and 0 <= k < run.panes.size
   claim is_word(run.letters()) and run.panes[k].number(run.axis) == k + 1
 
-  prove table.pane_along(run.start, run.axis, k) == run.panes[k]
-
   if run.start.along(run.axis, k) is some(cell) {
     position = run.panes[k].number(run.axis)
     beside = if k == 0 { 1 } else { -1 }
     prove table.pane_along(run.start, run.axis, k + beside) is not none
-    prove letter_at(table, cell, run.axis, beside) is not none
     prove is_satisfied(table, cell, run.panes[k])
-    prove is_in_word(table, cell, run.axis, position)
     prove every word: List<u8> {
       if reads(table, cell, run.axis, position, word) {
         position == k + 1 and word == run.letters()
@@ -33,15 +30,4 @@ proof fn reads_as_line(table: Table, run: Run, k: Int, cell: Cell, position: Int
   prove every j in -1..=size {
     letter_at(table, cell, axis, j - k) == table.pane_along(start, axis, j)?.letter
   }
-
-  prove if position > k + 1 {
-    letter_at(table, cell, axis, -1 - k) == word[position - k - 2]
-  }
-
-  prove if position < k + 1 { table.pane_along(start, axis, k - position) is not none }
-  prove position == k + 1
-  prove if word.size > size { letter_at(table, cell, axis, size - k) == word[size] }
-  prove if word.size < size { table.pane_along(start, axis, word.size) is not none }
-  prove word.size == size
-  prove every j in 0..size { word[j] == run.panes[j].letter }
 }

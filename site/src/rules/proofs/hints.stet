@@ -1,41 +1,37 @@
+// The lemmas that take `give_hint` from what its stages claim to what it claims itself.
 part of hints
 
+import ../correct { may_displace, has_row, is_correct, reads_as, still_reads }
+import ../layouts { Join, has_join, has_join_at }
+import ../pane { Pane }
+import ../runs { Run, lies_on }
+import ../setting { are_set_or_whole, stays_whole }
+import ../stretches { Stretch, are_all_found, find_stretches, is_way, leads_to }
+
+// Every correct run is in a fit, and every fit is set or left whole.
 proof fn keeps_runs(before: Table, after: Table, original: Table, fits: [Fit]) {
-  spec runs = find_stretches(before, original)
-  spec words = all_runs(original)
+  spec (runs, words) = (find_stretches(before, original), all_runs(original))
 
   require after.panes == before.panes
   require every it in runs { fits.any(fit => fit.holds(it)) }
   require any panes: Layout {
-    is_rebuilt(after, original, panes)
-      and every fit in fits { has_places(panes, fit) or stays_whole(fit, before, after) }
+    is_rebuilt(after, original, panes) and are_set_or_whole(fits, panes, before, after)
   }
 
-  claim every line in all_runs(before) {
-    (if is_correct(line.panes, words) { still_reads(after, line, words) })
-      and keeps_parts(after, line, words)
-  }
+  claim every line in all_runs(before) { keeps_line(after, line, words) }
 
   prove every panes: Layout {
-    if is_rebuilt(after, original, panes)
-        and every fit in fits { has_places(panes, fit) or stays_whole(fit, before, after) } {
-      every line in all_runs(before) {
-        (if is_correct(line.panes, words) { still_reads(after, line, words) })
-          and keeps_parts(after, line, words)
-      }
+    if is_rebuilt(after, original, panes) and are_set_or_whole(fits, panes, before, after) {
+      every line in all_runs(before) { keeps_line(after, line, words) }
     }
   } by {
-    prove every line in all_runs(before) {
-      (if is_correct(line.panes, words) { still_reads(after, line, words) })
-        and keeps_parts(after, line, words)
-    } by {
-      keeps_lines(before, after, original, runs, fits, panes, words, line)
+    prove every line in all_runs(before) { keeps_line(after, line, words) } by {
+      keeps_one_line(before, after, original, runs, fits, panes, words, line)
     }
   }
 }
 
-// Every correct run is in a fit, and every fit is set or left whole.
-proof fn keeps_lines(
+proof fn keeps_one_line(
   before: Table,
   after: Table,
   original: Table,
@@ -51,16 +47,14 @@ proof fn keeps_lines(
     lies_on(before, it.run) and it.is_sound(words) and fits.any(fit => fit.holds(it))
   }
 
-  require every fit in fits { has_places(panes, fit) or stays_whole(fit, before, after) }
+  require are_set_or_whole(fits, panes, before, after)
   require are_all_found(runs, line, 0, line.panes.size, words)
-  claim keeps_parts(after, line, words)
-  claim if is_correct(line.panes, words) { still_reads(after, line, words) }
+  claim keeps_line(after, line, words)
 
   prove every it in runs {
     still_reads(after, it.run, words) and is_correct(it.run.panes, words)
   } by {
     if fits.first_where(fit => fit.holds(it)) is some(fit) {
-      prove any word in words { is_way(fit.to_original, it.run, word) }
       if has_places(panes, fit) {
         set_run_reads(after, original, it, fit, panes, words)
       } else {
@@ -69,9 +63,8 @@ proof fn keeps_lines(
     }
   }
 
-  prove line.panes[0..line.panes.size] == line.panes
   prove every it in runs {
-    if has_first_call(it.run, line, 0, line.panes.size) { it.run == line }
+    if may_displace(it.run, line, 0, line.panes.size) { it.run == line }
   }
 }
 
@@ -82,26 +75,7 @@ proof fn whole_run_reads(before: Table, after: Table, stretch: Stretch, fit: Fit
     and stretch.cells.size >= 2
   claim has_row(after, stretch.run.axis, stretch.run.panes)
 
-  (start, axis) = (stretch.run.start, stretch.run.axis)
-  prove every k in 0..stretch.cells.size {
-    id_along(before.laid, start, axis, k) == before.laid.get(stretch.cells[k])
-      and before.laid.has(stretch.cells[k])
-  }
-
-  prove every k in 1..stretch.cells.size {
-    is_still_joined(before.laid, start, axis, k, after)
-  } by {
-    join = Join {
-      first: before.laid[stretch.cells[k - 1]],
-      second: before.laid[stretch.cells[k]],
-      axis,
-    }
-
-    prove has_join_at(before.laid, join, stretch.cells[k - 1])
-    prove is_within(fit, before, join)
-  }
-
-  joins_make_a_row(before.laid, start, axis, stretch.run.panes, after)
+  joins_make_a_row(before.laid, stretch.run.start, stretch.run.axis, stretch.run.panes, after)
 }
 
 proof fn set_run_reads(
@@ -156,7 +130,6 @@ proof fn stretch_is_set(
 
     prove every k in 1..size { is_still_joined(panes, start, word.axis, k, after) } by {
       if start.along(word.axis, k - 1) is some(here) and start.along(word.axis, k) is some(there) {
-        prove panes.has(here) and panes.has(there)
         prove has_join_at(
           panes,
           Join { first: panes[here], second: panes[there], axis: word.axis },
@@ -191,14 +164,11 @@ proof fn joins_make_a_row(layout: Layout, start: Cell, axis: Axis, row: [Pane], 
   require every k in 1..row.size { is_still_joined(layout, start, axis, k, table) }
   claim has_row(table, axis, row)
 
-  prove is_still_joined(layout, start, axis, 1, table)
-
   if id_along(layout, start, axis, 0) is some(id) and table.place_of(id) is some(head) {
     prove every k in 0..row.size {
       id_along(table.laid, head, axis, k) == id_along(layout, start, axis, k)
     } by {
       if k > 0 {
-        prove is_still_joined(layout, start, axis, k, table)
         prove id_along(table.laid, head, axis, k - 1) == id_along(layout, start, axis, k - 1)
       }
     }
@@ -229,17 +199,11 @@ proof fn makes_progress(
   }
 
   claim builds_on(fit, kind, before, after, original)
-
-  if kind == :only_turned {
-    prove fit.to_original.image(fit.cells[0]) is some(first) and original.laid.has(first)
-  }
 }
 
 proof fn bare_table_has_no_runs(table: Table, original: Table) {
   claim if table.laid.is_empty() { all_runs(table).is_empty() }
   claim if table.laid.is_empty() and find_fits(table, original) returns fits { fits.is_empty() }
-
-  prove every line in all_runs(table) { table.pane_along(line.start, line.axis, 0) is not none }
 
   if find_fits(table, original) returns fits {
     prove every it in find_stretches(table, original) {
