@@ -23,6 +23,13 @@ pub fn Bench.resume(take table: Table) -> Bench {
 
 // The pane that the tools act on. It's under the cursor, or else it's the one that was just laid.
 pub fn Bench.subject(self) -> Cell? {
+  claim if @table.laid.has(@cursor) {
+    result == @cursor
+  } else {
+    result
+      == if @table.pane_along(@cursor, @axis, -1) is none { none } else { @cursor.along(@axis, -1) }
+  }
+
   [@cursor, @previous_cell()].first_where(cell => @table.laid.has(cell))
 }
 
