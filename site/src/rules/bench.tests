@@ -71,3 +71,17 @@ test "a run with no room to turn moves away, and covers nothing" {
   expect bench.table.loose() == []
   expect bench.table.pane_at(bench.cursor.step(:down, count: 2)) == pane("T3")
 }
+
+test "a second Turn turns the same run back, though the first left another pane at its end" {
+  table = table_of(["C1 A2 T3", ". . X9"])
+  var bench = Bench { table: copy table, cursor: Cell { x: 3, y: 0 } }
+  bench.turn()
+  bench.turn()
+  expect bench.table == table
+}
+
+test "a second slide moves the same run, though the first took it up to another pane" {
+  var bench = Bench { table: table_of(["C1 A2 T3 . X9"]), cursor: Cell { x: 3, y: 0 } }
+  expect bench.slide(:across, 1) and bench.slide(:down, 1)
+  expect rows_of(bench.table) == [". . . X9", "C1 A2 T3 ."]
+}
