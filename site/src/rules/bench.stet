@@ -157,6 +157,9 @@ pub fn Bench.slide(edit self, axis: Axis, count: Int) -> Bool {
 
   claim if not result or old @subject() is none { identical(self, old self) }
 
+  // The tools go on acting on the piece that was slid.
+  claim if result and old @subject() is some(from) { @subject() == from.along(axis, count) }
+
   from = @subject() else return true
   move = Move { from, to: from.step(axis, count: count) }
   @table = pieces.moved(@table, piece_at(@table, from), move) else return false
@@ -184,6 +187,11 @@ pub fn Bench.turn(edit self) {
   // No pane goes back to the rack, and none comes from it.
   claim every id: Int {
     (@table.place_of(id) is none) == ((old @table).place_of(id) is none)
+  }
+
+  // The tools go on acting on the same pane.
+  claim if old @subject() is some(pivot) {
+    @subject() is some(cell) and @table.laid.get(cell) == (old @table).laid.get(pivot)
   }
 
   pivot = @subject() else return
