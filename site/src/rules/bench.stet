@@ -21,7 +21,7 @@ pub fn Bench.resume(take table: Table) -> Bench {
   bench
 }
 
-// The pane that the tools act on. It's under the cursor, or else it's the one that was just laid.
+// The pane that the tools act on. It's under the cursor, or else just behind it.
 pub fn Bench.subject(self) -> Cell? {
   claim if @table.laid.has(@cursor) {
     result == @cursor
@@ -158,12 +158,14 @@ pub fn Bench.slide(edit self, axis: Axis, count: Int) -> Bool {
   claim if not result or old @subject() is none { identical(self, old self) }
 
   // The tools go on acting on the piece that was slid.
-  claim if result and old @subject() is some(from) { @subject() == from.along(axis, count) }
+  claim if result and old @subject() is some(from) and @subject() returns now {
+    now == from.along(axis, count)
+  }
 
   from = @subject() else return true
   move = Move { from, to: from.step(axis, count: count) }
   @table = pieces.moved(@table, piece_at(@table, from), move) else return false
-  @cursor = move.of(@cursor)
+  @follow(move)
   true
 }
 
@@ -190,8 +192,8 @@ pub fn Bench.turn(edit self) {
   }
 
   // The tools go on acting on the same pane.
-  claim if old @subject() is some(pivot) {
-    @subject() is some(cell) and @table.laid.get(cell) == (old @table).laid.get(pivot)
+  claim if old @subject() is some(pivot) and @subject() returns now {
+    now is some(cell) and @table.laid.get(cell) == (old @table).laid.get(pivot)
   }
 
   pivot = @subject() else return
@@ -200,6 +202,12 @@ pub fn Bench.turn(edit self) {
   if not pieces.has_room(@table, piece, move) { move = pieces.to_clear_place(@table, piece, move) }
   pieces.carry(edit @table, piece, move)
   proof pieces.sends_none_back(old @table, @table, piece, move)
-  @cursor = move.of(@cursor)
   @axis = @axis.other()
+  @follow(move)
+}
+
+// The cursor goes along with its piece, but not onto another, which the tools would then act on.
+fn Bench.follow(edit self, move: Move) {
+  @cursor = move.of(@cursor)
+  if @subject() != move.to { @cursor = move.to }
 }

@@ -79,7 +79,10 @@ test "after any steps, a piece is just the panes that follow on, and the cursor 
     held = at_cursor(bench)
     take_step(edit bench, step)
     if step is :turn and held.find_where(id => id is not none) is some(k) {
-      expect at_cursor(bench)[k] == held[k]
+      // A cursor that was just past the piece gives way if another pane is there now.
+      cell = bench.table.place_of(held[k] else panic("it was found")) else panic("it's still laid")
+      is_past = k == 1 and not bench.table.laid.has(cell.step(bench.axis))
+      expect at_cursor(bench)[if is_past { 1 } else { 0 }] == held[k]
     }
   }
 
