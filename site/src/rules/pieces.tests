@@ -37,3 +37,11 @@ test "a crossing isn't shared with another letter, or another number" {
   expect drop(table_of(["C1 A2 T31 . M1", ". . . . O2"]), (4, 0), (2, 0)) is none
   expect drop(table_of(["C1 A2 T31 . T2", ". . . . O3"]), (4, 0), (2, 0)) is none
 }
+
+test "two runs join though one has another crossing, or its twin, for their shared letter" {
+  spare = each("R52", "R12")
+  table = table_of([". . . . D1", "R12 H2 Y3 . {spare}", ". . . . U3", ". . . . M4"])
+  after = each(drop(table, (4, 1), (0, 1)), drop(table, (0, 1), (4, 1))) else panic("refused")
+  expect rows_of(after) == ["D1 . .", "R12 H2 Y3", "U3 . .", "M4 . ."]
+  expect loose_marks(after) == [spare]
+}
