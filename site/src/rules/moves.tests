@@ -115,18 +115,35 @@ fn lay_word(edit table: Table, word: Run, original: Table, shift: Cell) {
   for cell in word.cells() { table.lay(original.laid[cell], cell.plus(shift)) }
 }
 
-test "two words join at any crossing, whichever has the stand-in and whichever is moved" (
+type Position = Int where 1 <= it <= 8
+
+// A pane that does for the crossing along the axis. It's plain, unless it has a second number.
+fn stand_in(crossing: Pane, axis: Axis, second: Position?) -> Pane {
+  own = crossing.number(axis)
+  other = second else return Pane { ..crossing, numbers: :single(own) }
+  Pane {
+    ..crossing,
+    numbers: if axis == :across { :crossing(own, other) } else { :crossing(other, own) },
+  }
+}
+
+fn loose_panes(table: Table) -> List<Text> {
+  table.loose().map(id => table.panes[id].label()).sorted()
+}
+
+test "two words join at any crossing, whatever stands in for it in one, and whichever is moved" (
   theme: Theme,
   edition: u16,
   axis: Axis,
+  second: Position?,
 ) {
   set_time_limit(120s)
   original = design(theme, edition).original
   for cell, id in original.laid.filter((_, it) => original.panes[it].is_crossing()) {
     (crossing, far) = (original.panes[id], Cell { x: 40, y: 40 })
     (word, other) = (run_through(original, cell, axis), run_through(original, cell, axis.other()))
-    plain = Pane { letter: crossing.letter, numbers: :single(crossing.number(axis)) }
-    var table = Table(original.panes + [plain])
+    spare = stand_in(crossing, axis, second)
+    var table = Table(original.panes + [spare])
     lay_word(edit table, word, original, far)
     lay_word(edit table, other, original, grid.origin)
     table.lay(original.panes.size, cell.plus(far))
@@ -136,8 +153,8 @@ test "two words join at any crossing, whichever has the stand-in and whichever i
       expect bench.drop_piece(piece_at(table, from), Move { from, to })
       expect words_made(bench.table).map(run => run.text()).sorted()
         == [word.text(), other.text()].sorted()
-      expect bench.table.laid.get(to) == id
-      expect bench.table.loose() == table.loose() + [original.panes.size]
+      expect bench.table.pane_at(to) == crossing
+      expect loose_panes(bench.table) == (loose_panes(table) + [spare.label()]).sorted()
     }
   }
 }
