@@ -1,4 +1,5 @@
 // Panes whose numbers follow on hold together, and move as one piece.
+import ./finish { is_alone }
 import ./grid { Axis, Cell, cell_at }
 import ./pane { Pane }
 import ./room { shift_to_clear }
@@ -179,12 +180,11 @@ pub fn moved(table: Table, piece: [Cell], move: Move) -> Table? {
     target = move.of(cell)
     if piece.has(target) { continue }
     covered = table.laid.get(target) else continue
-    (above, below) = (table.panes[table.laid[cell]], table.panes[covered])
     if piece.size == 1 {
       after.lay(covered, cell)
-    } else if stands_in_for(above, below) {
+    } else if is_stand_in(table, cell, target) {
       after.lay(covered, target)
-    } else if not stands_in_for(below, above) {
+    } else if not is_stand_in(table, target, cell) {
       return none
     }
   }
@@ -201,20 +201,18 @@ spec fn pane_under(table: Table, piece: [Cell], move: Move, cell: Cell) -> Pane?
 // This cell of a longer piece would land on a pane that it can't share a crossing with.
 pub spec fn is_blocked(table: Table, piece: [Cell], move: Move, cell: Cell) -> Bool {
   piece.size > 1
-    and table.pane_at(cell) is some(above)
-    and pane_under(table, piece, move, cell) is some(below)
-    and not stands_in_for(above, below)
-    and not stands_in_for(below, above)
+    and table.laid.has(cell)
+    and pane_under(table, piece, move, cell) is not none
+    and move.image(cell) is some(target)
+    and not is_stand_in(table, cell, target)
+    and not is_stand_in(table, target, cell)
 }
 
 // The cell's pane is where the move takes it, unless it stood in for a crossing that's there.
 spec fn has_landed(before: Table, after: Table, piece: [Cell], move: Move, cell: Cell) -> Bool {
-  gives_way = piece.size > 1
-    and before.pane_at(cell) is some(above)
-    and pane_under(before, piece, move, cell) is some(below)
-    and stands_in_for(above, below)
+  target = move.image(cell) else return false
+  gives_way = piece.size > 1 and not piece.has(target) and is_stand_in(before, cell, target)
   before.laid.has(cell)
-    and move.image(cell) is some(target)
     and after.laid.get(target) == before.laid.get(if gives_way { target } else { cell })
 }
 
@@ -241,9 +239,39 @@ pub spec fn loses_only_stand_ins(before: Table, after: Table, piece: [Cell], mov
       after.place_of(id) is not none
         or ((if piece.has(cell) { move.image(cell) } else { cell }) is some(place)
           and after.pane_at(place) is some(crossing)
-          and before.pane_at(cell) is some(plain)
-          and stands_in_for(plain, crossing))
+          and stands_in_at(before, cell, crossing))
     }
+}
+
+// Whether the pane in one cell stands in for the pane in the other.
+fn is_stand_in(table: Table, cell: Cell, other: Cell) -> Bool {
+  stands_in_at(table, cell, table.pane_at(other) else return false)
+}
+
+// Whether the pane in this cell is doing half of the crossing's job, and nothing else. Another
+// crossing is if it has the same number one way, and has no neighbor the other way.
+fn stands_in_at(table: Table, cell: Cell, crossing: Pane) -> Bool {
+  claim if table.pane_at(cell) is some(pane) and not pane.is_crossing() {
+    result == stands_in_for(pane, crossing)
+  }
+
+  // The crossing has the letter, and suits every line that another crossing leaves to it.
+  claim if result {
+    table.pane_at(cell) is some(pane)
+      and crossing.is_crossing()
+      and pane.letter == crossing.letter
+      and every axis: Axis {
+        not pane.is_crossing()
+          or pane.number(axis) == crossing.number(axis)
+          or (table.pane_along(cell, axis, -1) is none and table.pane_along(cell, axis, 1) is none)
+      }
+  }
+
+  pane = table.pane_at(cell) else return false
+  if not pane.is_crossing() { return stands_in_for(pane, crossing) }
+  crossing.is_crossing() and pane.letter == crossing.letter and Axis.all.any(axis => {
+    pane.number(axis) == crossing.number(axis) and is_alone(table, cell, axis.other())
+  })
 }
 
 // Whether a pane with one number could do half of a crossing pane's job.

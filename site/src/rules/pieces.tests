@@ -45,3 +45,8 @@ test "two runs join though one has another crossing, or its twin, for their shar
   expect rows_of(after) == ["D1 . .", "R12 H2 Y3", "U3 . .", "M4 . ."]
   expect loose_marks(after) == [spare]
 }
+
+test "a crossing isn't given up if its run needs another number, or if it joins two runs" {
+  expect drop(table_of(["R12 H2 . R53", ". . . U4"]), (3, 0), (0, 0)) is none
+  expect drop(table_of(["R12 H2 . . . D1", ". . . . A4 R52"]), (5, 1), (0, 0)) is none
+}
