@@ -85,6 +85,26 @@ test "in a piece with two unfinished words, the one at the cursor is helped" {
   expect bench.table.pane_at(hint.cell) == pane(grown)
 }
 
+test "at a crossing of two unfinished words, the one that the cursor points along is helped" {
+  puzzle = Puzzle.of(Drawing.read(orchard)) else panic("not a window")
+  (rows, axis, grown) = each(
+    (["B11 E2", "U2"], Axis.across, "E32"),
+    (["B11 E2", "U2"], Axis.down, "D3"),
+    (["B11 U2", "E2"], Axis.across, "D3"),
+    (["B11 U2", "E2"], Axis.down, "E32"),
+  )
+
+  var bench = Bench { table: laid_out(puzzle.original.panes, rows), axis }
+  hint = give_hint(edit bench, puzzle) else panic("no hint")
+  expect bench.table.pane_at(hint.cell) == pane(grown)
+}
+
+test "a run at the cursor is helped though other runs end at both of its crossings" {
+  window = "....F/P...O/A...N/CRYPT/T..S./...A./...L./...M."
+  (bench, _) = hinted(window, ["P41 T54", "", "P1 S2 A3 L4", "", "O2 N3 T4"])
+  expect all_runs(bench.table).any(run => run.text() == "YPT")
+}
+
 test "a whole word at the cursor gets its own panes before a larger piece is helped" {
   (bench, hint) = hinted(kitchen, ["P1 L2 A3 T4 E5", "", "", "K1 E25 T3 T41 L5 E65"])
   expect rows_of(bench.table)[0] == "P1 L2 A32 T4 E5 ." and hint.kind == :only_exchanged
