@@ -264,6 +264,35 @@ test "runs that can each have a place of their own aren't made into one, even in
   }
 }
 
+// Whether the two could need the same place in a word, so that one may be merged into the other.
+fn Part.may_repeat(self, other: Part, words: [Spelling]) -> Bool {
+  @spellings.any(own => other.spellings.any(theirs => {
+    own.any(mark => theirs.has(mark))
+      and words.any(word => (own + theirs).all(mark => word.has(mark)))
+  }))
+}
+
+test "a hint lengthens the unfinished correct line that the cursor is in and points along" (
+  theme: Theme,
+  seed: u16,
+) {
+  set_time_limit(120s)
+  var rng = random.new(seed)
+  puzzle = design(theme, seed)
+  (table, words) = (muddle(puzzle, edit rng).table, all_runs(puzzle.original).map(spelling_of))
+  parts = correct_parts(table, puzzle.original)
+  for part in parts {
+    if not part.is_whole_line() or part.spellings.any(it => words.has(it)) { continue }
+    if parts.any(other => other.line != part.line and part.may_repeat(other, words)) { continue }
+    for cursor in part.line.cells() {
+      var bench = Bench { table: copy table, cursor, axis: part.line.axis }
+      _ = give_hint(edit bench, puzzle)
+      expect part.readings(correct_parts(bench.table, puzzle.original))
+        .any(it => it.size() > part.size())
+    }
+  }
+}
+
 test "hints keep their rules from every line of three panes in The Orchard, lying either way" {
   set_time_limit(120s)
   puzzle = design(:orchard, 0)
