@@ -32,7 +32,7 @@ pub fn Fit.stand_ins(self, table: Table, original: Table) -> List<Cell> {
 }
 
 // Its places in words across and in words down. Two fits may share a crossing if each has one half.
-fn Fit.slots(self) -> Set<(Cell, Axis)> {
+pub fn Fit.slots(self) -> Set<(Cell, Axis)> {
   places = @places()
   var slots = Set<(Cell, Axis)>()
   for place in places {

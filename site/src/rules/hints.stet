@@ -132,7 +132,7 @@ fn fit_in_hand(bench: Bench, fits: [Fit], original: Table) -> Fit? {
   cell = try bench.subject()
   in_need = fits.filter(fit => {
     fit.cells.has(cell)
-      and fit.places().any(place => fit_with(fits, place) == fit)
+      and fit.slots().any(slot => fits.first_where(it => it.slots().has(slot)) == fit)
       and (openings(fit, original).any(it => it.continues_word)
         or not fit.stand_ins(bench.table, original).is_empty())
   })
@@ -162,12 +162,12 @@ fn next_step(bench: Bench, original: Table, fits: [Fit], fit: Fit) -> Step {
     return Step { kind: :only_exchanged, place, axis }
   }
 
+  // At a crossing, the cursor points along one of its two words.
+  pointed = if fit.to_original.is_turned { bench.axis.other() } else { bench.axis }
   best = found.max_by(it => {
-    (
-      it.continues_word,
-      continues_at_cursor(it, fit, bench, original),
-      fit_with(fits, it.place) is not none,
-    )
+    is_at_cursor = continues_at_cursor(it, fit, bench, original)
+    is_pointed_at = is_at_cursor and it.axis == pointed
+    (it.continues_word, is_at_cursor, is_pointed_at, fit_with(fits, it.place) is not none)
   })
 
   // A fit with no openings is the whole window, which is unfinished only if it lies the wrong way.
