@@ -41,3 +41,13 @@ test "the camera follows the cursor, even after the player has panned" {
   wait(1s)
   expect tab.bounding_box(css(".cursor")).overlaps(tab.bounding_box(css("#table")))
 }
+
+test "the cursor stays in sight when it's too far from the glass for both to be shown" {
+  set_time_limit(120s)
+  tab = open_orchard()
+  tab.resize(390, 700)
+  press_keys(tab, "b e e")
+  for _ in 0..70 { tab.press("right") }
+  wait(1s)
+  expect tab.bounding_box(css(".cursor")).overlaps(tab.bounding_box(css("#table")))
+}
