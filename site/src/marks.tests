@@ -1,4 +1,4 @@
-import test_tabs { css, wait }
+import test_tabs { BrowserTab, css, wait }
 import ./player { carry, open_orchard, press_keys, tap_panes }
 
 with test_tabs
@@ -34,12 +34,16 @@ test "a piece in the air leaves no leads or chalk behind" {
   expect tab.count(css(".lead, .word-lead, .chalk")) == 0
 }
 
+fn shows_cursor(tab: BrowserTab) -> Bool {
+  wait(1s)
+  tab.bounding_box(css(".cursor")).overlaps(tab.bounding_box(css("#table")))
+}
+
 test "the camera follows the cursor, even after the player has panned" {
   tab = open_orchard()
   if each(false, true) { tab.scroll_by(css("#table"), 0.0, 40.0) }
   for _ in 0..15 { tab.press("down") }
-  wait(1s)
-  expect tab.bounding_box(css(".cursor")).overlaps(tab.bounding_box(css("#table")))
+  expect shows_cursor(tab)
 }
 
 test "the cursor stays in sight when it's too far from the glass for both to be shown" {
@@ -48,6 +52,30 @@ test "the cursor stays in sight when it's too far from the glass for both to be 
   tab.resize(390, 700)
   press_keys(tab, "b e e")
   for _ in 0..70 { tab.press("right") }
-  wait(1s)
-  expect tab.bounding_box(css(".cursor")).overlaps(tab.bounding_box(css("#table")))
+  expect shows_cursor(tab)
+}
+
+test "however far apart the glass lies, only the player's own panning hides the cursor" {
+  set_time_limit(120s)
+  (x, y) = each((12, 12), (-300, 0), (0, 300))
+  tab = open_orchard()
+  laid = `[{"pane":0,"x":0,"y":0},` + "\{\"pane\":1,\"x\":{x},\"y\":{y}}]"
+  tab.store(
+    :local,
+    "chapel",
+    `{"records":{"orchard":{"original":"..P/BEE/U.A/D.R","laid":` + laid + "}}}",
+  )
+  tab.reload()
+  expect shows_cursor(tab)
+  tab.resize(390, 700)
+  expect shows_cursor(tab)
+  for key in ["left", "b", "?", "ctrl+z"] {
+    tab.press(key)
+    expect shows_cursor(tab)
+  }
+
+  tab.scroll_by(css("#table"), 0.0, 2000.0)
+  expect not shows_cursor(tab)
+  tab.click("Show all")
+  expect shows_cursor(tab)
 }
