@@ -16,15 +16,17 @@ var height = 0.0
 // Once the player has panned or zoomed, the camera keeps their scale until they ask to see it all.
 pub var is_steered = false
 
-pub fn resize(width: F64, height: F64, bounds: Bounds) {
+pub fn resize(width: F64, height: F64, bounds: Bounds, cursor: Cell) {
   (@width, @height) = (width, height)
-  if not @is_steered { fit(bounds) }
+  if not @is_steered { fit(bounds, cursor) }
 }
 
-pub fn fit(bounds: Bounds) {
+// If there's too much to show even at the smallest scale, the cursor comes first.
+pub fn fit(bounds: Bounds, cursor: Cell) {
   room_across = @width / max(F64(bounds.width()) + 2.0 * margin, fewest_cells)
   room_down = @height / max(F64(bounds.height()) + 2.0 * margin, fewest_cells)
   center_on(bounds, (min(room_across, room_down) / side).clamp(smallest_scale, largest_scale))
+  keep_cursor(cursor)
   @is_steered = false
 }
 
@@ -36,10 +38,14 @@ pub fn steer(motion: Motion) {
 // A table that keeps shifting is hard to work on, so this moves only if something is out of sight.
 pub fn keep_in_view(bounds: Bounds, cursor: Cell) {
   if @is_steered {
-    if not shows(cursor) { center_on(Bounds.around([cursor]), @place.scale) }
+    keep_cursor(cursor)
   } else if not shows(bounds.first) or not shows(bounds.last) {
-    fit(bounds)
+    fit(bounds, cursor)
   }
+}
+
+fn keep_cursor(cursor: Cell) {
+  if not shows(cursor) { center_on(Bounds.around([cursor]), @place.scale) }
 }
 
 fn center_on(bounds: Bounds, scale: F64) {

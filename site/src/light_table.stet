@@ -16,9 +16,12 @@ live work_area =
   Bounds.around(game.table.laid.keys() + runs.chalk_marks(game.table).keys() + [game.bench.cursor])
 
 fn watch_size(frame: HTMLElement) {
-  ResizeObserver(_ => camera.resize(F64(frame.client_width), F64(frame.client_height), @work_area))
-    .observe(frame)
+  ResizeObserver(_ => resize(F64(frame.client_width), F64(frame.client_height))).observe(frame)
 }
+
+fn resize(width: F64, height: F64) { camera.resize(width, height, @work_area, game.bench.cursor) }
+
+fn show_all() { camera.fit(@work_area, game.bench.cursor) }
 
 var pointers = gestures.Pointers.new()
 
@@ -49,7 +52,7 @@ pub view LightTable() {
   task frame_new_window {
     restart on game.puzzle
 
-    camera.fit(@work_area)
+    show_all()
   }
 
   task follow_work {
@@ -92,7 +95,7 @@ pub view LightTable() {
       </svg>
     </div>
     if camera.is_steered {
-      <button class="show-all small" on.click={camera.fit(@work_area)}>
+      <button class="show-all small" on.click={show_all()}>
         <Icon name={icons.scan}/>"Show all"
       </button>
     }
