@@ -1,4 +1,4 @@
-import test_tabs { css }
+import test_tabs { BrowserTab, css, wait }
 import ./player { carry, loose, open_orchard, place, press_keys, tap_panes }
 
 with test_tabs
@@ -76,4 +76,22 @@ test "a key that exchanges an earlier pane is still one step for Undo" {
   expect tab.texts(css(".tally li")) == ["TOAST"]
   press_keys(tab, "ctrl+z ctrl+z")
   expect [place(tab, "T41"), place(tab, "T15"), place(tab, "S4")] == [none, "0,0", "3,0"]
+}
+
+// How wide a square is on the screen, to the nearest pixel.
+fn square_size(tab: BrowserTab) -> F64 {
+  wait(1s)
+  tab.bounding_box(css(".origin")).width.round()
+}
+
+test "after the cursor has strayed and come back, a key brings the glass up close again" {
+  set_time_limit(120s)
+  tab = open_orchard()
+  tab.resize(390, 700)
+  press_keys(tab, "b e e")
+  close = square_size(tab)
+  press_keys(tab, "right ".repeat(15) + "left ".repeat(15))
+  expect square_size(tab) < close / 2.0
+  tab.press("0")
+  expect square_size(tab) == close
 }
