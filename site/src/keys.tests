@@ -95,3 +95,26 @@ test "after the cursor has strayed and come back, a key brings the glass up clos
   tab.press("0")
   expect square_size(tab) == close
 }
+
+test "the keys zoom as far as a pinch does, either way, and keep the cursor in the frame" {
+  set_time_limit(120s)
+  (key, from, to) = each(("+", 40.0, 340.0), ("=", 40.0, 340.0), ("-", 340.0, 40.0))
+  tab = open_orchard()
+  tab.resize(390, 700)
+  press_keys(tab, "b e e")
+  whole = square_size(tab)
+  tab.finger_down(css("#table"), 20.0, 400.0)
+  tab.finger_down(css("#table"), from, 400.0, finger: 2)
+  tab.finger_move(css("#table"), to, 400.0, finger: 2)
+  tab.finger_up(finger: 2)
+  tab.finger_up()
+  limit = square_size(tab)
+  tab.click("Show all")
+  expect limit != whole and square_size(tab) == whole
+
+  for _ in 0..10 { tab.press(key) }
+  expect square_size(tab) == limit
+  expect tab.bounding_box(css(".cursor")).overlaps(tab.bounding_box(css("#table")))
+  tab.press("0")
+  expect square_size(tab) == whole
+}
