@@ -9,6 +9,9 @@ const margin = 1.0
 const smallest_scale = 0.1
 const largest_scale = 1.2
 
+// The player may zoom in further than the camera goes by itself.
+const closest_scale = 2.0 * largest_scale
+
 pub var place = Placement {}
 var width = 0.0
 var height = 0.0
@@ -31,7 +34,13 @@ pub fn fit(bounds: Bounds, cursor: Cell) {
 }
 
 pub fn steer(motion: Motion) {
-  @place.follow(motion, min_scale: smallest_scale, max_scale: 2.0 * largest_scale)
+  @place.follow(motion, min_scale: smallest_scale, max_scale: closest_scale)
+  @is_steered = true
+}
+
+// Zooms with the cursor in the middle, since that's where a player with no pointer is looking.
+pub fn zoom(factor: F64, cursor: Cell) {
+  center_on(Bounds.around([cursor]), (@place.scale * factor).clamp(smallest_scale, closest_scale))
   @is_steered = true
 }
 

@@ -1,9 +1,13 @@
 // The keyboard. Letters lay panes, and one list gives the other keys and their help sheet.
 import browser
 import widgets/shortcuts { Command }
+import ./camera
 import ./game
 import ./hand
+import ./light_table
 import ./rules/grid { Axis }
+
+const zoom_step = 1.4
 
 type Order =
   | step(Axis, Int)
@@ -15,6 +19,9 @@ type Order =
   | hint
   | undo
   | redo
+  | zoom_in
+  | zoom_out
+  | show_all
   | let_go
 
 const tools: List<Command<Order>> = [
@@ -25,9 +32,12 @@ const tools: List<Command<Order>> = [
   Command { id: :hint, label: "Take a hint", keys: "?" },
   Command { id: :undo, label: "Undo", keys: "mod+z" },
   Command { id: :redo, label: "Redo", keys: "mod+shift+z" },
+  Command { id: :zoom_in, label: "Zoom in", keys: "plus" },
+  Command { id: :zoom_out, label: "Zoom out", keys: "-" },
+  Command { id: :show_all, label: "Show all", keys: "0" },
 ]
 
-// The help explains these in a sentence, so they're left off its sheet.
+// The help explains these in a sentence, or they need none, so they're left off its sheet.
 const movements: List<Command<Order>> = [
   Command { id: :step(:across, -1), label: "Left", keys: "left" },
   Command { id: :step(:across, 1), label: "Right", keys: "right" },
@@ -37,6 +47,8 @@ const movements: List<Command<Order>> = [
   Command { id: :slide(:across, 1), label: "Slide right", keys: "shift+right" },
   Command { id: :slide(:down, -1), label: "Slide up", keys: "shift+up" },
   Command { id: :slide(:down, 1), label: "Slide down", keys: "shift+down" },
+  Command { id: :zoom_in, label: "Zoom in, where + needs Shift", keys: "shift+plus" },
+  Command { id: :zoom_in, label: "Zoom in, without Shift", keys: "=" },
   Command { id: :let_go, label: "Call off a drag", keys: "escape" },
 ]
 
@@ -74,6 +86,9 @@ fn obey(order: Order) {
     :hint => game.take_hint()
     :undo => game.undo()
     :redo => game.redo()
+    :zoom_in => camera.zoom(zoom_step, game.bench.cursor)
+    :zoom_out => camera.zoom(1.0 / zoom_step, game.bench.cursor)
+    :show_all => light_table.show_all()
     :let_go => hand.cancel()
   }
 }

@@ -21,7 +21,7 @@ fn watch_size(frame: HTMLElement) {
 
 fn resize(width: F64, height: F64) { camera.resize(width, height, @work_area, game.bench.cursor) }
 
-fn show_all() { camera.fit(@work_area, game.bench.cursor) }
+pub fn show_all() { camera.fit(@work_area, game.bench.cursor) }
 
 var pointers = gestures.Pointers.new()
 
