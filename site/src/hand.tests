@@ -80,3 +80,27 @@ test "dragging bare table pans it, and Show all brings it back" {
   tab.click("Show all")
   expect middle_of(tab, 0, 0) == (x, y)
 }
+
+test "a finger that slips a little still taps, in the rack as on the table" {
+  slip = each(4.0, 7.0, 9.0)
+  tab = open_orchard()
+  tab.finger_down(loose("P1"), 15.0, 15.0)
+  tab.finger_move(loose("P1"), 15.0 + slip, 15.0)
+  tab.finger_up()
+  expect place(tab, "P1") == "0,0"
+  (x, y) = middle_of(tab, 0, 0)
+  tab.finger_down(css("#table"), x, y)
+  tab.finger_move(css("#table"), x + slip, y)
+  tab.finger_up()
+  expect tab.attribute(css(".cursor"), "data-cell") == "0,0"
+}
+
+test "a mouse that has moved too far for a click is already carrying the pane" {
+  tab = open_orchard()
+  tap_panes(tab, "P1")
+  (x, y) = middle_of(tab, 0, 0)
+  tab.point_at(css("#table"), x, y)
+  tab.pointer_down()
+  tab.point_at(css("#table"), x + 5.0, y)
+  expect tab.count(css(".carried")) == 1
+}
