@@ -8,9 +8,6 @@ import ./rules/pane { Pane }
 import ./rules/pieces { Move }
 import ./rules/table { Table }
 
-// A press that moves fewer pixels than this is a tap.
-const slack = 6.0
-
 pub type Load = loose(id: Int) | piece(cells: List<Cell>, held_by: Cell)
 
 type Target = table(Cell) | rack | nowhere
@@ -64,11 +61,11 @@ pub fn pick_up(load: Load, event: PointerEvent) {
   @held = Grip { load, table: game.table, pointer: event.id, x: event.client_x, y: event.client_y }
 }
 
+// Call this once extra/gestures says that the press has moved too far to be a tap.
 pub fn follow(event: PointerEvent) {
   grip = @held else return
   (x, y) = (event.client_x, event.client_y)
   if grip.pointer != event.id { return }
-  if not grip.is_lifted and (x - grip.x).abs() + (y - grip.y).abs() < slack { return }
   @held = Grip { ..grip, x, y, is_lifted: true, target: target_at(x, y) }
 }
 

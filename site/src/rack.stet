@@ -1,4 +1,5 @@
 // The loose panes. Each keeps its own slot, so nothing shifts when one is taken.
+import extra/gestures
 import ./game
 import ./glass { Glass }
 import ./hand
@@ -55,6 +56,8 @@ pub view Rack() {
 }
 
 view LoosePane(id: Int, pane: Pane) {
+  var pointers = gestures.Pointers.new()
+
   // The browser sends a click at the end of a drag too, even one that was called off.
   var was_dragged = false
 
@@ -64,14 +67,22 @@ view LoosePane(id: Int, pane: Pane) {
     aria-label={pane.label()}
     on.pointerdown={
       @was_dragged = false
-      if event.button == 0 { hand.pick_up(:loose(id), event) }
+      if event.button != 0 { return }
+      @pointers.press(event)
+      hand.pick_up(:loose(id), event)
     }
     on.pointermove={
-      hand.follow(event)
+      if @pointers.move(event) is not none { hand.follow(event) }
       if hand.is_carrying_pane(id) { @was_dragged = true }
     }
-    on.pointerup={_ = hand.let_go(event)}
-    on.pointercancel={hand.cancel()}
+    on.pointerup={
+      @pointers.lift(event)
+      _ = hand.let_go(event)
+    }
+    on.pointercancel={
+      @pointers.cancel(event)
+      hand.cancel()
+    }
     on.click={if event.click_count == 0 or not @was_dragged { game.lay(id) }}
   >
     <svg viewBox="0 0 60 60" aria-hidden="true"><Glass pane={pane}/></svg>
