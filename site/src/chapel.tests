@@ -38,3 +38,12 @@ test "keys don't reach the table while the chapel is open" {
   press_keys(tab, "b escape")
   expect tab.count(css(".pane")) == 0 and tab.count(css(".bay")) == 0
 }
+
+test "Clear can still be undone after choosing the open window in the chapel" {
+  tab = open_orchard()
+  press_keys(tab, "b e e")
+  tab.click("Clear")
+  choose_window(tab, "The Orchard")
+  press_keys(tab, "ctrl+z")
+  expect tab.texts(css(".tally li")) == ["BEE"]
+}
