@@ -47,3 +47,33 @@ test "Clear can still be undone after choosing the open window in the chapel" {
   press_keys(tab, "ctrl+z")
   expect tab.texts(css(".tally li")) == ["BEE"]
 }
+
+// The table, the cursor, the remark, and whether there's anything to undo or redo.
+fn work_in_hand(tab: BrowserTab) -> List<Text?> {
+  [
+    place(tab, "P1"),
+    tab.attribute(css(".cursor"), "data-cell"),
+    tab.attribute(css(".cursor"), "data-axis"),
+    tab.texts(css(".remark")).join(""),
+    "{tab.is_disabled("Undo")} {tab.is_disabled("Redo")}",
+  ]
+}
+
+test "nothing in the masthead disturbs the work in hand, short of going to another window" {
+  set_time_limit(120s)
+  tab = open_orchard()
+  press_keys(tab, "space p e a ctrl+z z")
+  before = work_in_hand(tab)
+  detours: List<List<Text>> = [
+    ["Sound"],
+    ["How to play", "Close"],
+    ["How to play", "To the light table"],
+    ["Chapel", "Close"],
+    ["Chapel", css(".bay[aria-current=true]")],
+  ]
+
+  for detour in detours {
+    for target in detour { tab.click(target) }
+    expect work_in_hand(tab) == before
+  }
+}
