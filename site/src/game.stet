@@ -54,7 +54,7 @@ pub fn record_of(theme: Theme) -> Record { @chapel.value.records.get(theme.name)
 pub fn note_visit() { @last_theme.set(@theme.name) }
 
 pub fn open(theme: Theme) {
-  start(theme, record_of(theme))
+  if theme != @theme { start(theme, record_of(theme)) }
   note_visit()
 }
 
