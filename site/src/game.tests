@@ -22,6 +22,14 @@ test "two tabs work on one table, and neither can undo the other's work" {
   expect first.is_disabled("Undo")
 }
 
+test "a hint that another tab took and undid is counted, though this tab slept through both" {
+  tab = open_orchard()
+  tab.store(:local, "chapel", `{"records":{"orchard":{"original":"..P/BEE/U.A/D.R","hints":1}}}`)
+  wait(1s)
+  press_keys(tab, "b e e left up space p e a r left left up up up b u d")
+  expect tab.texts(css(".account")) == ["8 panes, set with 1 hint."]
+}
+
 test "saved text that can't be read gives a fresh table" {
   tab = open_orchard()
   tab.store(:local, "chapel", each("not JSON", `{"records":{"orchard":{"original":"XYZ"}}}`))
