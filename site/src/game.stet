@@ -32,6 +32,9 @@ var history = undo.History<Bench>.new()
 // Hints and the finish both take it that the table has just this window's panes.
 tested claim @bench.table.panes == @puzzle.original.panes
 
+// Each step saves this count, so a stale one would overwrite the hints that another tab took.
+tested claim @hints_taken == record_of(@theme).hints
+
 // What came of the last step, where the table itself doesn't show it.
 var notice: Remark? = none
 pub var hinted_cell: Cell? = none
