@@ -79,6 +79,7 @@ fn start(theme: Theme, record: Record) {
 fn follow_other_tab() {
   record = record_of(@theme)
   if record.resume(@theme).1 != @table { start(@theme, record) }
+  @hints_taken = record.hints
 }
 
 fn save() {
