@@ -32,7 +32,9 @@ pub view Help(on.close) {
         <li>
           "Panes whose numbers follow on are dragged as one piece. Hold Shift to take just one, or tap it and choose Put back."
         </li>
-        <li>"Drop a run over another at their shared letter, and the crossing pane joins them."</li>
+        <li>
+          "Drop a run over another at their shared letter, and they join if either has the crossing pane there."
+        </li>
         <li>"Drag the bare table to move it, and pinch to zoom."</li>
         <li>"The arrow keys move the blue square, and with Shift they slide the piece there."</li>
       </ul>
