@@ -180,11 +180,12 @@ pub fn moved(table: Table, piece: [Cell], move: Move) -> Table? {
     target = move.of(cell)
     if piece.has(target) { continue }
     covered = table.laid.get(target) else continue
+    (above, below) = (table.panes[table.laid[cell]], table.panes[covered])
     if piece.size == 1 {
       after.lay(covered, cell)
-    } else if is_stand_in(table, cell, target) {
+    } else if stands_in_at(table, cell, below) {
       after.lay(covered, target)
-    } else if not is_stand_in(table, target, cell) {
+    } else if not stands_in_at(table, target, above) {
       return none
     }
   }
@@ -201,18 +202,20 @@ spec fn pane_under(table: Table, piece: [Cell], move: Move, cell: Cell) -> Pane?
 // This cell of a longer piece would land on a pane that it can't share a crossing with.
 pub spec fn is_blocked(table: Table, piece: [Cell], move: Move, cell: Cell) -> Bool {
   piece.size > 1
-    and table.laid.has(cell)
-    and pane_under(table, piece, move, cell) is not none
+    and table.pane_at(cell) is some(above)
+    and pane_under(table, piece, move, cell) is some(below)
     and move.image(cell) is some(target)
-    and not is_stand_in(table, cell, target)
-    and not is_stand_in(table, target, cell)
+    and not stands_in_at(table, cell, below)
+    and not stands_in_at(table, target, above)
 }
 
 // The cell's pane is where the move takes it, unless it stood in for a crossing that's there.
 spec fn has_landed(before: Table, after: Table, piece: [Cell], move: Move, cell: Cell) -> Bool {
-  target = move.image(cell) else return false
-  gives_way = piece.size > 1 and not piece.has(target) and is_stand_in(before, cell, target)
+  gives_way = piece.size > 1
+    and pane_under(before, piece, move, cell) is some(below)
+    and stands_in_at(before, cell, below)
   before.laid.has(cell)
+    and move.image(cell) is some(target)
     and after.laid.get(target) == before.laid.get(if gives_way { target } else { cell })
 }
 
@@ -241,11 +244,6 @@ pub spec fn loses_only_stand_ins(before: Table, after: Table, piece: [Cell], mov
           and after.pane_at(place) is some(crossing)
           and stands_in_at(before, cell, crossing))
     }
-}
-
-// Whether the pane in one cell stands in for the pane in the other.
-fn is_stand_in(table: Table, cell: Cell, other: Cell) -> Bool {
-  stands_in_at(table, cell, table.pane_at(other) else return false)
 }
 
 // Whether the pane in this cell is doing half of the crossing's job, and nothing else. Another
