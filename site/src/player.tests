@@ -6,10 +6,13 @@
 //     D . R
 import test_tabs { BrowserTab, css, open_blank_tab, wait }
 import ./rules/helpers
+import ./rules/themes { Theme }
 
-pub fn open_orchard() -> BrowserTab {
+pub fn open_orchard() -> BrowserTab { open_window(:orchard) }
+
+pub fn open_window(theme: Theme) -> BrowserTab {
   tab = open_blank_tab()
-  tab.store(:local, "theme", `"orchard"`)
+  tab.store(:local, "theme", "\"{theme.name}\"")
   tab.visit("/")
   tab
 }

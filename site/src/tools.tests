@@ -1,5 +1,5 @@
 import test_tabs { css }
-import ./player { click_cell, open_orchard, place, press_keys, tap_panes }
+import ./player { click_cell, open_orchard, open_window, place, press_keys, tap_panes }
 
 with test_tabs
 
@@ -24,6 +24,20 @@ test "a run that's laid the wrong way is flagged, and Turn mends it" {
   tab.click("Turn")
   expect tab.is_visible("PEAR is a word.") and tab.count(css(".clash")) == 0
   expect tab.texts(css(".chalk")) == ["1", "2"]
+}
+
+test "Turn takes a word clear of another that it would run into, and then acts on it again" {
+  tab = open_window(:harbor)
+  press_keys(tab, "s h i p enter d o c k")
+  tab.click("Turn")
+  expect tab.texts(css(".remark")) == ["DOCK is a word."]
+  expect tab.texts(css(".tally span"))[0] == "2 of 6 words"
+  expect tab.count(css(".lead")) == 6 and tab.count(css(".clash")) == 0
+  tab.click("Turn")
+  expect tab.texts(css(".remark")) == ["By its crossing's numbers, DOCK runs down. Turn it."]
+  for x, letter in ["S", "H", "I", "P"] {
+    expect tab.has_text(css(".pane[data-cell='{x},0']"), letter)
+  }
 }
 
 test "Put back and Clear can be undone and redone, and moving the cursor isn't a step" {
