@@ -3,7 +3,7 @@ import ./finish { is_alone }
 import ./grid { Axis, Bounds, Cell, origin }
 import ./pane { Pane }
 import ./pieces {
-  Move, covers_nothing, is_blocked, is_carried, is_dropped, loses_only_stand_ins, piece_at,
+  Move, is_blocked, is_carried, is_dropped, loses_only_stand_ins, piece_at, touches_nothing,
 }
 import ./room { shift_to_clear }
 import ./runs { chalk_marks }
@@ -175,15 +175,29 @@ pub fn Bench.turn(edit self) {
   claim if old @subject() is some(pivot) {
     spec piece = piece_at(old @table, pivot)
     spec in_place = Move { from: pivot, to: pivot, is_turned: true }
-    if covers_nothing(old @table, piece, in_place) {
+    if piece.size == 1 or touches_nothing(old @table, piece, in_place) {
       is_carried(old @table, @table, piece, in_place)
     } else {
       any move: Move {
-        move.is_turned and is_carried(old @table, @table, piece, move)
+        move.is_turned
+          and touches_nothing(old @table, piece, move)
+          and is_carried(old @table, @table, piece, move)
       }
     }
   } else {
     identical(self, old self)
+  }
+
+  // A piece of two panes or more is left touching no glass but its own.
+  claim if old @subject() is some(pivot) and piece_at(old @table, pivot).size > 1 {
+    spec piece = piece_at(old @table, pivot)
+    every here, id in @table.laid {
+      every there, other in @table.laid {
+        if here.touches(there) {
+          is_in_piece(old @table, piece, id) == is_in_piece(old @table, piece, other)
+        }
+      }
+    }
   }
 
   // No pane goes back to the rack, and none comes from it.
@@ -204,6 +218,10 @@ pub fn Bench.turn(edit self) {
   proof pieces.sends_none_back(old @table, @table, piece, move)
   @axis = @axis.other()
   @follow(move)
+}
+
+spec fn is_in_piece(table: Table, piece: [Cell], id: Int) -> Bool {
+  any cell in piece { table.laid.get(cell) == id }
 }
 
 // The cursor goes along with its piece, but not onto another, which the tools would then act on.

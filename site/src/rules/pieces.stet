@@ -96,6 +96,15 @@ pub spec fn covers_nothing(table: Table, piece: [Cell], move: Move) -> Bool {
   every cell in piece { pane_under(table, piece, move, cell) is none }
 }
 
+// Once it's moved, the piece neither covers nor touches any other pane.
+pub spec fn touches_nothing(table: Table, piece: [Cell], move: Move) -> Bool {
+  every cell in piece {
+    move.image(cell) is some(target) and every other, _ in table.laid {
+      piece.has(other) or (other != target and not target.touches(other))
+    }
+  }
+}
+
 pub fn has_room(table: Table, piece: [Cell], move: Move) -> Bool {
   claim result == covers_nothing(table, piece, move)
 
