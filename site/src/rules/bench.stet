@@ -3,7 +3,8 @@ import ./finish { is_alone }
 import ./grid { Axis, Bounds, Cell, origin }
 import ./pane { Pane }
 import ./pieces {
-  Move, is_blocked, is_carried, is_dropped, loses_only_stand_ins, piece_at, touches_nothing,
+  Move, is_blocked, is_carried, is_dropped, lies_apart, loses_only_stand_ins, piece_at,
+  touches_nothing,
 }
 import ./room { shift_to_clear }
 import ./runs { chalk_marks }
@@ -169,7 +170,8 @@ pub fn Bench.slide(edit self, axis: Axis, count: Int) -> Bool {
   true
 }
 
-// Turns the subject's piece between across and down. Without room there, it moves to a clear place.
+// Turns the subject's piece between across and down. If it would then touch other glass, it moves
+// to a clear place, unless it's a single pane.
 pub fn Bench.turn(edit self) {
   claim @table.panes == old @table.panes
   claim if old @subject() is some(pivot) {
@@ -190,14 +192,7 @@ pub fn Bench.turn(edit self) {
 
   // A piece of two panes or more is left touching no glass but its own.
   claim if old @subject() is some(pivot) and piece_at(old @table, pivot).size > 1 {
-    spec piece = piece_at(old @table, pivot)
-    every here, id in @table.laid {
-      every there, other in @table.laid {
-        if here.touches(there) {
-          is_in_piece(old @table, piece, id) == is_in_piece(old @table, piece, other)
-        }
-      }
-    }
+    lies_apart(old @table, @table, piece_at(old @table, pivot))
   }
 
   // No pane goes back to the rack, and none comes from it.
@@ -213,15 +208,14 @@ pub fn Bench.turn(edit self) {
   pivot = @subject() else return
   piece = piece_at(@table, pivot)
   var move = Move { from: pivot, to: pivot, is_turned: true }
-  if not pieces.has_room(@table, piece, move) { move = pieces.to_clear_place(@table, piece, move) }
+  if piece.size > 1 and not pieces.has_room(@table, piece, move) {
+    move = pieces.to_clear_place(@table, piece, move)
+  }
+
   pieces.carry(edit @table, piece, move)
-  proof pieces.sends_none_back(old @table, @table, piece, move)
+  proof pieces.disturbs_nothing(old @table, @table, piece, move)
   @axis = @axis.other()
   @follow(move)
-}
-
-spec fn is_in_piece(table: Table, piece: [Cell], id: Int) -> Bool {
-  any cell in piece { table.laid.get(cell) == id }
 }
 
 // The cursor goes along with its piece, but not onto another, which the tools would then act on.

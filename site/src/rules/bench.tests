@@ -72,12 +72,20 @@ test "a run with no room to turn moves away, and covers nothing" {
   expect bench.table.pane_at(bench.cursor.step(:down, count: 2)) == pane("T3")
 }
 
-test "a second Turn turns the same run back, though the first left another pane at its end" {
-  table = table_of(["C1 A2 T3", ". . X9"])
-  var bench = Bench { table: copy table, cursor: Cell { x: 3, y: 0 } }
+test "a second Turn turns the same run back, though the first took it clear of another pane" {
+  var bench = Bench { table: table_of(["C1 A2 T3", ". . X9"]), cursor: Cell { x: 3, y: 0 } }
   bench.turn()
+  expect rows_of(bench.table) == ["C1", "A2", "T3", ".", "X9"]
   bench.turn()
-  expect bench.table == table
+  expect rows_of(bench.table) == ["C1 A2 T3", ". . .", ". . X9"]
+}
+
+test "a run turns in place beside a corner, and a single pane does whatever it touches" {
+  var bench = Bench { table: table_of(["C1 A2", "", ". X9 Y5"]) }
+  bench.turn()
+  bench.choose(Cell { x: 1, y: 2 })
+  bench.turn()
+  expect rows_of(bench.table) == ["C1 . .", "A2 . .", ". X9 Y5"]
 }
 
 test "a second slide moves the same run, though the first took it up to another pane" {

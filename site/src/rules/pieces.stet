@@ -106,15 +106,23 @@ pub spec fn touches_nothing(table: Table, piece: [Cell], move: Move) -> Bool {
 }
 
 pub fn has_room(table: Table, piece: [Cell], move: Move) -> Bool {
-  claim result == covers_nothing(table, piece, move)
+  claim result == touches_nothing(table, piece, move)
 
-  piece.all(cell => not table.laid.has(move.of(cell)) or piece.has(move.of(cell)))
+  piece.all(cell => {
+    target = move.of(cell)
+    is_free(table, piece, target) and target.neighbors().all(next => is_free(table, piece, next))
+  })
+}
+
+// Whether the cell is empty once the piece is picked up.
+fn is_free(table: Table, piece: [Cell], cell: Cell) -> Bool {
+  not table.laid.has(cell) or piece.has(cell)
 }
 
 // The same move, carried on to where the piece touches nothing.
 pub fn to_clear_place(table: Table, piece: [Cell], move: Move) -> Move {
   claim result.from == move.from and result.is_turned == move.is_turned
-  claim covers_nothing(table, piece, result)
+  claim touches_nothing(table, piece, result)
 
   var rest = copy table
   rest.lift_all(piece)
@@ -151,11 +159,27 @@ pub spec fn is_carried(before: Table, after: Table, piece: [Cell], move: Move) -
     }
 }
 
-// A piece that covers nothing leaves the rack as it was.
-pub proof fn sends_none_back(before: Table, after: Table, piece: [Cell], move: Move) {
+// No pane of the piece touches one that isn't in it.
+pub spec fn lies_apart(before: Table, after: Table, piece: [Cell]) -> Bool {
+  every here, id in after.laid {
+    every there, other in after.laid {
+      if here.touches(there) and is_in_piece(before, piece, id) {
+        is_in_piece(before, piece, other)
+      }
+    }
+  }
+}
+
+spec fn is_in_piece(table: Table, piece: [Cell], id: Int) -> Bool {
+  any cell in piece { table.laid.get(cell) == id }
+}
+
+// A piece that covers nothing leaves the rack as it was, and one that touches nothing lies apart.
+pub proof fn disturbs_nothing(before: Table, after: Table, piece: [Cell], move: Move) {
   require is_carried(before, after, piece, move) and covers_nothing(before, piece, move)
   claim every _, id in before.laid { after.place_of(id) is not none }
   claim every _, id in after.laid { before.place_of(id) is not none }
+  claim if touches_nothing(before, piece, move) { lies_apart(before, after, piece) }
 }
 
 // The table after the player drops a piece, or none if it can't go there. One pane changes places

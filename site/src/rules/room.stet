@@ -6,7 +6,9 @@ import ./table { Table }
 // A short shift after which none of the cells touches a pane or a chalk mark, even at a corner.
 pub fn shift_to_clear(table: Table, cells: [Cell]) -> Cell {
   claim every cell in cells {
-    cell_at(cell.x + result.x, cell.y + result.y) is some(target) and not table.laid.has(target)
+    cell_at(cell.x + result.x, cell.y + result.y) is some(target)
+      and not table.laid.has(target)
+      and every other, _ in table.laid { not target.touches(other) }
   }
 
   taken = Set.of(table.laid.keys() + chalk_marks(table).keys())
@@ -32,7 +34,9 @@ fn ring(distance: Int) -> List<Cell> {
 }
 
 fn is_clear_around(taken: Set<Cell>, cell: Cell) -> Bool {
-  claim if result { not taken.has(cell) }
+  claim if result {
+    not taken.has(cell) and every other in taken { not cell.touches(other) }
+  }
 
   [-1, 0, 1].all(x => [-1, 0, 1].all(y => not taken.has(cell.plus(Cell { x, y }))))
 }
