@@ -15,8 +15,6 @@ import ./rules/table { Table }
 import ./rules/themes { Theme }
 import ./rules/typing
 
-const no_room = "Other panes are in the way."
-
 // The records are kept by their subjects' names.
 data Chapel is Json { records: Map<Text, Record> = Map() }
 
@@ -140,7 +138,7 @@ pub fn type_letter(letter: u8) {
 
 pub fn slide(axis: Axis, count: Int) {
   work(it => {
-    if not it.slide(axis, count) { refuse(no_room) }
+    it.slide(axis, count) catch refusal { refuse(remarks.on_refusal(refusal)) }
   })
 }
 
@@ -152,7 +150,7 @@ pub fn drop_loose(id: Int, cell: Cell) { work(it => it.drop_loose(id, cell)) }
 
 pub fn drop_piece(piece: [Cell], move: Move) {
   work(it => {
-    if not it.drop_piece(piece, move) { refuse(no_room) }
+    it.drop_piece(piece, move) catch refusal { refuse(remarks.on_refusal(refusal)) }
   })
 }
 

@@ -4,6 +4,7 @@ import ./camera
 import ./game
 import ./glass { Glass, left_of, side, top_of }
 import ./rules/grid { Cell, origin }
+import ./rules/joins
 import ./rules/pane { Pane }
 import ./rules/pieces { Move }
 import ./rules/table { Table }
@@ -112,10 +113,9 @@ fn panes_of(grip: Grip) -> List<(Cell, Pane)> {
 }
 
 fn can_land(grip: Grip, to: Cell) -> Bool {
-  match grip.load {
-    :loose(_) => true
-    :piece(cells, from) => pieces.moved(grip.table, cells, Move { from, to }) is not none
-  }
+  :piece(cells, from) = grip.load else return true
+  _ = joins.dropped(grip.table, cells, Move { from, to }) catch _ { return false }
+  true
 }
 
 // The carried glass, above the whole page.

@@ -1,11 +1,9 @@
 // The table with the player's cursor on it, which says where the next pane goes.
 import ./finish { is_alone }
 import ./grid { Axis, Bounds, Cell, origin }
+import ./joins { dropped }
 import ./pane { Pane }
-import ./pieces {
-  Move, is_blocked, is_carried, is_dropped, lies_apart, loses_only_stand_ins, piece_at,
-  touches_nothing,
-}
+import ./pieces { Move, is_carried, lies_apart, piece_at, touches_nothing }
 import ./room { shift_to_clear }
 import ./runs { chalk_marks }
 import ./table { Table }
@@ -131,43 +129,38 @@ pub fn Bench.drop_loose(edit self, id: Int, cell: Cell) {
   @skip_laid_panes()
 }
 
-// Returns false, and changes nothing, if other panes are in the way.
-pub fn Bench.drop_piece(edit self, piece: [Cell], move: Move) -> Bool {
+pub fn Bench.drop_piece(edit self, piece: [Cell], move: Move) {
   claim @table.panes == old @table.panes
-  claim result == not any cell in piece { is_blocked(old @table, piece, move, cell) }
-  claim if result { is_dropped(old @table, @table, piece, move) } else { identical(self, old self) }
+  claim if dropped(old @table, piece, move) returns after { succeeds and identical(@table, after) }
+  claim if dropped(old @table, piece, move) fails refusal { fails refusal }
+  claim if fails { identical(self, old self) }
 
-  claim loses_only_stand_ins(old @table, @table, piece, move)
-
-  @table = pieces.moved(@table, piece, move) else return false
+  @table = dropped(@table, piece, move)
   @point_at(move.to)
   @skip_laid_panes()
-  true
 }
 
-// Slides the subject's piece, and the cursor with it. Returns false if other panes are in the way.
-pub fn Bench.slide(edit self, axis: Axis, count: Int) -> Bool {
+// Slides the subject's piece, and the cursor with it.
+pub fn Bench.slide(edit self, axis: Axis, count: Int) {
   claim @table.panes == old @table.panes
   claim if old @subject() is some(from) {
     spec piece = piece_at(old @table, from)
     spec move = Move { from, to: from.step(axis, count: count) }
-    result == (not any cell in piece { is_blocked(old @table, piece, move, cell) })
-      and (not result or is_dropped(old @table, @table, piece, move))
-      and loses_only_stand_ins(old @table, @table, piece, move)
+    (if dropped(old @table, piece, move) returns after { succeeds and identical(@table, after) })
+      and if dropped(old @table, piece, move) fails refusal { fails refusal }
   }
 
-  claim if not result or old @subject() is none { identical(self, old self) }
+  claim if fails or old @subject() is none { identical(self, old self) }
 
   // The tools go on acting on the piece that was slid.
-  claim if result and old @subject() is some(from) and @subject() returns now {
+  claim if succeeds and old @subject() is some(from) and @subject() returns now {
     now == from.along(axis, count)
   }
 
-  from = @subject() else return true
+  from = @subject() else return
   move = Move { from, to: from.step(axis, count: count) }
-  @table = pieces.moved(@table, piece_at(@table, from), move) else return false
+  @table = dropped(@table, piece_at(@table, from), move)
   @follow(move)
-  true
 }
 
 // Turns the subject's piece between across and down. If it would then touch other glass, it moves

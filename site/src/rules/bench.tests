@@ -90,6 +90,7 @@ test "a run turns in place beside a corner, and a single pane does whatever it t
 
 test "a second slide moves the same run, though the first took it up to another pane" {
   var bench = Bench { table: table_of(["C1 A2 T3 . X9"]), cursor: Cell { x: 3, y: 0 } }
-  expect bench.slide(:across, 1) and bench.slide(:down, 1)
+  bench.slide(:across, 1)
+  bench.slide(:down, 1)
   expect rows_of(bench.table) == [". . . X9", "C1 A2 T3 ."]
 }

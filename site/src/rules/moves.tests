@@ -36,9 +36,9 @@ pub fn take_step(edit bench: Bench, step: Step) {
     :drag(pane, onto, is_alone) => {
       move = Move { from: pick(laid, pane) else return, to: pick(laid, onto) else return }
       piece: List<Cell> = if is_alone { [move.from] } else { piece_at(bench.table, move.from) }
-      _ = bench.drop_piece(piece, move)
+      bench.drop_piece(piece, move) catch _ { return }
     }
-    :slide(axis, is_back) => _ = bench.slide(axis, if is_back { -1 } else { 1 })
+    :slide(axis, is_back) => bench.slide(axis, if is_back { -1 } else { 1 }) catch _ { return }
     :turn => bench.turn()
     :put_back => bench.put_back()
   }
@@ -107,7 +107,8 @@ test "a whole window slides as one, turns as one, and turns back, by any of its 
   bench.turn()
   expect bench == Bench { table: copy original, cursor }
 
-  expect bench.slide(axis, 1) and bench.cursor == cursor.step(axis)
+  bench.slide(axis, 1)
+  expect bench.cursor == cursor.step(axis)
   expect original.laid.all((cell, id) => bench.table.laid.get(cell.step(axis)) == id)
 }
 
@@ -150,7 +151,7 @@ test "two words join at any crossing, whatever stands in for it in one, and whic
 
     for (from, to) in [(cell, cell.plus(far)), (cell.plus(far), cell)] {
       var bench = Bench { table: copy table }
-      expect bench.drop_piece(piece_at(table, from), Move { from, to })
+      bench.drop_piece(piece_at(table, from), Move { from, to })
       expect words_made(bench.table).map(run => run.text()).sorted()
         == [word.text(), other.text()].sorted()
       expect bench.table.pane_at(to) == crossing

@@ -3,6 +3,7 @@
 import ./bench { Bench }
 import ./designer { design }
 import ./grid { Axis, Cell }
+import ./joins { Refusal }
 import ./pane { Pane }
 import ./pieces { Move }
 import ./runs { Run, all_runs, run_through }
@@ -43,14 +44,19 @@ fn check_drop(table: Table, held: Side, lying: Side) {
   sides = [held, lying]
   met = sides.map(side => side.run.panes[side.at])
   var bench = Bench { table }
-  is_accepted = bench.drop_piece(held.run.cells(), Move { from: held.cell(), to: lying.cell() })
+  move = Move { from: held.cell(), to: lying.cell() }
   crossing = first_to_suit(met, sides) else first_to_suit(rack(table), sides) else {
-    expect not is_accepted
+    refusal: Refusal = match first_to_suit(table.panes, sides) {
+      some(pane) => :crossing_elsewhere(pane.letter)
+      none => :no_crossing
+    }
+
+    expect bench.drop_piece(held.run.cells(), move) fails refusal
     expect bench == Bench { table }
     return
   }
 
-  expect is_accepted
+  bench.drop_piece(held.run.cells(), move)
   for side in sides {
     expect run_through(bench.table, lying.cell(), side.run.axis).panes == side.panes_with(crossing)
   }

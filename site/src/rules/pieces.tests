@@ -1,9 +1,10 @@
 import ./grid { origin }
 import ./helpers { mark_of, rows_of, table_of }
+import ./joins
 
 fn drop(table: Table, from: (Int, Int), to: (Int, Int)) -> Table? {
   move = Move { from: Cell { x: from.0, y: from.1 }, to: Cell { x: to.0, y: to.1 } }
-  moved(table, piece_at(table, move.from), move)
+  joins.dropped(table, piece_at(table, move.from), move) catch _ { return none }
 }
 
 fn loose_marks(table: Table) -> List<Text> { table.loose().map(id => mark_of(table.panes[id])) }

@@ -3,6 +3,7 @@ import ./bench { Bench }
 import ./finish { is_alone, is_finished, is_settled }
 import ./grid { Axis, Cell }
 import ./hints { Hint }
+import ./joins { Refusal }
 import ./runs { Run, is_overworked, run_through }
 import ./table { Table }
 
@@ -85,6 +86,14 @@ fn on_run(run: Run) -> Remark {
       text: "In {letters}, the numbers jump from {before} to {after}.",
       tone: :wrong,
     }
+  }
+}
+
+pub fn on_refusal(refusal: Refusal) -> Text {
+  match refusal {
+    :in_the_way => "Other panes are in the way."
+    :no_crossing => "No crossing pane fits there."
+    :crossing_elsewhere(letter) => "The crossing {Char(letter)} is elsewhere on the table."
   }
 }
 

@@ -89,12 +89,12 @@ pub fn words_made(table: Table) -> List<Run> {
   })
 }
 
-pub spec fn Run.letters(self) -> [u8] { @panes.map(pane => pane.letter) }
+pub fn Run.letters(self) -> List<u8> { @panes.map(pane => pane.letter) }
 
 pub fn Run.text(self) -> Text {
   claim if is_utf8(@letters()) { result.bytes == @letters() }
 
-  @panes.map(pane => pane.letter).utf8_lossy()
+  @letters().utf8_lossy()
 }
 
 pub spec fn Run.has_cells(self, cells: [Cell]) -> Bool {
@@ -120,7 +120,7 @@ pub fn Run.reading(self) -> Reading {
   if is_word(@text()) { :word } else { :beginning }
 }
 
-fn Run.first_break(self, axis: Axis) -> Int? {
+pub fn Run.first_break(self, axis: Axis) -> Int? {
   for k in 1..@panes.size {
     if not @panes[k].follows(@panes[k - 1], axis) { return k }
   }
