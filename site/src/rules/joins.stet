@@ -3,51 +3,120 @@
 import ./finish { is_alone }
 import ./grid { Axis, Cell }
 import ./pane { Pane }
-import ./pieces { Move }
-import ./runs { Run, run_through }
+import ./pieces { Move, is_blocked, is_dropped, loses_only_stand_ins }
+import ./runs { Run, is_line, run_through }
 import ./table { Table }
+
+part proofs/joins
 
 pub type Refusal = in_the_way | no_crossing | crossing_elsewhere(letter: u8)
 
 // A piece that's about to land. `above` has just its panes, where they're going, and `below` has
 // the rest.
-pub data Layers { above: Table, below: Table }
+data Layers { above: Table, below: Table }
 
 type Source = met | rack | elsewhere
 
 // The pane that's chosen for a joint, and where it was.
-data Choice { cell: Cell, id: Int, source: Source }
+data Choice { id: Int, source: Source }
+
+type Choices = Map<Cell, Choice>
 
 // The table after the player drops or slides a piece.
 pub fn dropped(table: Table, piece: [Cell], move: Move) -> Table {
-  layers = Layers.of(table, piece, move)
-  joints = layers.above.laid.keys().filter(cell => layers.is_joint(cell))
+  spec glass = Layers.of(table, piece, move)
+  claim if succeeds { result.panes == table.panes }
 
-  // The piece's own pane holds each joint until its crossing is chosen.
-  var opened = copy table
-  opened.lift_all(joints)
-  var landed = pieces.moved(opened, piece, move) else fail Refusal.in_the_way
-  if not joints.all(cell => keeps_spellings(layers, landed, cell)) { fail Refusal.in_the_way }
-
-  // The panes that meet come before loose ones, and a tie goes to the runs as they lie.
-  choices = [false, true]
-      .filter_map(is_turned => choose_crossings(table, layers, landed, joints, is_turned))
-      .min_by(
-        way => (way.count(it => it.source == :elsewhere), way.count(it => it.source == :rack))
-      )
-    else fail Refusal.no_crossing
-  for choice in choices {
-    if choice.source == :elsewhere {
-      fail Refusal.crossing_elsewhere(table.panes[choice.id].letter)
+  // Where no runs cross, only a stand-in gives way.
+  claim if every cell, _ in glass.above.laid { not glass.is_crossed(cell) } {
+    if any cell in piece { is_blocked(table, piece, move, cell) } {
+      fails :in_the_way
+    } else {
+      succeeds
+        and is_dropped(table, result, piece, move)
+        and loses_only_stand_ins(table, result, piece, move)
     }
-
-    landed.lay(choice.id, choice.cell)
   }
 
-  landed
+  claim if succeeds and any cell, _ in glass.above.laid { glass.is_crossed(cell) } {
+    is_joined(table, glass, result) and spoils_none(glass.joined_runs(), result)
+  }
+
+  layers = Layers.of(table, piece, move)
+  if not layers.above.laid.any((cell, _) => layers.is_crossed(cell)) {
+    return pieces.moved(table, piece, move) else fail Refusal.in_the_way
+  }
+
+  landed = land_across(table, piece, move, layers) else fail Refusal.in_the_way
+  joined(table, layers, landed)
 }
 
-pub fn Layers.of(table: Table, piece: [Cell], move: Move) -> Layers {
+// Each run spells what it did, and they all count up as they lie, or all once they're turned.
+spec fn spoils_none(lines: [Run], after: Table) -> Bool {
+  opaque
+  any is_turned: Bool {
+    every run in lines { is_unspoiled(after, run, is_turned) }
+  }
+}
+
+// The run's squares are a whole line, with its letters, and with numbers that count up.
+spec fn is_unspoiled(table: Table, run: Run, is_turned: Bool) -> Bool {
+  opaque
+  has_clear_ends(table, run)
+    and (every k, pane in run.panes {
+      table.pane_along(run.start, run.axis, k)?.letter == pane.letter
+    })
+    and every k in 1..run.panes.size {
+      table.pane_along(run.start, run.axis, k - 1) is some(previous)
+        and table.pane_along(run.start, run.axis, k) is some(pane)
+        and pane.follows(previous, if is_turned { run.axis.other() } else { run.axis })
+    }
+}
+
+spec fn has_clear_ends(table: Table, run: Run) -> Bool {
+  table.pane_along(run.start, run.axis, -1) is none
+    and table.pane_along(run.start, run.axis, run.panes.size) is none
+}
+
+// Each joint has a crossing, which is one of the panes that met there or a loose one. Every other
+// square has the pane that was there, or that the piece brought.
+spec fn is_joined(before: Table, layers: Layers, after: Table) -> Bool {
+  layers.fills_same_cells(after) and every cell, id in after.laid {
+    if layers.joints().has(cell) {
+      after.panes[id].is_crossing() and (layers.holds(cell, id) or before.place_of(id) is none)
+    } else {
+      layers.holds(cell, id)
+    }
+  }
+}
+
+spec fn Layers.fills_same_cells(self, table: Table) -> Bool {
+  every cell: Cell {
+    table.laid.has(cell) == (@above.laid.has(cell) or @below.laid.has(cell))
+  }
+}
+
+spec fn Layers.holds(self, cell: Cell, id: Int) -> Bool {
+  @above.laid.get(cell) == id or @below.laid.get(cell) == id
+}
+
+spec fn Layers.are_of(self, table: Table, piece: [Cell], move: Move) -> Bool {
+  @above.panes == table.panes
+    and @below.panes == table.panes
+    and (every cell in piece {
+      table.laid.has(cell)
+        and move.image(cell) is some(target)
+        and @above.laid.get(target) == table.laid.get(cell)
+    })
+    and (every cell, _ in @above.laid { move.covers(piece, cell) })
+    and every cell: Cell {
+      @below.laid.get(cell) == if piece.has(cell) { none } else { table.laid.get(cell) }
+    }
+}
+
+fn Layers.of(table: Table, piece: [Cell], move: Move) -> Layers {
+  claim result.are_of(table, piece, move)
+
   var above = Table(copy table.panes), below = copy table
   for cell in piece { above.lay(table.laid[cell], move.of(cell)) }
   below.lift_all(piece)
@@ -64,13 +133,47 @@ fn Layers.is_crossed(self, cell: Cell) -> Bool {
 }
 
 // A joint is where two runs cross, and no two overlap along one line.
-fn Layers.is_joint(self, cell: Cell) -> Bool {
-  @is_crossed(cell)
-    and Axis.all.all(axis => is_alone(@above, cell, axis) or is_alone(@below, cell, axis))
+fn Layers.joints(self) -> List<Cell> {
+  claim every cell: Cell {
+    result.has(cell) == (@above.laid.has(cell) and @is_crossed(cell) and not @is_overlapped(cell))
+  }
+
+  @above.laid.keys().filter(cell => @is_crossed(cell) and not @is_overlapped(cell))
 }
 
-// Whichever of a joint's two runs lies along the axis.
+fn Layers.is_overlapped(self, cell: Cell) -> Bool {
+  Axis.all.any(axis => not is_alone(@above, cell, axis) and not is_alone(@below, cell, axis))
+}
+
+// The two runs of every joint, as they were before they met.
+fn Layers.joined_runs(self) -> List<Run> {
+  claim every run in result { @has_line(run) }
+  claim every cell in @joints() {
+    every axis: Axis {
+      any run in result { run.axis == axis and run.passes_through(cell) }
+    }
+  }
+
+  var found = List<Run>()
+  for k, joint in @joints() {
+    invariant every run in found { @has_line(run) }
+    invariant every cell in @joints()[..k] {
+      every axis: Axis {
+        any run in found { run.axis == axis and run.passes_through(cell) }
+      }
+    }
+
+    found.push(@run_at(joint, :across))
+    found.push(@run_at(joint, :down))
+  }
+
+  found
+}
+
 fn Layers.run_at(self, joint: Cell, axis: Axis) -> Run {
+  proved require @is_crossed(joint)
+  claim @has_line(result) and result.axis == axis and result.passes_through(joint)
+
   if is_alone(@above, joint, axis) {
     run_through(@below, joint, axis)
   } else {
@@ -78,59 +181,136 @@ fn Layers.run_at(self, joint: Cell, axis: Axis) -> Run {
   }
 }
 
-// A run would spell something else if other glass came up against either end.
-fn keeps_spellings(layers: Layers, landed: Table, joint: Cell) -> Bool {
-  Axis.all.all(axis => {
-    (before, after) = (layers.run_at(joint, axis), run_through(landed, joint, axis))
-    after.start == before.start and after.letters() == before.letters()
-  })
+spec fn Layers.has_line(self, run: Run) -> Bool { is_line(@above, run) or is_line(@below, run) }
+
+// Lands the piece, whose own pane holds each joint until the crossing is chosen.
+fn land_across(table: Table, piece: [Cell], move: Move, layers: Layers) -> Table? {
+  proved require layers.are_of(table, piece, move) and piece.size > 1
+  claim if result is some(landed) { is_merged(table, layers, landed) }
+
+  var opened = copy table
+  opened.lift_all(layers.joints())
+  pieces.moved(opened, piece, move)
 }
 
-// A pane for each joint, with which every crossed run counts up, either as it lies or once turned.
+// Sets a crossing in each joint.
+fn joined(table: Table, layers: Layers, landed: Table) -> Table {
+  proved require is_merged(table, layers, landed)
+  claim if succeeds {
+    result.panes == table.panes and is_joined(table, layers, result)
+  }
+
+  claim if succeeds { spoils_none(layers.joined_runs(), result) }
+
+  to_join = layers.joined_runs()
+  prove to_join == layers.joined_runs()
+  if to_join.any(run => is_lengthened(landed, run)) { fail Refusal.in_the_way }
+  lines = overlapped_lines(layers, landed) + to_join[..]
+  choices = best_crossings(table, layers, landed, lines) else fail Refusal.no_crossing
+  prove every run in to_join { lines.has(run) }
+
+  var after = copy landed
+  for cell, choice in choices {
+    invariant after.panes == landed.panes
+    invariant every other, it in choices { _rest.has(other) or it.source != :elsewhere }
+    invariant every other: Cell {
+      after.laid.get(other)
+        == if _rest.has(other) {
+          landed.laid.get(other)
+        } else {
+          planned_id(landed, choices, other)
+        }
+    }
+
+    if choice.source == :elsewhere {
+      fail Refusal.crossing_elsewhere(table.panes[choice.id].letter)
+    }
+
+    after.lay(choice.id, cell)
+  }
+
+  proof choices_spoil_none(table, layers, landed, choices, after, layers.joined_runs())
+  after
+}
+
+// A run would spell something else if other glass came up against either end.
+fn is_lengthened(landed: Table, run: Run) -> Bool {
+  claim result == not has_clear_ends(landed, run)
+
+  [-1, run.panes.size].any(count => landed.laid.has(run.start.step(run.axis, count: count)))
+}
+
+// Where runs overlap along one line, no crossing is fetched. But if one of them is also crossed
+// there, both lines still have to count up.
+fn overlapped_lines(layers: Layers, landed: Table) -> List<Run> {
+  layers.above.laid.keys()
+    .filter(cell => layers.is_crossed(cell) and layers.is_overlapped(cell))
+    .flat_map(cell => Axis.all.map(axis => run_through(landed, cell, axis)))
+}
+
+// The panes that meet come before loose ones, and a tie goes to the runs as they lie.
+fn best_crossings(table: Table, layers: Layers, landed: Table, lines: [Run]) -> Choices? {
+  claim if result is some(choices) {
+    are_suitable(table, layers, landed, choices) and any is_turned: Bool {
+      every run in lines { counts_up(landed, choices, run, is_turned) }
+    }
+  }
+
+  as_they_lie = choose_crossings(table, layers, landed, lines, false)
+  once_turned = choose_crossings(table, layers, landed, lines, true) else return as_they_lie
+  if as_they_lie is some(choices) and fetched(choices) <= fetched(once_turned) { return choices }
+  once_turned
+}
+
+// How many of the panes are laid elsewhere, and how many are loose.
+fn fetched(choices: Choices) -> (Int, Int) {
+  (choices.count((_, it) => it.source == :elsewhere), choices.count((_, it) => it.source == :rack))
+}
+
+// A pane for each joint, with which every line counts up, either as it lies or once turned.
 fn choose_crossings(
   table: Table,
   layers: Layers,
   landed: Table,
-  joints: [Cell],
+  lines: [Run],
   is_turned: Bool,
-) -> List<Choice>? {
-  all_count_up = layers.above.laid.all((cell, _) => {
-    not layers.is_crossed(cell)
-      or Axis.all.all(
-        axis => would_count_up(landed, joints, run_through(landed, cell, axis), is_turned)
-      )
-  })
-
-  if not all_count_up { return none }
-
-  var choices = List<Choice>()
-  for cell in joints {
-    wanted = crossing_for(landed, cell, is_turned)
-    choices.push(try candidates(table, layers, cell).first_where(it => {
-      table.panes[it.id] == wanted and choices.all(earlier => earlier.id != it.id)
-    }))
+) -> Choices? {
+  claim if result is some(choices) {
+    are_suitable(table, layers, landed, choices)
+      and every run in lines { counts_up(landed, choices, run, is_turned) }
   }
 
-  choices
+  var choices: Choices = Map()
+  for k, cell in layers.joints() {
+    invariant every other: Cell { choices.has(other) == layers.joints()[..k].has(other) }
+    invariant are_distinct(choices)
+    invariant every other, it in choices { is_suitable(table, layers, landed, other, it) }
+
+    wanted = crossing_for(landed, cell, is_turned)
+    choice = try candidates(table, layers, cell).first_where(it => {
+      table.panes[it.id] == wanted and choices.all((_, earlier) => earlier.id != it.id)
+    })
+
+    choices[cell] = choice
+  }
+
+  if lines.all(run => would_count_up(landed, choices, run, is_turned)) { choices } else { none }
 }
 
 // Every pane, with those that a joint would rather have first.
 fn candidates(table: Table, layers: Layers, cell: Cell) -> List<Choice> {
-  [layers.below.laid[cell], layers.above.laid[cell]].map(id => Choice { cell, id, source: :met })
-    + table.loose().map(id => Choice { cell, id, source: :rack })
-    + table.laid.map((_, id) => Choice { cell, id, source: :elsewhere })
+  claim every choice in result { is_from_source(table, layers, cell, choice) }
+
+  [layers.below.laid[cell], layers.above.laid[cell]].map(id => Choice { id, source: :met })
+    + table.loose().map(id => Choice { id, source: :rack })
+    + table.laid.values().map(id => Choice { id, source: :elsewhere })
 }
 
-// Whether the run would count up, if each joint had the crossing that it calls for.
-fn would_count_up(landed: Table, joints: [Cell], run: Run, is_turned: Bool) -> Bool {
-  panes = run.cells().map(cell => {
-    if joints.has(cell) {
-      crossing_for(landed, cell, is_turned)
-    } else {
-      landed.panes[landed.laid[cell]]
-    }
-  })
+// Whether the run would count up, with the chosen panes in its joints.
+fn would_count_up(landed: Table, choices: Choices, run: Run, is_turned: Bool) -> Bool {
+  claim if result { counts_up(landed, choices, run, is_turned) }
 
+  panes = run.cells().map(cell => landed.panes[choices.get(cell)?.id else landed.laid[cell]])
   Run { ..run, panes }.first_break(numbering(run.axis, is_turned)) is none
 }
 

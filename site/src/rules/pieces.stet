@@ -182,9 +182,9 @@ pub proof fn disturbs_nothing(before: Table, after: Table, piece: [Cell], move: 
   claim if touches_nothing(before, piece, move) { lies_apart(before, after, piece) }
 }
 
-// The table after a piece lands, or none if it can't go there. One pane changes places with what it's
-// dropped on. A longer piece may overlap another only at a crossing, where the crossing pane stays
-// and its stand-in goes back to the rack. Runs that cross have their own rule, in joins.stet.
+// The table after a piece lands, or none if it can't go there. One pane changes places with what
+// it's dropped on. A longer piece may overlap another only at a crossing, where the crossing pane
+// stays and its stand-in goes back to the rack. Runs that cross have their own rule, in joins.stet.
 pub fn moved(table: Table, piece: [Cell], move: Move) -> Table? {
   claim (result is none) == any cell in piece { is_blocked(table, piece, move, cell) }
   claim if result is some(after) {

@@ -25,6 +25,11 @@ pub spec fn lies_on(table: Table, run: Run) -> Bool {
   every k in 0..run.panes.size { table.pane_along(run.start, run.axis, k) == run.panes[k] }
 }
 
+pub spec fn Run.passes_through(self, cell: Cell) -> Bool {
+  distance = cell.x - @start.x + cell.y - @start.y
+  0 <= distance < @panes.size and @start.along(@axis, distance) == cell
+}
+
 pub type Reading =
   | word
   | beginning  // Its numbers count up from 1, but it isn't a word as it stands.
@@ -36,11 +41,19 @@ pub type Reading =
 pub fn run_through(table: Table, cell: Cell, axis: Axis) -> Run {
   claim result.axis == axis and is_unbroken(table, result)
   claim if table.pane_along(cell, axis, -1) is none { result.start == cell }
+  claim if table.laid.has(cell) { result.passes_through(cell) }
 
-  var start = cell
-  while table.laid.has(start.step(axis, count: -1)) { start = start.step(axis, count: -1) }
+  var back = 0
+  while table.laid.has(cell.step(axis, count: -back - 1)) {
+    invariant back >= 0 and every k in -back..0 { table.pane_along(cell, axis, k) is not none }
+
+    back += 1
+  }
+
+  start = cell.step(axis, count: -back)
   var panes = List<Pane>()
   while table.pane_at(start.step(axis, count: panes.size)) is some(pane) { panes.push(pane) }
+  prove table.pane_along(cell, axis, panes.size - back) is none
   Run { start, axis, panes }
 }
 
