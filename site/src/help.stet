@@ -33,7 +33,7 @@ pub view Help(on.close) {
           "Panes whose numbers follow on are dragged as one piece. Hold Shift to take just one, or tap it and choose Put back."
         </li>
         <li>
-          "Drop a run over another at their shared letter, and they join if either has the crossing pane there."
+          "Drop or slide a run across another at their shared letter. They join if a crossing pane keeps both counting up, as they lie or after one Turn. That pane is one of the two that meet, or else comes from the rack, and any that it replaces go back."
         </li>
         <li>"Drag the bare table to move it, and pinch to zoom."</li>
         <li>"The arrow keys move the blue square, and with Shift they slide the piece there."</li>

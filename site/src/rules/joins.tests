@@ -33,6 +33,14 @@ test "a run that's sideways doesn't join one that isn't, and a misnumbered line 
   expect drop(table, (4, 0), (2, 0)) fails :no_crossing
 }
 
+test "a loose crossing isn't fetched if the Turn that it needs would break a run" {
+  table = table_of(
+    ["B1 U2 T3 T4 E5 R6 . T41", ". . . . . . . E2", ". . . . . . . A3"],
+    loose: "E25 A32 E65",
+  )
+  expect drop(table, (7, 1), (4, 0)) fails :no_crossing
+}
+
 test "runs don't join if other glass would lengthen one, or is under it" {
   last_row = each(". . S4", ". . X9")
   table = table_of(["C1 A2 T31 . T1", ". . . . O2", ". . . . P3", last_row])
