@@ -6,7 +6,9 @@ pub view Tools() {
   live has_subject = game.bench.subject() is not none
 
   <div class="tools">
-    <p class="remark" role="status" data-tone={game.remark.tone.name}>{game.remark.text}</p>
+    <p class="remark" role="status" data-tone={game.remark.tone.name}>
+      <span>{game.remark.text}</span>
+    </p>
     <div class="buttons">
       <button
         disabled={not @has_subject}

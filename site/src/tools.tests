@@ -1,4 +1,4 @@
-import test_tabs { css }
+import test_tabs { BrowserTab, css }
 import ./player { click_cell, open_orchard, open_window, place, press_keys, tap_panes }
 
 with test_tabs
@@ -85,4 +85,23 @@ test "a hint that only exchanges a pane says so" {
   press_keys(tab, "space p e a r ?")
   expect tab.texts(css(".remark"))
     == ["The old window had another E here. Your panes are exchanged to match."]
+}
+
+// Whether all of the remark's text is between the table and the buttons.
+fn shows_whole_remark(tab: BrowserTab) -> Bool {
+  text = tab.bounding_box(css(".remark span"))
+  (frame, buttons) = (tab.bounding_box(css(".frame")), tab.bounding_box(css(".buttons")))
+  frame.y + frame.height <= text.y
+    and text.y + text.height <= buttons.y
+    and frame.x <= text.x
+    and text.x + text.width <= frame.x + frame.width
+}
+
+test "on a small phone, a remark of three lines is clear of the buttons" {
+  tab = open_orchard()
+  tab.resize(320, 568)
+  press_keys(tab, "p e a r enter b e e")
+  tab.click("Hint")
+  expect tab.bounding_box(css(".remark span")).height > 45.0
+  expect shows_whole_remark(tab)
 }
