@@ -4,8 +4,11 @@
 //     B E E
 //     U . A
 //     D . R
+import json
 import test_tabs { BrowserTab, css, open_blank_tab, wait }
 import ./rules/helpers
+import ./rules/puzzle { Puzzle }
+import ./rules/records { Record }
 import ./rules/themes { Theme }
 
 pub fn open_orchard() -> BrowserTab { open_window(:orchard) }
@@ -14,6 +17,16 @@ pub fn open_window(theme: Theme) -> BrowserTab {
   tab = open_blank_tab()
   tab.store(:local, "theme", "\"{theme.name}\"")
   tab.visit("/")
+  tab
+}
+
+// Opens a saved game, whose table is as the rows show.
+pub fn open_saved(puzzle: Puzzle, rows: [Str]) -> BrowserTab {
+  var record = Record {}
+  record.update(puzzle, helpers.laid_out(puzzle.original.panes, rows), 0)
+  tab = open_orchard()
+  tab.store(:local, "chapel", `{"records":{"orchard":` + json.encode(record) + "}}")
+  tab.reload()
   tab
 }
 

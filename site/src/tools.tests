@@ -1,5 +1,7 @@
-import test_tabs { BrowserTab, css }
-import ./player { click_cell, open_orchard, open_window, place, press_keys, tap_panes }
+import test_tabs { BoundingBox, BrowserTab, css }
+import ./player { click_cell, open_orchard, open_saved, open_window, place, press_keys, tap_panes }
+import ./rules/designer { design }
+import ./rules/helpers { mark_of }
 
 with test_tabs
 
@@ -104,4 +106,40 @@ test "on a small phone, a remark of three lines is clear of the buttons" {
   tab.click("Hint")
   expect tab.bounding_box(css(".remark span")).height > 45.0
   expect shows_whole_remark(tab)
+}
+
+// Each side of every width at which the layout changes, upright and on its side.
+const screens: List<(Int, Int)> = [
+  320, 360, 401, 460, 568, 569, 700, 800, 1000, 1001, 1280, 1400, 1440, 1920,
+].flat_map(width => [(width, 568), (width, 1100)])
+
+test "a hint's longest remark is whole on every screen, and doesn't resize the table" {
+  set_time_limit(120s)
+  tab = open_saved(design(:orchard, 0), ["B11 E32 . . P1 E2 A3 R4", "", ". . D3"])
+  click_cell(tab, 0, 0)
+  var frames = List<BoundingBox>()
+  for (width, height) in screens {
+    tab.resize(width, height)
+    frames.push(tab.bounding_box(css(".frame")))
+  }
+
+  tab.click("Hint")
+  expect tab.texts(css(".remark")) == [
+    "Two of your runs met here in the old window. Your panes are turned and exchanged. 1 pane went back.",
+  ]
+  for k, (width, height) in screens {
+    tab.resize(width, height)
+    expect shows_whole_remark(tab) and tab.bounding_box(css(".frame")) == frames[k]
+  }
+}
+
+test "a remark that spells out all of the largest window's panes is whole on every screen" {
+  set_time_limit(120s)
+  puzzle = design(:cathedral, 0)
+  tab = open_saved(puzzle, [puzzle.original.panes.map(mark_of).join(" ")])
+  expect tab.texts(css(".remark"))[0].words().list().any(word => word.size > 45)
+  for (width, height) in screens {
+    tab.resize(width, height)
+    expect shows_whole_remark(tab)
+  }
 }
