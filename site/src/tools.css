@@ -1,7 +1,8 @@
-.tools { display: flex; flex-direction: column; align-items: center; grid-area: tools; gap: 6px }
+.tools { display: flex; flex-direction: column; align-items: center; grid-area: tools; gap: 6px; container-type: inline-size }
 
-/* The remark keeps its height, so that the table above doesn't resize as it changes. */
-.remark { display: grid; place-items: center; height: 1.7em; margin: 0; color: #e6d8c2; font: 1.05rem / 1.2 var(--font-heading); text-align: center }
+/* The remark keeps room for a hint's longest, so that the table above doesn't resize as it changes.
+   It grows for one that's longer still. */
+.remark { display: grid; place-items: center; min-height: 1.7em; margin: 0; color: #e6d8c2; font: 1.05rem / 1.2 var(--font-heading); text-align: center; overflow-wrap: anywhere }
 .remark[data-tone="good"] { color: #b4e695 }
 .remark[data-tone="wrong"] { color: #ffa79c }
 .remark[data-tone="hint"] { color: var(--gold) }
@@ -15,9 +16,17 @@
 
 @media (max-width: 1000px) {
   .tools { gap: 2px }
-  .remark { height: 2.5em; font-size: 0.9rem }
+  .remark { min-height: 2.5em; font-size: 0.9rem }
   .buttons { gap: 3px }
   .buttons button { flex: 1; flex-direction: column; gap: 1px; max-width: 90px; height: 44px; padding: 0; font-size: 0.72rem }
   .tally p { font-size: 0.85rem }
   .tally ul { display: none }
+}
+
+@container (max-width: 58rem) {
+  .remark { min-height: 2.5em }
+}
+
+@container (max-width: 27rem) {
+  .remark { min-height: 3.7em }
 }

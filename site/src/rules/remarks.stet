@@ -114,7 +114,7 @@ pub fn on_hint(table: Table, hint: Hint) -> Remark {
   Remark { text, tone: :hint }
 }
 
-// These are short, since a phone has room for only two lines.
+// These are short, since a phone has room for only three lines.
 table changes(was_turned: Bool, was_exchanged: Bool) -> Str {
   true  | true  => " Your panes are turned and exchanged."
   true  | false => " Your work is turned to match."
