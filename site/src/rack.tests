@@ -1,5 +1,10 @@
-import test_tabs { BrowserTab, css }
-import ./player { open_window }
+import test_tabs { BrowserTab, css, wait }
+import ./player { open_saved, open_window }
+import ./rules/designer { design }
+import ./rules/drawing { Drawing }
+import ./rules/helpers { rows_of }
+import ./rules/puzzle { Puzzle }
+import ./rules/themes { Theme }
 
 with test_tabs
 
@@ -16,4 +21,52 @@ test "in a small window, all of The Cathedral's panes are in sight" {
   tab = open_window(:cathedral)
   tab.resize(900, 600)
   expect slots_in_sight(tab) == 45
+}
+
+// The Cathedral's ten longest words, with the fewest crossings. No edition can have more panes.
+const largest_window = "...C/...A...L/...N..SAINT/WINDOW.N/...L...T/.STEEPLE/.....I.R/CHAPEL.N/.....L/..M..A/PRAYER/..S/CLOISTER/..N"
+
+test "each subject's fullest rack is in sight in a small window, even above a full list of words" {
+  set_time_limit(240s)
+  var puzzles: List<Puzzle> = [Puzzle.of(Drawing.read(largest_window)) else panic("not a window")]
+  for theme in Theme.all {
+    editions = List.filled_by(12, edition => design(theme, edition))
+    puzzles.push(editions.max_by(it => it.original.panes.size) else panic("there are editions"))
+  }
+
+  for puzzle in puzzles {
+    var table = copy puzzle.original
+    table.lift(puzzle.original.laid.key_at(0))
+    tab = open_saved(puzzle, rows_of(table))
+    for (width, height) in [(900, 600), (1024, 768)] {
+      tab.resize(width, height)
+      expect slots_in_sight(tab) == table.panes.size
+    }
+
+    tab.close()
+  }
+}
+
+fn signs(tab: BrowserTab) -> List<Text> {
+  wait(500ms)
+  tab.texts(css("#rack .more span"))
+}
+
+test "a rack that has to scroll says which way there's more, and no other does" {
+  set_time_limit(120s)
+  tab = open_window(:cathedral)
+  for (width, height) in [(320, 568), (900, 600), (1280, 540), (1280, 1000), (568, 320)] {
+    tab.resize(width, height)
+    expect signs(tab).has("More below") == (slots_in_sight(tab) < 45)
+  }
+
+  tab.resize(1280, 540)
+  expect signs(tab) == ["More below"]
+  tab.scroll_by(css("#rack"), 0.0, 40.0)
+  expect signs(tab) == ["More above", "More below"]
+  tab.scroll_by(css("#rack"), 0.0, 1000.0)
+  expect signs(tab) == ["More above"]
+  tab.click("Chapel")
+  tab.click(css(".bay", showing: "Pets"))
+  expect signs(tab) == []
 }
