@@ -1,9 +1,4 @@
 #rack {
-  --slot: clamp(40px, 6.4vh, 54px);
-  display: flex;
-  flex-direction: column;
-  gap: 6px;
-  padding: 12px;
   overflow-y: auto;
   border-radius: 12px;
   background: linear-gradient(#2b211b, #211915);
@@ -11,8 +6,16 @@
   outline: none;
 }
 
-#rack.crowded { --slot: clamp(36px, 5.3vh, 50px); gap: 4px }
 #rack.receiving { box-shadow: 0 0 0 2px var(--gold) }
+
+/* These signs take no room, so that showing one doesn't change how far the rack scrolls. */
+.more { position: sticky; z-index: 1; display: flex; justify-content: center; height: 0; margin: 0; pointer-events: none }
+.more.above { top: 3px; align-items: flex-start }
+.more.below { bottom: 3px; align-items: flex-end }
+.more span { padding: 0 10px; border-radius: 10px; background: var(--gold); box-shadow: 0 0 6px 2px var(--night); color: var(--ink); font-size: 0.75rem }
+
+.shelves { --slot: clamp(40px, 6.4vh, 54px); display: flex; flex-direction: column; gap: 6px; padding: 12px }
+.shelves.crowded { --slot: clamp(36px, 5.3vh, 50px); gap: 4px }
 
 .shelf { display: flex; align-items: flex-start; gap: 4px; padding-bottom: 6px; border-bottom: 2px solid #17110e }
 .shelf:last-child { padding-bottom: 0; border: 0 }
@@ -30,10 +33,17 @@
   .loose:hover { translate: 0 -2px; filter: brightness(1.08) }
 }
 
-/* On a phone the shelves run together, and the colors tell them apart. */
+/* Shelves that are too tall for a small screen run together, and the colors tell them apart. */
+@media (max-width: 1200px) and (max-height: 900px) {
+  .shelves.tall { flex-flow: row wrap; justify-content: center; gap: 3px }
+  .tall .shelf, .tall .slots { display: contents }
+  .tall .shelf-name { display: none }
+}
+
+/* On a phone they always do. */
 @media (max-width: 1000px) and (orientation: portrait), (max-height: 520px) {
-  #rack, #rack.crowded { --slot: clamp(44px, 8vmin, 60px); flex-flow: row wrap; justify-content: center; gap: 1px; padding: 5px }
-  #rack.crowded { --slot: clamp(35px, 6.5vmin, 56px) }
+  .shelves, .shelves.crowded, .shelves.tall { --slot: clamp(44px, 8vmin, 60px); flex-flow: row wrap; justify-content: center; gap: 1px; padding: 5px }
+  .shelves.crowded { --slot: clamp(35px, 6.5vmin, 56px) }
   .shelf, .slots { display: contents }
   .shelf-name { display: none }
 }

@@ -1,4 +1,5 @@
 // The loose panes. Each keeps its own slot, so nothing shifts when one is taken.
+import browser
 import extra/gestures
 import ./game
 import ./glass { Glass }
@@ -25,17 +26,50 @@ table ordinal(number: Int) -> Text {
   else => "{number}th"
 }
 
-pub view Rack() {
-  live loose = game.table.loose()
+// A small screen has room for seven rows of shelves, with four panes to a row.
+fn are_tall(shelves: [Shelf]) -> Bool { shelves.sum(shelf => shelf.ids.size.ceil_div(4)) > 7 }
 
+var has_more_above = false
+var has_more_below = false
+
+fn look_for_more() {
+  rack = document.get_element_by_id("rack") else return
+  @has_more_above = rack.scroll_top > 1.0
+  @has_more_below = F64(rack.scroll_height - rack.client_height) - rack.scroll_top > 1.0
+}
+
+fn watch_size(box: HTMLElement) { ResizeObserver(_ => look_for_more()).observe(box) }
+
+pub view Rack() {
   <section
     id="rack"
     aria-label="Loose panes"
     tabindex="-1"
-    class.crowded={game.table.panes.size > 30}
     class.receiving={hand.is_over_rack}
+    on.mount={watch_size(element)}
+    on.scroll={look_for_more()}
   >
-    for shelf in shelves_for(game.table.panes) {
+    if @has_more_above {
+      <p class="more above" aria-hidden="true"><span>"More above"</span></p>
+    }
+    <Shelves/>
+    if @has_more_below {
+      <p class="more below" aria-hidden="true"><span>"More below"</span></p>
+    }
+  </section>
+}
+
+view Shelves() {
+  live loose = game.table.loose()
+  live shelves = shelves_for(game.table.panes)
+
+  <div
+    class="shelves"
+    class.crowded={game.table.panes.size > 30}
+    class.tall={are_tall(@shelves)}
+    on.mount={watch_size(element)}
+  >
+    for shelf in @shelves {
       <div
         class="shelf"
         class.crossings={shelf.name == "Crossings"}
@@ -52,7 +86,7 @@ pub view Rack() {
         </div>
       </div>
     }
-  </section>
+  </div>
 }
 
 view LoosePane(id: Int, pane: Pane) {

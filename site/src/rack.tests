@@ -29,6 +29,7 @@ const largest_window = "...C/...A...L/...N..SAINT/WINDOW.N/...L...T/.STEEPLE/...
 test "each subject's fullest rack is in sight in a small window, even above a full list of words" {
   set_time_limit(240s)
   var puzzles: List<Puzzle> = [Puzzle.of(Drawing.read(largest_window)) else panic("not a window")]
+  puzzles.push(design(:kitchen, 0))  // This has as many shelves as are ever kept apart.
   for theme in Theme.all {
     editions = List.filled_by(12, edition => design(theme, edition))
     puzzles.push(editions.max_by(it => it.original.panes.size) else panic("there are editions"))
@@ -62,7 +63,7 @@ test "a rack that has to scroll says which way there's more, and no other does" 
 
   tab.resize(1280, 540)
   expect signs(tab) == ["More below"]
-  tab.scroll_by(css("#rack"), 0.0, 40.0)
+  tab.scroll_by(css("#rack"), 0.0, 15.0)
   expect signs(tab) == ["More above", "More below"]
   tab.scroll_by(css("#rack"), 0.0, 1000.0)
   expect signs(tab) == ["More above"]
