@@ -71,4 +71,5 @@ test "another window on a subject has other words, twenty times over" {
 
   expect words.size == 21 and words[0] == "DOG, PONY"
   for k in 1..words.size { expect words[k] != words[k - 1] }
+  expect Set.of(words[..12]).size >= 8
 }
