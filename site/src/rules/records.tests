@@ -48,3 +48,23 @@ test "a game that was saved with only its edition is the window that it always w
 
   expect Drawing.of(Record { edition }.resume(theme).0.original).rows() == rows
 }
+
+// How many sets of words there are in this window and the next eleven.
+fn variety(theme: Theme, edition: u32) -> Int {
+  var record = Record { edition }, seen = Set<List<Text>>()
+  for _ in 0..12 {
+    seen.add(record.resume(theme).0.words().into_list().sorted())
+    record = record.next_edition(theme)
+  }
+
+  seen.size
+}
+
+test "every subject's first twelve windows have at least eight sets of words" {
+  set_time_limit(120s)
+  expect Theme.all.filter(theme => variety(theme, 0) < 8) == []
+}
+
+test "so do the next twelve of Pets, wherever a player has got to" (edition: u8) {
+  expect variety(:pets, edition) >= 8
+}
