@@ -6,15 +6,29 @@ import ./puzzle { Puzzle }
 import ./themes { Theme }
 
 const sketches_compared = 12
+const early_pets: List<Text> = ["CAT", "DOG", "PONY", "FISH", "PUPPY", "MOUSE"]
 
 data Spot { start: Cell, axis: Axis, crossings: Int }
 
 // Each edition of a subject is its own window, and is the same for everyone.
 pub fn design(theme: Theme, edition: Int) -> Puzzle {
+  if theme != :pets or edition == 0 { return early_design(theme, edition) }
+
+  // Two words always make a cross, so comparing sketches would only pick the shortest words.
+  best_of(1, theme, theme.words(), edition)
+}
+
+// The window that's meant by a saved game which has only its edition, so this must never change.
+pub fn early_design(theme: Theme, edition: Int) -> Puzzle {
+  words = if theme == :pets { early_pets } else { theme.words() }
+  best_of(sketches_compared, theme, words, edition)
+}
+
+fn best_of(count: Int, theme: Theme, words: [Text], edition: Int) -> Puzzle {
   var rng = random.stream(edition, Int(theme))
   var sketches = List<Drawing>()
-  while sketches.size < sketches_compared {
-    if sketch(theme, edit rng) is some(drawing) { sketches.push(drawing) }
+  while sketches.size < count {
+    if sketch(theme, words, edit rng) is some(drawing) { sketches.push(drawing) }
   }
 
   best = sketches.min_by(sprawl) else panic("there are sketches")
@@ -28,8 +42,7 @@ fn sprawl(drawing: Drawing) -> Int {
 }
 
 // Crosses the subject's words in a random order. This is none if too few of them would cross.
-fn sketch(theme: Theme, edit rng: Rng) -> Drawing? {
-  var words = theme.words()
+fn sketch(theme: Theme, take words: List<Text>, edit rng: Rng) -> Drawing? {
   rng.shuffle(edit words)
   var drawing = Drawing {}
   write(edit drawing, words[0], Spot { start: origin, axis: Axis.all[rng.below(2)], crossings: 0 })

@@ -1,6 +1,6 @@
 // What's kept of each subject's window between visits.
 import json { Json }
-import ./designer { design }
+import ./designer { design, early_design }
 import ./drawing { Drawing }
 import ./finish { is_finished }
 import ./grid { Cell }
@@ -29,7 +29,7 @@ pub fn Record.resume(self, theme: Theme) -> (Puzzle, Table) {
     return (puzzle, table)
   }
 
-  puzzle = design(theme, @edition)
+  puzzle = early_design(theme, @edition)
   (puzzle, puzzle.bare_table())
 }
 
@@ -54,13 +54,16 @@ pub fn Record.update(edit self, puzzle: Puzzle, table: Table, hints: u32) {
 }
 
 // A new window on the same subject. The finished one stays in the chapel meanwhile. An edition that
-// repeats its words is skipped and not redrawn, since a saved game may have only its number.
+// repeats its words is skipped.
 pub fn Record.next_edition(self, theme: Theme) -> Record {
   claim result.resume(theme).0.words() != @resume(theme).0.words()
   claim result.restored == @restored
 
   words = @resume(theme).0.words()
-  var next = Record { edition: @edition +% 1, restored: @restored }
-  while next.resume(theme).0.words() == words { next.edition = next.edition +% 1 }
-  next
+  var next = Record { edition: @edition, restored: @restored }
+  loop {
+    next.edition = next.edition +% 1
+    next.original = Drawing.of(design(theme, next.edition).original).rows()
+    if next.resume(theme).0.words() != words { return next }
+  }
 }

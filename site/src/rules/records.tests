@@ -19,30 +19,35 @@ test "a damaged record starts afresh" {
   expect record.resume(:pets) == (design(:pets, 0), design(:pets, 0).bare_table())
 }
 
+fn rows_of_pets(edition: Int) -> Text { Drawing.of(design(:pets, edition).original).rows() }
+
 test "a finished window is kept through the next edition" {
   puzzle = design(:pets, 0)
   var record = Record {}
   record.update(puzzle, puzzle.bare_table(), 0)
   expect record.restored is none
   record.update(puzzle, puzzle.original, 2)
-  expect record.next_edition(:pets) == Record { edition: 19, restored: ".D../PONY/.G.." }
+  expect record.next_edition(:pets)
+    == Record { edition: 1, original: rows_of_pets(1), restored: ".D../PONY/.G.." }
 }
 
 test "every subject has a next window with other words" (theme: Theme, edition: u32) {
   set_time_limit(120s)
   next = Record { edition }.next_edition(theme)
-  expect design(theme, next.edition).words() != design(theme, edition).words()
+  expect next.resume(theme).0.words() == design(theme, next.edition).words()
+  expect design(theme, next.edition).words() != early_design(theme, edition).words()
 }
 
 test "the next window differs from the one that was saved, whatever its edition would draw" {
-  next = Record { edition: 18, original: "..P../MOUSE/..P../..P../..Y.." }.next_edition(:pets)
-  expect next.resume(:pets).0.words() == Set.of(["DOG", "PONY"])
+  next = Record { edition: 18, original: rows_of_pets(19) }.next_edition(:pets)
+  expect next == Record { edition: 20, original: rows_of_pets(20) }
 }
 
 test "a game that was saved with only its edition is the window that it always was" {
   (theme, edition, rows) = each(
     (Theme.pets, u32(0), ".D../PONY/.G.."),
     (Theme.pets, u32(1), ".P./DOG/.N./.Y."),
+    (Theme.pets, u32(19), "..P../MOUSE/..P../..P../..Y.."),
     (Theme.weather, u32(0), "G.F.../U.R.../SNOW../T.S.../.STORM"),
   )
 

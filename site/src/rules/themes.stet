@@ -2,7 +2,7 @@
 // with `word_count` of its subject's words, so the title is a clue.
 
 pub table Theme | title: Str      | word_count: Int | vocabulary: Str {
-  pets          | "Pets"          | 2               | "cat dog pony fish puppy mouse"
+  pets          | "Pets"          | 2               | "cat dog pony fish puppy mouse rat pug kitten rabbit parrot gerbil ferret canary turtle lizard poodle gecko snake"
   orchard       | "The Orchard"   | 3               | "pear plum apple fig peach lime lemon tree leaf seed root bark bud bee ripe fruit olive"
   weather       | "Weather"       | 4               | "rain snow wind sun fog mist hail storm cloud frost gale sleet dew thaw heat ice gust flood breeze"
   farm          | "The Farm"      | 4               | "barn goat hen cow sheep horse hay gate field wheat lamb duck corn oats calf fence goose cart straw stable"
