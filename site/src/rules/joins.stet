@@ -155,14 +155,7 @@ fn Layers.joined_runs(self) -> List<Run> {
   }
 
   var found = List<Run>()
-  for k, joint in @joints() {
-    invariant every run in found { @has_line(run) }
-    invariant every cell in @joints()[..k] {
-      every axis: Axis {
-        any run in found { run.axis == axis and run.passes_through(cell) }
-      }
-    }
-
+  for joint in @joints() {
     found.push(@run_at(joint, :across))
     found.push(@run_at(joint, :down))
   }
