@@ -4,6 +4,7 @@
 import ./bench { Bench }
 import ./designer { design }
 import ./grid { Axis, Cell }
+import ./helpers { rows_of }
 import ./pane { Pane }
 import ./pieces { Move, piece_at }
 import ./runs { Run, all_runs, run_through, words_made }
@@ -157,5 +158,33 @@ test "two words join at any crossing, whatever stands in for it in one, and whic
       expect bench.table.pane_at(to) == crossing
       expect loose_panes(bench.table) == (loose_panes(table) + [spare.label()]).sorted()
     }
+  }
+}
+
+test "any word joins the rest of its window at all its crossings, though they're all in the rack" (
+  theme: Theme,
+  edition: u16,
+) {
+  set_time_limit(120s)
+  (original, far) = (design(theme, edition).original, Cell { x: 40, y: 40 })
+  for word in all_runs(original) {
+    joints = word.cells().filter(cell => original.panes[original.laid[cell]].is_crossing())
+    spares = joints.flat_map(cell => {
+      crossing = original.panes[original.laid[cell]]
+      [
+        (cell, stand_in(crossing, word.axis.other(), none)),
+        (cell.plus(far), stand_in(crossing, word.axis, none)),
+      ]
+    })
+
+    var table = Table(original.panes + spares.map(spare => spare.1))
+    for cell, id in original.laid { table.lay(id, cell) }
+    lay_word(edit table, word, original, far)
+    for k, (cell, _) in spares { table.lay(original.panes.size + k, cell) }
+
+    move = Move { from: word.start.plus(far), to: word.start }
+    var bench = Bench { table: copy table }
+    bench.drop_piece(piece_at(table, move.from), move)
+    expect rows_of(bench.table) == rows_of(original)
   }
 }
