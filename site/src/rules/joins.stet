@@ -38,6 +38,10 @@ pub fn dropped(table: Table, piece: [Cell], move: Move) -> Table {
     }
   }
 
+  claim if succeeds {
+    every cell in piece { move.image(cell) is some(target) and result.laid.has(target) }
+  }
+
   claim if succeeds and any cell, _ in glass.above.laid { glass.is_crossed(cell) } {
     is_joined(table, glass, result) and spoils_none(glass.joined_runs(), result)
   }
@@ -132,14 +136,25 @@ fn Layers.is_crossed(self, cell: Cell) -> Bool {
     )
 }
 
-// A joint is where two runs cross, and no two overlap along one line.
+// A joint is where two runs cross, and no two overlap along one line, unless one of them is a rung.
 fn Layers.joints(self) -> List<Cell> {
-  claim every cell: Cell {
-    result.has(cell) == (@above.laid.has(cell) and @is_crossed(cell) and not @is_overlapped(cell))
+  claim every cell in result { @above.laid.has(cell) and @is_crossed(cell) }
+  claim every cell, _ in @above.laid {
+    if @is_crossed(cell) and not @is_overlapped(cell) { result.has(cell) }
   }
 
-  @above.laid.keys().filter(cell => @is_crossed(cell) and not @is_overlapped(cell))
+  @above.laid.keys()
+    .filter(cell => @is_crossed(cell) and (not @is_overlapped(cell) or @overlaps_only_rungs(cell)))
 }
+
+// Runs that lie side by side make a line between them. It's a rung if all its panes are crossed.
+fn Layers.overlaps_only_rungs(self, cell: Cell) -> Bool {
+  Axis.all.all(
+    axis => @is_rung(run_through(@above, cell, axis)) or @is_rung(run_through(@below, cell, axis))
+  )
+}
+
+fn Layers.is_rung(self, line: Run) -> Bool { line.cells().all(cell => @is_crossed(cell)) }
 
 fn Layers.is_overlapped(self, cell: Cell) -> Bool {
   Axis.all.any(axis => not is_alone(@above, cell, axis) and not is_alone(@below, cell, axis))
@@ -167,11 +182,8 @@ fn Layers.run_at(self, joint: Cell, axis: Axis) -> Run {
   proved require @is_crossed(joint)
   claim @has_line(result) and result.axis == axis and result.passes_through(joint)
 
-  if is_alone(@above, joint, axis) {
-    run_through(@below, joint, axis)
-  } else {
-    run_through(@above, joint, axis)
-  }
+  (upper, lower) = (run_through(@above, joint, axis), run_through(@below, joint, axis))
+  if upper.panes.size > lower.panes.size { upper } else { lower }
 }
 
 spec fn Layers.has_line(self, run: Run) -> Bool { is_line(@above, run) or is_line(@below, run) }
@@ -237,7 +249,7 @@ fn is_lengthened(landed: Table, run: Run) -> Bool {
 // there, both lines still have to count up.
 fn overlapped_lines(layers: Layers, landed: Table) -> List<Run> {
   layers.above.laid.keys()
-    .filter(cell => layers.is_crossed(cell) and layers.is_overlapped(cell))
+    .filter(cell => layers.is_crossed(cell) and not layers.joints().has(cell))
     .flat_map(cell => Axis.all.map(axis => run_through(landed, cell, axis)))
 }
 
@@ -279,7 +291,7 @@ fn choose_crossings(
     invariant are_distinct(choices)
     invariant every other, it in choices { is_suitable(table, layers, landed, other, it) }
 
-    wanted = crossing_for(landed, cell, is_turned)
+    wanted = crossing_for(landed, layers.joints(), cell, is_turned)
     choice = try candidates(table, layers, cell).first_where(it => {
       table.panes[it.id] == wanted and choices.all((_, earlier) => earlier.id != it.id)
     })
@@ -307,16 +319,19 @@ fn would_count_up(landed: Table, choices: Choices, run: Run, is_turned: Bool) ->
   Run { ..run, panes }.first_break(numbering(run.axis, is_turned)) is none
 }
 
-// The one crossing that would count on from a joint's neighbors, whether or not the window has it.
-fn crossing_for(landed: Table, joint: Cell, is_turned: Bool) -> Pane {
-  across = number_between(landed, joint, numbering(:across, is_turned), :across)
-  down = number_between(landed, joint, numbering(:down, is_turned), :down)
-  Pane { ..landed.panes[landed.laid[joint]], numbers: :crossing(across, down) }
-}
+// The one crossing that would count on in both of a joint's lines, whether or not the window has
+// it.
+fn crossing_for(landed: Table, joints: [Cell], joint: Cell, is_turned: Bool) -> Pane {
+  numbers = Axis.all.map(read_as => {
+    line = run_through(landed, joint, numbering(read_as, is_turned))
+    at = line.cells().find(joint) else panic("the line passes through the joint")
 
-fn number_between(landed: Table, joint: Cell, axis: Axis, read_as: Axis) -> Int {
-  if landed.pane_at(joint.step(axis)) is some(next) { return next.number(read_as) - 1 }
-  landed.panes[landed.laid[joint.step(axis, count: -1)]].number(read_as) + 1
+    // The count comes from a pane that's staying, if the line has one.
+    from = line.cells().find_where(cell => not joints.has(cell)) else 0
+    line.panes[from].number(read_as) + at - from
+  })
+
+  Pane { ..landed.panes[landed.laid[joint]], numbers: :crossing(numbers[0], numbers[1]) }
 }
 
 // Which of a crossing's numbers counts in a run that lies along the axis.

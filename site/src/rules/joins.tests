@@ -64,6 +64,12 @@ test "a piece that crosses in two places joins at both, or at neither" {
   expect bridge("T31", "") fails :no_crossing
 }
 
+test "a run joins two that lie side by side, though their panes make a line under it" {
+  table = table_of([". . A1", ". O1 T2 . H1 O2 T3", ". X2"], loose: "O21 T32")
+  expect drop(table, (5, 1), (1, 1)) == ([". . A1", "H1 O21 T32", ". X2 ."], "O1 O2 T2 T3")
+  expect drop(table, (1, 1), (5, 1)) == drop(table, (5, 1), (1, 1))
+}
+
 test "two joints have to agree on whether the whole needs a Turn" {
   rows: List<Text> = ["A1 . E1 . G1 A2 T3 E4", "X2 . X2"]
   expect drop(table_of(rows, loose: "A21 E14"), (5, 0), (0, 0)) fails :no_crossing
