@@ -38,10 +38,12 @@ pub fn dropped(table: Table, piece: [Cell], move: Move) -> Table {
     }
   }
 
+  // The whole piece lands.
   claim if succeeds {
     every cell in piece { move.image(cell) is some(target) and result.laid.has(target) }
   }
 
+  // Where runs do cross, they're joined and none is spoiled.
   claim if succeeds and any cell, _ in glass.above.laid { glass.is_crossed(cell) } {
     is_joined(table, glass, result) and spoils_none(glass.joined_runs(), result)
   }
@@ -319,8 +321,7 @@ fn would_count_up(landed: Table, choices: Choices, run: Run, is_turned: Bool) ->
   Run { ..run, panes }.first_break(numbering(run.axis, is_turned)) is none
 }
 
-// The one crossing that would count on in both of a joint's lines, whether or not the window has
-// it.
+// The one crossing that would count on in both of a joint's lines. The window may not have it.
 fn crossing_for(landed: Table, joints: [Cell], joint: Cell, is_turned: Bool) -> Pane {
   numbers = Axis.all.map(read_as => {
     line = run_through(landed, joint, numbering(read_as, is_turned))

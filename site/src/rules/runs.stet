@@ -102,12 +102,12 @@ pub fn words_made(table: Table) -> List<Run> {
   })
 }
 
-pub fn Run.letters(self) -> List<u8> { @panes.map(pane => pane.letter) }
+pub spec fn Run.letters(self) -> [u8] { @panes.map(pane => pane.letter) }
 
 pub fn Run.text(self) -> Text {
   claim if is_utf8(@letters()) { result.bytes == @letters() }
 
-  @letters().utf8_lossy()
+  @panes.map(pane => pane.letter).utf8_lossy()
 }
 
 pub spec fn Run.has_cells(self, cells: [Cell]) -> Bool {
