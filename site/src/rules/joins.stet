@@ -54,7 +54,11 @@ pub fn dropped(table: Table, piece: [Cell], move: Move) -> Table {
   }
 
   landed = land_across(table, piece, move, layers) else fail Refusal.in_the_way
-  joined(table, layers, landed)
+  after = joined(table, layers, landed)
+
+  // Without this step, the proof takes a long search.
+  prove spoils_none(glass.joined_runs(), after)
+  after
 }
 
 // Each run spells what it did, and they all count up as they lie, or all once they're turned.
