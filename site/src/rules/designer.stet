@@ -32,7 +32,11 @@ fn best_of(count: Int, theme: Theme, words: [Text], edition: Int) -> Puzzle {
   }
 
   best = sketches.min_by(sprawl) else panic("there are sketches")
-  Puzzle.of(best) else panic("the designer drew a window that breaks the rules")
+
+  // Hints break ties by the order of the letters, so that has to be the order of the rows, as it is
+  // in a saved game or a link.
+  Puzzle.of(Drawing.read(best.rows()))
+    else panic("the designer drew a window that breaks the rules")
 }
 
 // A window looks best when it's about as wide as it's tall, and well filled.

@@ -21,3 +21,9 @@ test "an edition is always the same window, and the next is another" {
   expect design(:garden, 0) == design(:garden, 0)
   expect design(:garden, 0) != design(:garden, 1)
 }
+
+test "a new window is the very one that its rows give, so it has the same hints" {
+  puzzle = design(Theme.all[each(0..12)], 0)
+  again = Puzzle.of(Drawing.read(puzzle.rows())) else panic("not a window")
+  expect again == puzzle and again.original.laid.keys() == puzzle.original.laid.keys()
+}

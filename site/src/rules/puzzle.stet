@@ -24,10 +24,11 @@ pub fn Puzzle.bare_table(self) -> Table {
   Table(@original.panes)
 }
 
+// The original as text, such as "CAT/..O/..P".
+pub fn Puzzle.rows(self) -> Text { Drawing.of(@original).rows() }
+
 // Whether the table shows the old window, wherever on it that lies.
-pub fn Puzzle.is_original(self, table: Table) -> Bool {
-  Drawing.of(table).rows() == Drawing.of(@original).rows()
-}
+pub fn Puzzle.is_original(self, table: Table) -> Bool { Drawing.of(table).rows() == @rows() }
 
 // The original's words.
 pub fn Puzzle.words(self) -> Set<Text> {

@@ -47,7 +47,7 @@ pub fn Record.update(edit self, puzzle: Puzzle, table: Table, hints: u32) {
   // Only a finished window is hung in the chapel.
   claim is_finished(table) or @restored == old @restored
 
-  @original = Drawing.of(puzzle.original).rows()
+  @original = puzzle.rows()
   @laid = table.laid.map((cell, pane) => Laid { pane, x: i32(cell.x), y: i32(cell.y) })
   @hints = hints
   if is_finished(table) { @restored = Drawing.of(table).rows() }
@@ -63,7 +63,7 @@ pub fn Record.next_edition(self, theme: Theme) -> Record {
   var next = Record { edition: @edition, restored: @restored }
   loop {
     next.edition = next.edition +% 1
-    next.original = Drawing.of(design(theme, next.edition).original).rows()
+    next.original = design(theme, next.edition).rows()
     if next.resume(theme).0.words() != words { return next }
   }
 }
