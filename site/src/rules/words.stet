@@ -1,5 +1,5 @@
-// The built-in words, in capitals. A window may be finished with any of them.
-import ./themes { Theme }
+// The built-in words, in capitals. A window may be finished with any of them. A link may hold any
+// of them too, so none may be removed, and the list doesn't depend on the subjects.
 
 // Each regular word also counts with its S ending, and the others count only as they're written.
 const regular: Str = embed "words/regular.txt"
@@ -15,7 +15,6 @@ fn all_words() -> Set<Text> {
   }
 
   for word in other.upper_ascii().words() { all.add(word) }
-  for theme in Theme.all { all.extend(theme.words()) }
   all
 }
 

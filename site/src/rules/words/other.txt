@@ -6,7 +6,7 @@ almost alms aloe aloft alone along aloof aloud alpha already also although alway
 amidst amiss amity amok among ample amply amused ancient and anew angry angst anise anon another
 anxious any anybody anyhow anyone anything anywhere apace apart apex apt aptly ardent ardor are
 argon argued arid armed arose around arrival arson arty ash ashen ashes ashore ashy ask asked askew
-asks asleep astern astray ate atop audio avid avow aware awash away awed awful awhile awkward awoke
+asks asleep astern astray ate atop audio aurora avid avow aware awash away awed awful awhile awkward awoke
 awry axed axial axis aye azure backed bacon bad bade badly baggy baked baking bald baled balmy balsa
 banal bared barely baritone barley barren basal basalt based bashful basic basilica basis bated
 beady beaten because bedtime beefy been before began begun behind beige beloved below beneath bent
@@ -15,7 +15,7 @@ bliss blond blood bloody blown bogus boiled bold boldly boned bony bored boring 
 both bough bought bowed boxed bracken bran brash brass braver bravery brawn bream bred breezy brie
 briefly bright brightly briny brisk brittle broad broke broken brought brunt brutal built bulky
 bumpy burly burned burning burnt bushy busily busy but cacao cacti cactus caged caked calf called
-calmly calves came candid caned canned canny capable cared careful cargo caring carved cased casual
+calmly calves came canary candid caned canned canny capable cared careful cargo caring carved cased casual
 cattle caught caused caved celery central certain chaff chaos chard charity chased cheap cheerful
 cheery chervil chess chewy chic child children chili chilly chive choppy chose chosen chrome cinch
 cinnamon circa cited citrus civic civil clad clammy classic classy clearly clever closed closely
@@ -46,7 +46,7 @@ fourteen fourth foxy fragile fragrant frail frank frantic freed freedom freely f
 fresh freshly fried friendly frigid frisky fro from frosty frothy froze frozen frugal fruity full
 fully fumed fun fungi fungus funky funny furry further furze fused fussy futile fuzz fuzzy gaily
 gained gallant gamma gamut gaped garlic gated gaudy gaunt gauze gave gawky gay gazed geese generous
-genial genius gentle gently genuine genus giddy gifted gilded gilt gist given giving glad gladly
+genial genius gentle gently genuine genus gerbil giddy gifted gilded gilt gist given giving glad gladly
 glassy glazed gleaming glee glib global gloom gloomy glorious glossy glowing glued glum goes going
 golden gone goner goodbye goods gooey goofy goose gorse gory got gout graceful gradual grand granite
 grassy grateful gravity greasy greater greed greedy grew grim grime grimly grimy grist gritty gross
