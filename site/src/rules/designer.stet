@@ -8,7 +8,7 @@ import ./themes { Theme }
 const sketches_compared = 12
 const early_pets: List<Text> = ["CAT", "DOG", "PONY", "FISH", "PUPPY", "MOUSE"]
 
-data Spot { start: Cell, axis: Axis, crossings: Int }
+pub data Spot { start: Cell, axis: Axis, crossings: Int }
 
 // Each edition of a subject is its own window, and is the same for everyone.
 pub fn design(theme: Theme, edition: Int) -> Puzzle {
@@ -40,7 +40,7 @@ fn best_of(count: Int, theme: Theme, words: [Text], edition: Int) -> Puzzle {
 }
 
 // A window looks best when it's about as wide as it's tall, and well filled.
-fn sprawl(drawing: Drawing) -> Int {
+pub fn sprawl(drawing: Drawing) -> Int {
   side = max(drawing.bounds().width(), drawing.bounds().height())
   100 * side * side / drawing.letters.size
 }
@@ -63,19 +63,19 @@ fn sketch(theme: Theme, take words: List<Text>, edit rng: Rng) -> Drawing? {
   none
 }
 
-fn write(edit drawing: Drawing, word: Str, spot: Spot) {
+pub fn write(edit drawing: Drawing, word: Str, spot: Spot) {
   for k, letter in word.bytes {
     drawing.letters[spot.start.step(spot.axis, count: k)] = letter
   }
 }
 
-fn sprawl_with(take drawing: Drawing, word: Str, spot: Spot) -> Int {
+pub fn sprawl_with(take drawing: Drawing, word: Str, spot: Spot) -> Int {
   write(edit drawing, word, spot)
   sprawl(drawing)
 }
 
 // Everywhere that the word could cross what's drawn so far.
-fn spots_for(drawing: Drawing, word: Str) -> List<Spot> {
+pub fn spots_for(drawing: Drawing, word: Str) -> List<Spot> {
   var spots = List<Spot>()
   for cell, letter in drawing.letters {
     axis: Axis = if drawing.has_neighbor(cell, :across) { :down } else { :across }
