@@ -1,0 +1,98 @@
+// A window of the player's own, which they made or were sent.
+import unicode
+import ./arranger { arrange }
+import ./drawing { Drawing }
+import ./puzzle { Puzzle }
+import ./runs { all_runs }
+import ./words { is_word }
+
+pub const longest_title = 30
+pub const fewest_words = 2
+pub const most_words = 10
+pub const most_letters = 64
+
+pub type Refusal =
+  | title_length
+  | not_built_in(List<Text>)
+  | word_count
+  | letter_count
+  | no_place(List<Text>)
+
+pub fn Refusal.message(self) -> Text {
+  match self {
+    :title_length => "Give it a title of 1 to {longest_title} characters."
+    :not_built_in(words) => "Not built in: {words.join(", ")}."
+    :word_count => "Use {fewest_words} to {most_words} words."
+    :letter_count => "Use at most {most_letters} letters."
+    :no_place(words) => "No place was found for {words.join(", ")}."
+  }
+}
+
+// Its puzzle can be finished, as every puzzle can, and follows from its rows alone.
+pub type OwnWindow {
+  pub readonly title: Text,
+  pub readonly rows: Text,
+  pub readonly puzzle: Puzzle,
+}
+  claim Puzzle.of(Drawing.read(@rows)) == @puzzle
+  claim is_within_limits(@title, lines_of(@puzzle))
+
+spec fn is_within_limits(title: Str, words: [Text]) -> Bool {
+  1 <= title.char_count() <= 30
+    and (every word in words { is_word(word) })
+    and 2 <= words.size <= 10
+    and words.sum(word => word.size) <= 64
+}
+
+// The first of the refusals that don't depend on how the words are crossed.
+fn refusal_of(title: Str, words: [Text]) -> Refusal? {
+  claim (result is none) == is_within_limits(title, words)
+
+  if not (1 <= title.char_count() <= longest_title) { return :title_length }
+  unknown = words.filter(word => not is_word(word))
+  if not unknown.is_empty() { return :not_built_in(unknown) }
+  if not (fewest_words <= words.size <= most_words) { return :word_count }
+  if words.sum(word => word.size) > most_letters { return :letter_count }
+  none
+}
+
+// The original's words, with any repeats.
+fn lines_of(puzzle: Puzzle) -> List<Text> { all_runs(puzzle.original).map(run => run.text()) }
+
+// The title and rows may come from anywhere. Each window has just one way to write them, so that
+// two which look the same are the same.
+pub fn OwnWindow.of(title: Str, rows: Str) -> OwnWindow? {
+  claim if result is some(window) { window.title == title and window.rows == rows }
+
+  // Judging a huge drawing would take minutes.
+  drawing = Drawing.read(rows)
+  if drawing.letters.size > most_letters { return none }
+  puzzle = try Puzzle.of(drawing)
+  words = lines_of(puzzle)
+  if refusal_of(title, words) is not none or Set.of(words).size != words.size { return none }
+  if unicode.trim(title) != title or puzzle.rows() != rows { return none }
+  OwnWindow { title, rows, puzzle }
+}
+
+// In capitals, once each, and in the order typed.
+fn words_typed(text: Str) -> List<Text> {
+  Set.of(unicode.words(text.replace(",", " ")).map(word => unicode.upper(word))).into_list()
+}
+
+// Makes a window from what was typed in the form.
+pub fn make(typed_title: Str, typed_words: Str) -> OwnWindow fails Refusal {
+  claim if succeeds { result.title == unicode.trim(typed_title) }
+  claim if succeeds {
+    is_permutation(lines_of(result.puzzle), words_typed(typed_words))
+  }
+
+  (title, words) = (unicode.trim(typed_title), words_typed(typed_words))
+  if refusal_of(title, words) is some(refusal) { fail refusal }
+  attempt = arrange(words)
+  left_out = words.filter(word => attempt.left_out.has(word))
+  if not left_out.is_empty() { fail Refusal.no_place(left_out) }
+
+  window = OwnWindow.of(title, attempt.drawing.rows()) else panic("the search broke the rules")
+  if lines_of(window.puzzle).sorted() != words.sorted() { panic("the search changed the words") }
+  window
+}
