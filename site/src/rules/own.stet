@@ -34,7 +34,7 @@ pub type OwnWindow {
   pub readonly rows: Text,
   pub readonly puzzle: Puzzle,
 }
-  claim Puzzle.of(Drawing.read(@rows)) == @puzzle
+  claim identical(puzzle_for(@title, @rows), some(@puzzle))
   claim is_within_limits(@title, lines_of(@puzzle))
 
 spec fn is_within_limits(title: Str, words: [Text]) -> Bool {
@@ -59,19 +59,43 @@ fn refusal_of(title: Str, words: [Text]) -> Refusal? {
 // The original's words, with any repeats.
 fn lines_of(puzzle: Puzzle) -> List<Text> { all_runs(puzzle.original).map(run => run.text()) }
 
-// The title and rows may come from anywhere. Each window has just one way to write them, so that
-// two which look the same are the same.
+// The title and rows may come from anywhere.
 pub fn OwnWindow.of(title: Str, rows: Str) -> OwnWindow? {
   claim if result is some(window) { window.title == title and window.rows == rows }
 
+  OwnWindow { title, rows, puzzle: try puzzle_for(title, rows) }
+}
+
+// Each window has just one way to be written, so that two which look the same are the same.
+fn puzzle_for(title: Str, rows: Str) -> Puzzle? {
+  claim if result is some(puzzle) {
+    identical(Puzzle.of(Drawing.read(rows)), result)
+      and is_within_limits(title, lines_of(puzzle))
+      and not rows.has(' ')
+  }
+
   // Judging a huge drawing would take minutes.
   drawing = Drawing.read(rows)
-  if drawing.letters.size > most_letters { return none }
+  if drawing.letters.size > most_letters or rows.has(' ') { return none }
   puzzle = try Puzzle.of(drawing)
   words = lines_of(puzzle)
   if refusal_of(title, words) is not none or Set.of(words).size != words.size { return none }
   if unicode.trim(title) != title or puzzle.rows() != rows { return none }
-  OwnWindow { title, rows, puzzle }
+  puzzle
+}
+
+// A window is kept and sent under its name, which says all that there is to know of it.
+pub fn name_of(title: Str, rows: Str) -> Text { "{rows} {title}" }
+
+pub fn OwnWindow.name(self) -> Text {
+  claim identical(OwnWindow.named(result), some(self))
+
+  name_of(@title, @rows)
+}
+
+pub fn OwnWindow.named(name: Str) -> OwnWindow? {
+  (rows, title) = name.cut(' ')
+  OwnWindow.of(try title, rows)
 }
 
 // In capitals, once each, and in the order typed.

@@ -33,6 +33,13 @@ pub fn Record.resume(self, theme: Theme) -> (Puzzle, Table) {
   (puzzle, puzzle.bare_table())
 }
 
+// The same for a window that's known without its record.
+pub fn Record.table_for(self, puzzle: Puzzle) -> Table {
+  claim result.panes == puzzle.original.panes
+
+  table_from(puzzle, @laid) else puzzle.bare_table()
+}
+
 fn table_from(puzzle: Puzzle, laid: [Laid]) -> Table? {
   var table = puzzle.bare_table()
   for one in laid {
