@@ -29,7 +29,7 @@ view Page() {
     <header class="masthead">
       <hgroup>
         <p>"The Numbered Panes"</p>
-        <h1>{game.theme.title}</h1>
+        <h1>{game.choice.title()}</h1>
       </hgroup>
       <button class="ghost" aria-label="Chapel" on.click={@shows_chapel = true}>
         <Icon name={icons.church}/><span>"Chapel"</span>

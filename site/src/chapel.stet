@@ -1,6 +1,9 @@
 // The chapel wall, where the player chooses a window and sees those that they've restored.
+import icons { Icon }
 import ./game
 import ./lancet { Lancet }
+import ./maker { Maker }
+import ./rules/choice { Choice }
 import ./rules/drawing { Drawing }
 import ./rules/puzzle { Puzzle }
 import ./rules/records { Record }
@@ -9,41 +12,55 @@ import ./rules/themes { Theme }
 import ./panel { Panel }
 
 pub view Chapel(on.close) {
-  live restored = Theme.all.count(theme => game.record_of(theme).restored is not none)
+  var is_making = false
+  live restored = Theme.all.count(theme => game.record_of(:subject(theme)).restored is not none)
 
   <Panel title="The chapel" is_wide={true} on.close={on.close()}>
-    <p class="count">"{@restored} of {Theme.all.size} windows restored"</p>
+    <div class="lead-in">
+      <p class="count">"{@restored} of {Theme.all.size} windows restored"</p>
+      <button id="make" on.click={@is_making = true}>
+        <Icon name={icons.plus}/>"Make a window"
+      </button>
+    </div>
     <ul class="bays">
       for theme in Theme.all {
-        <li>
-          <Bay
-            theme={theme}
-            record={game.record_of(theme)}
-            on.choose={
-              game.open(theme)
-              on.close()
-            }
-          />
-        </li>
+        <li><Bay choice={:subject(theme)} on.open={on.close()}/></li>
       }
     </ul>
+    <h3 id="your-windows">"Your windows"</h3>
+    if game.own_windows.is_empty() {
+      <p class="no-bays">"Windows that you make, or that are sent to you, hang here."</p>
+    } else {
+      <ul class="bays yours" aria-labelledby="your-windows">
+        for window in game.own_windows key window.name() {
+          <li><Bay choice={:own(window)} on.open={on.close()}/></li>
+        }
+      </ul>
+    }
   </Panel>
+  if @is_making {
+    <Maker on.close={@is_making = false} on.made={on.close()}/>
+  }
 }
 
-view Bay(theme: Theme, record: Record, on.choose) {
-  live glass = restored_window(record)
+view Bay(choice: Choice, on.open) {
+  live record = game.record_of(choice)
+  live glass = restored_window(@record)
 
   <button
     class="plain bay"
     class.lit={@glass is not none}
-    aria-current={theme == game.theme}
-    on.click={on.choose()}
+    aria-current={choice == game.choice}
+    on.click={
+      game.open(choice)
+      on.open()
+    }
   >
     <svg viewBox="0 -6 400 626" aria-hidden="true">
-      <Lancet table={@glass} hue={lancet.ground_hue(theme)}/>
+      <Lancet table={@glass} hue={lancet.ground_hue(choice)}/>
     </svg>
-    <span>{theme.title}</span>
-    <small>{progress(theme, record)}</small>
+    <span>{choice.title()}</span>
+    <small>{progress(choice, @record)}</small>
   </button>
 }
 
@@ -52,8 +69,8 @@ fn restored_window(record: Record) -> Table? {
   puzzle.original
 }
 
-fn progress(theme: Theme, record: Record) -> Text {
+fn progress(choice: Choice, record: Record) -> Text {
   if record.restored is not none { return "Restored" }
-  if record.laid.is_empty() { return "{theme.word_count} words" }
+  if record.laid.is_empty() { return "{choice.word_count()} words" }
   "{record.laid.size.with_noun("pane", "panes")} laid"
 }

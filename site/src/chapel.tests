@@ -1,12 +1,7 @@
 import test_tabs { BrowserTab, css, wait }
-import ./player { open_orchard, place, press_keys }
+import ./player { choose_window, open_orchard, place, press_keys }
 
 with test_tabs
-
-fn choose_window(tab: BrowserTab, title: Str) {
-  tab.click("Chapel")
-  tab.click(css(".bay", showing: title))
-}
 
 test "each window keeps its own table, and Undo doesn't reach into another" {
   tab = open_orchard()

@@ -4,9 +4,12 @@ import storage
 import extra/undo
 import ./chimes
 import ./rules/bench { Bench }
+import ./rules/choice { Choice }
+import ./rules/collection { Collection }
 import ./rules/finish
 import ./rules/grid { Axis, Cell }
 import ./rules/hints
+import ./rules/own { OwnWindow }
 import ./rules/pieces { Move }
 import ./rules/records { Record }
 import ./rules/remarks { Remark }
@@ -19,25 +22,31 @@ import ./rules/typing
 data Chapel is Json { records: Map<Text, Record> = Map() }
 
 live chapel = storage.slot("chapel", Chapel {}, on.outside_change: follow_other_tab())
+live collection = storage.slot("collection", Collection(), on.outside_change: follow_other_tab())
 live last_theme = storage.slot("theme", "")
 
-pub var theme = Theme.from_name(@last_theme.value) else Theme.all[0]
-pub var puzzle = record_of(@theme).resume(@theme).0
-pub var bench = Bench.resume(record_of(@theme).resume(@theme).1)
-pub var hints_taken = record_of(@theme).hints
+// The name of the player's own window that was last opened, which is empty if a subject's was. A
+// tab also keeps its own, so that a reload doesn't take it to a window that another tab has opened.
+live last_own = storage.slot("last_own", "")
+live own_in_tab = storage.slot("own_in_tab", "", area: :session, shows_notice: false)
+
+pub var choice = last_choice()
+pub var puzzle = @choice.resume(record_of(@choice)).0
+pub var bench = Bench.resume(@choice.resume(record_of(@choice)).1)
+pub var hints_taken = record_of(@choice).hints
 var history = undo.History<Bench>.new()
 
 // Hints and the finish both take it that the table has just this window's panes.
 tested claim @bench.table.panes == @puzzle.original.panes
 
 // Each step saves this count, so a stale one would overwrite the hints that another tab took.
-tested claim @hints_taken == record_of(@theme).hints
+tested claim @hints_taken == record_of(@choice).hints
 
 // What came of the last step, where the table itself doesn't show it.
 var notice: Remark? = none
 pub var hinted_cell: Cell? = none
 
-pub live is_first_visit = @last_theme.found is none
+pub live is_first_visit = @last_theme.found is none and @last_own.found is none
 pub live table = @bench.table
 pub live words_made = runs.words_made(@table)
 pub live is_finished = finish.is_finished(@table)
@@ -45,29 +54,63 @@ pub live remark = @notice else remarks.remark_on(@bench)
 pub live can_undo = @history.can_undo()
 pub live can_redo = @history.can_redo()
 
-// The next window along that isn't yet restored, going round to the first if need be.
+pub live own_windows = @collection.value.windows()
+
+// The next subject along that isn't yet restored, going round to the first if need be.
 pub live next_theme = Theme.all
-  .filter(other => other != @theme and record_of(other).restored is none)
-  .min_by(other => (Int(other) - Int(@theme)).floor_mod(Theme.all.size))
+  .filter(other => other != @choice.theme() and record_of(:subject(other)).restored is none)
+  .min_by(other => (Int(other) - Int(@choice.theme() else Theme.all[0])).floor_mod(Theme.all.size))
 
-pub fn record_of(theme: Theme) -> Record { @chapel.value.records.get(theme.name) else Record {} }
+pub fn record_of(choice: Choice) -> Record {
+  match choice {
+    :subject(theme) => @chapel.value.records.get(theme.name) else Record {}
+    :own(window) => @collection.value.record_of(window) else Record {}
+  }
+}
 
-pub fn note_visit() { @last_theme.set(@theme.name) }
+fn is_kept(window: OwnWindow) -> Bool { @collection.value.record_of(window) is not none }
 
-pub fn open(theme: Theme) {
-  if theme != @theme { start(theme, record_of(theme)) }
+fn last_choice() -> Choice {
+  name = @own_in_tab.found else @last_own.value
+  if name.is_empty() {
+    return :subject(Theme.from_name(@last_theme.value) else :pets)
+  }
+
+  if OwnWindow.named(name) is some(window) and is_kept(window) { return :own(window) }
+  :subject(:pets)
+}
+
+pub fn note_visit() {
+  if @choice is :subject(theme) { @last_theme.set(theme.name) }
+  name = if @choice is :own(window) { window.name() } else { "" }
+  @last_own.set(name)
+  @own_in_tab.set(name)
+}
+
+// A first visit is noted once its help has been seen.
+task note_return {
+  if not @is_first_visit { note_visit() }
+}
+
+pub fn open(choice: Choice) {
+  if choice != @choice { start(choice, record_of(choice)) }
   note_visit()
 }
 
-pub fn open_next_edition() {
-  (name, record) = (@theme.name, record_of(@theme).next_edition(@theme))
-  @chapel.change(it => it.records[name] = record)
-  start(@theme, record)
+pub fn keep_and_open(window: OwnWindow) {
+  @collection.change(it => it.keep(window))
+  open(:own(window))
 }
 
-fn start(theme: Theme, record: Record) {
-  (puzzle_to_do, table_so_far) = record.resume(theme)
-  (@theme, @puzzle, @hints_taken) = (theme, puzzle_to_do, record.hints)
+pub fn open_next_edition(theme: Theme) {
+  record = record_of(:subject(theme)).next_edition(theme)
+  @chapel.change(it => it.records[theme.name] = record)
+  start(:subject(theme), record)
+}
+
+fn start(choice: Choice, record: Record) {
+  (puzzle_to_do, table_so_far) = choice.resume(record)
+  (@choice, @puzzle, @hints_taken) = (choice, puzzle_to_do, record.hints)
   @bench = Bench.resume(table_so_far)
   @history.clear()
   forget_notice()
@@ -75,16 +118,19 @@ fn start(theme: Theme, record: Record) {
 
 // Undo would erase what the other tab did, so the history goes too.
 fn follow_other_tab() {
-  record = record_of(@theme)
-  if record.resume(@theme).1 != @table { start(@theme, record) }
+  record = record_of(@choice)
+  if @choice.resume(record).1 != @table { start(@choice, record) }
   @hints_taken = record.hints
 }
 
 fn save() {
-  (name, puzzle_now, table_now, hints) = (@theme.name, copy @puzzle, copy @table, @hints_taken)
-  @chapel.change(
-    it => it.records.get_or_insert(name, Record {}).update(puzzle_now, table_now, hints)
-  )
+  (puzzle_now, table_now, hints) = (copy @puzzle, copy @table, @hints_taken)
+  match copy @choice {
+    :subject(theme) => @chapel.change(
+      it => it.records.get_or_insert(theme.name, Record {}).update(puzzle_now, table_now, hints)
+    )
+    :own(window) => @collection.change(it => it.update(window, table_now, hints))
+  }
 }
 
 // Every step goes through here. One that only moves the cursor isn't a step for Undo, and a

@@ -1,5 +1,6 @@
 // A pointed window, 400 wide and 620 high, with a finished crossword set in its plain glass.
 import ./glass { Glass, left_of, side, top_of }
+import ./rules/choice { Choice }
 import ./rules/grid { Bounds }
 import ./rules/table { Table }
 import ./rules/themes { Theme }
@@ -11,6 +12,8 @@ const field_side = 316.0
 const field_x = 200.0
 const field_y = 420.0
 const largest_scale = 1.15
+
+const own_hue = 70
 
 // Where the crossword goes in the window.
 pub data Setting { x: F64, y: F64, scale: F64 }
@@ -27,7 +30,9 @@ pub fn Setting.of(table: Table) -> Setting {
 }
 
 // The plain glass is blue, turned this many degrees round the color wheel.
-pub table ground_hue(theme: Theme) -> Int {
+pub fn ground_hue(choice: Choice) -> Int { choice.theme().map(subject_hue) else own_hue }
+
+table subject_hue(theme: Theme) -> Int {
   :pets or :harbor or :sky or :cathedral => 0
   :orchard or :farm or :garden           => -85
   :weather or :birds                     => -35

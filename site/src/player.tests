@@ -30,6 +30,39 @@ pub fn open_saved(puzzle: Puzzle, rows: [Str]) -> BrowserTab {
   tab
 }
 
+pub fn choose_window(tab: BrowserTab, title: Str) {
+  tab.click("Chapel")
+  tab.click(css(".bay", showing: title))
+}
+
+// Fills in the form, which has to be open, and sends it.
+pub fn try_to_make(tab: BrowserTab, title: Str, words: Str) {
+  tab.type(css("form input"), title)
+  tab.type(css("form textarea"), words)
+  tab.click("Make it")
+}
+
+pub fn make_window(tab: BrowserTab, title: Str, words: Str) {
+  tab.click("Chapel")
+  tab.click("Make a window")
+  try_to_make(tab, title, words)
+}
+
+// What the bays under "Your windows" say.
+pub fn own_bays(tab: BrowserTab) -> List<Text> {
+  tab.click("Chapel")
+  (titles, states) = (tab.texts(css(".yours .bay > span")), tab.texts(css(".yours .bay small")))
+  tab.click("Close")
+  List.filled_by(titles.size, k => "{titles[k]}: {states[k]}")
+}
+
+pub fn title_of(tab: BrowserTab) -> Text { tab.texts(css("h1")).join("") }
+
+pub fn finish_by_hints(tab: BrowserTab) {
+  while tab.count(css(".sunlight")) == 0 { tab.press("?") }
+  wait(3s)
+}
+
 // The loose pane with this mark, such as "B11".
 pub fn loose(mark: Str) -> Text { css(".loose[aria-label='{helpers.pane(mark).label()}']") }
 

@@ -13,7 +13,7 @@
 .plaque { position: relative; padding: 0 24px; animation: arrive 1.2s 1.5s backwards }
 .plaque p { margin: 0 0 10px }
 .eyebrow { color: var(--faded); font-size: 0.8rem; letter-spacing: 0.2em; text-transform: uppercase }
-h2 { margin: 0 0 16px; color: var(--gold); font: 500 2.3rem / 1.1 var(--font-heading); outline: none }
+h2 { margin: 0 0 16px; color: var(--gold); font: 500 2.3rem / 1.1 var(--font-heading); white-space: pre-wrap; overflow-wrap: anywhere; outline: none }
 .words { color: #f4e8d2; font: 1.05rem / 1.6 var(--font-heading); letter-spacing: 0.05em }
 .account { color: var(--faded); font: italic 1rem / 1.4 var(--font-heading) }
 .choices { display: flex; flex-wrap: wrap; gap: 8px; margin: 20px 0 12px }

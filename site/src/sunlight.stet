@@ -7,10 +7,10 @@ pub view Sunlight() {
   live words = game.words_made.map(run => run.text()).sorted()
 
   <section class="sunlight" aria-label="The finished window">
-    <Scene table={game.table} hue={lancet.ground_hue(game.theme)}/>
+    <Scene table={game.table} hue={lancet.ground_hue(game.choice)}/>
     <div class="plaque">
       <p class="eyebrow">"Restored"</p>
-      <h2 id="restored" tabindex="-1" autofocus>{game.theme.title}</h2>
+      <h2 id="restored" tabindex="-1" autofocus>{game.choice.title()}</h2>
       <p class="words">{@words.join(", ")}</p>
       <p class="account">
         "{game.table.panes.size} panes, set "
@@ -25,9 +25,13 @@ pub view Sunlight() {
       }
       <div class="choices">
         if game.next_theme is some(theme) {
-          <button class="primary" on.click={game.open(theme)}>"Next: {theme.title}"</button>
+          <button class="primary" on.click={game.open(:subject(theme))}>
+            "Next: {theme.title}"
+          </button>
         }
-        <button on.click={game.open_next_edition()}>"Another on this subject"</button>
+        if game.choice is :subject(theme) {
+          <button on.click={game.open_next_edition(theme)}>"Another on this subject"</button>
+        }
       </div>
       if game.next_theme is none {
         <p class="account">"Every window in the chapel is restored."</p>

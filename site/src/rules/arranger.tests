@@ -1,6 +1,5 @@
 import ./designer { design }
 import ./grid { Cell }
-import ./puzzle { Puzzle }
 import ./runs { all_runs }
 import ./themes { Theme }
 import ./words { built_in }
