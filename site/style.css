@@ -31,6 +31,8 @@ body { background: var(--night) }
 .masthead p { margin: 0; color: var(--faded); font-size: 0.72rem; letter-spacing: 0.16em; text-transform: uppercase; white-space: nowrap }
 .masthead h1 { margin: 0; color: var(--gold); font-size: 1.55rem; font-weight: 500; line-height: 1.15; white-space: nowrap }
 
+dialog.confirm { overflow-wrap: anywhere }
+
 main { display: flex; flex: 1; min-height: 0 }
 
 .masthead [aria-pressed="true"]:not(:hover) { background: none }

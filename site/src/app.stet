@@ -1,5 +1,6 @@
 // The Numbered Panes: rebuild a crossword window from its loose panes.
 import icons { Icon }
+import widgets/dialog
 import widgets/tooltips
 import ./chapel { Chapel }
 import ./chimes
@@ -62,6 +63,7 @@ view Page() {
     </main>
     if @shows_chapel { <Chapel on.close={@shows_chapel = false}/> }
     if @shows_help { <Help on.close={close_help()}/> }
+    <dialog.ConfirmDialog/>
     <hand.Carried/>
     <tooltips.Tooltips/>
   </div>

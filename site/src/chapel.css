@@ -1,8 +1,10 @@
 .lead-in { display: flex; flex-wrap: wrap; align-items: center; justify-content: space-between; gap: 6px 12px; margin-bottom: 10px }
 .count, .no-bays { margin: 0; color: var(--faded); font: italic 1rem var(--font-heading) }
-h3 { margin: 18px 0 8px; color: var(--gold); font: 500 1.25rem var(--font-heading) }
+h3 { margin: 18px 0 8px; color: var(--gold); font: 500 1.25rem var(--font-heading); outline: none }
 .bays { display: grid; grid-template-columns: repeat(6, minmax(0, 1fr)); gap: 8px; margin: 0; padding: 0; list-style: none }
 .bays li { margin: 0 }
+.yours li { display: grid; grid-template: 1fr auto / minmax(0, 1fr); gap: 2px }
+.remove { justify-self: center }
 
 .bay { display: flex; flex-direction: column; align-items: center; gap: 0; width: 100%; height: 100%; padding: 10px 4px; border-radius: 10px; text-align: center }
 .bay:hover { background: rgb(255 230 190 / 7%) }

@@ -1,10 +1,12 @@
 // The chapel wall, where the player chooses a window and sees those that they've restored.
 import icons { Icon }
+import widgets/dialog
 import ./game
 import ./lancet { Lancet }
 import ./maker { Maker }
 import ./rules/choice { Choice }
 import ./rules/drawing { Drawing }
+import ./rules/own { OwnWindow }
 import ./rules/puzzle { Puzzle }
 import ./rules/records { Record }
 import ./rules/table { Table }
@@ -18,7 +20,7 @@ pub view Chapel(on.close) {
   <Panel title="The chapel" is_wide={true} on.close={on.close()}>
     <div class="lead-in">
       <p class="count">"{@restored} of {Theme.all.size} windows restored"</p>
-      <button id="make" on.click={@is_making = true}>
+      <button on.click={@is_making = true}>
         <Icon name={icons.plus}/>"Make a window"
       </button>
     </div>
@@ -27,13 +29,22 @@ pub view Chapel(on.close) {
         <li><Bay choice={:subject(theme)} on.open={on.close()}/></li>
       }
     </ul>
-    <h3 id="your-windows">"Your windows"</h3>
+    <h3 id="your-windows" tabindex="-1">"Your windows"</h3>
     if game.own_windows.is_empty() {
       <p class="no-bays">"Windows that you make, or that are sent to you, hang here."</p>
     } else {
       <ul class="bays yours" aria-labelledby="your-windows">
         for window in game.own_windows key window.name() {
-          <li><Bay choice={:own(window)} on.open={on.close()}/></li>
+          <li>
+            <Bay choice={:own(window)} on.open={on.close()}/>
+            <button
+              class="ghost small remove"
+              aria-label="Remove {window.title}"
+              on.click={offer_to_remove(window)}
+            >
+              "Remove"
+            </button>
+          </li>
         }
       </ul>
     }
@@ -41,6 +52,22 @@ pub view Chapel(on.close) {
   if @is_making {
     <Maker on.close={@is_making = false} on.made={on.close()}/>
   }
+}
+
+action offer_to_remove(window: OwnWindow) {
+  skip if running
+
+  is_agreed = await dialog.confirm(
+    "Remove “{window.title}”?",
+    detail: "Your work on it goes too.",
+    accept: "Remove",
+    decline: "Keep it",
+    is_destructive: true,
+  )
+
+  if not is_agreed { return }
+  game.remove(window)
+  Window.focus("your-windows")
 }
 
 view Bay(choice: Choice, on.open) {

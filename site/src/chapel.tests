@@ -1,5 +1,7 @@
-import test_tabs { BrowserTab, css, wait }
-import ./player { choose_window, open_orchard, place, press_keys }
+import test_tabs { BrowserTab, css, open_tab, wait }
+import ./player {
+  choose_window, make_window, open_orchard, own_bays, place, press_keys, remove_window, title_of,
+}
 
 with test_tabs
 
@@ -71,4 +73,51 @@ test "nothing in the masthead disturbs the work in hand, short of going to anoth
     for target in detour { tab.click(target) }
     expect work_in_hand(tab) == before
   }
+}
+
+test "Remove asks first, and takes only that window and its work" {
+  set_time_limit(120s)
+  tab = open_orchard()
+  for title in ["Tea", "Supper"] {
+    make_window(tab, title, "tea cake scone")
+    press_keys(tab, "?")
+  }
+
+  tab.click("Chapel")
+  remove_window(tab, "Tea", answer: "Keep it")
+  expect tab.count(css(".yours .bay")) == 2
+  remove_window(tab, "Tea")
+  press_keys(tab, "? escape")
+  expect title_of(tab) == "Supper" and tab.is_enabled("Undo")
+  expect own_bays(tab) == ["Supper: 2 panes laid"]
+  make_window(tab, "Tea", "tea cake scone")
+  expect own_bays(tab) == ["Tea: 3 words", "Supper: 2 panes laid"]
+}
+
+test "a tab that slept through a removal goes to Pets, and doesn't bring the window back" {
+  tab = open_orchard()
+  make_window(tab, "Tea", "tea cake scone")
+  tab.store(:local, "collection", `{"records":{}}`, is_heard: false)
+  if each(true, false) { tab.reload() } else { press_keys(tab, "?") }
+  wait(1s)
+  expect title_of(tab) == "Pets" and tab.count(css(".pane")) == 0
+  tab.reload()
+  expect title_of(tab) == "Pets" and own_bays(tab) == []
+}
+
+test "tabs that make, play and remove different windows keep one another's work" {
+  set_time_limit(120s)
+  (first, second, third) = (open_orchard(), open_tab("/"), open_tab("/"))
+  make_window(first, "Tea", "tea cake scone")
+  make_window(second, "Supper", "soup toast")
+  make_window(third, "Pond", "duck reed")
+  third.click("Chapel")
+  third.click("Remove Pond")
+  press_keys(first, "?")
+  press_keys(second, "? ?")
+  third.click(css(".confirm-buttons button", text: "Remove"))
+  press_keys(first, "? ?")
+  for tab in [first, second, third] { tab.reload() }
+  expect [first, second, third].map(title_of) == ["Tea", "Supper", "Pets"]
+  expect own_bays(third) == ["Supper: 3 panes laid", "Tea: 4 panes laid"]
 }

@@ -102,6 +102,15 @@ pub fn keep_and_open(window: OwnWindow) {
   open(:own(window))
 }
 
+pub fn remove(window: OwnWindow) {
+  @collection.change(it => it.remove(window))
+  leave_if_removed()
+}
+
+fn leave_if_removed() {
+  if @choice is :own(window) and not is_kept(window) { open(:subject(:pets)) }
+}
+
 pub fn open_next_edition(theme: Theme) {
   record = record_of(:subject(theme)).next_edition(theme)
   @chapel.change(it => it.records[theme.name] = record)
@@ -118,6 +127,7 @@ fn start(choice: Choice, record: Record) {
 
 // Undo would erase what the other tab did, so the history goes too.
 fn follow_other_tab() {
+  leave_if_removed()
   record = record_of(@choice)
   if @choice.resume(record).1 != @table { start(@choice, record) }
   @hints_taken = record.hints

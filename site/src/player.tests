@@ -56,6 +56,13 @@ pub fn own_bays(tab: BrowserTab) -> List<Text> {
   List.filled_by(titles.size, k => "{titles[k]}: {states[k]}")
 }
 
+// Chooses Remove in the chapel, which has to be open, and gives the answer.
+pub fn remove_window(tab: BrowserTab, title: Str, answer: Str = "Remove") {
+  tab.click("Remove {title}")
+  tab.click(css(".confirm-buttons button", text: answer))
+  wait(1s)
+}
+
 pub fn title_of(tab: BrowserTab) -> Text { tab.texts(css("h1")).join("") }
 
 pub fn finish_by_hints(tab: BrowserTab) {
