@@ -1,5 +1,6 @@
 // The Numbered Panes: rebuild a crossword window from its loose panes.
 import icons { Icon }
+import router
 import widgets/dialog
 import widgets/tooltips
 import ./chapel { Chapel }
@@ -12,8 +13,11 @@ import ./keys
 import ./lancet
 import ./light_table { LightTable }
 import ./rack { Rack }
+import ./sending { BrowserCopier, Copier, CopyLink, UncopiedLink }
 import ./sunlight { Sunlight }
 import ./tools { Tally, Tools }
+
+with Copier = BrowserCopier {}
 
 view Page() {
   var shows_chapel = false
@@ -22,6 +26,14 @@ view Page() {
   fn close_help() {
     @shows_help = false
     game.note_visit()
+  }
+
+  task follow_link {
+    restart on router.fragment()
+
+    if router.fragment().is_empty() { return }
+    @shows_chapel = false
+    sending.open_link(router.fragment())
   }
 
   <div class="page dark" on.keydown={keys.press(event)}>
@@ -35,6 +47,7 @@ view Page() {
       <button class="ghost" aria-label="Chapel" on.click={@shows_chapel = true}>
         <Icon name={icons.church}/><span>"Chapel"</span>
       </button>
+      <CopyLink/>
       <button
         class="ghost icon"
         aria-label="Sound"
@@ -63,6 +76,7 @@ view Page() {
     </main>
     if @shows_chapel { <Chapel on.close={@shows_chapel = false}/> }
     if @shows_help { <Help on.close={close_help()}/> }
+    <UncopiedLink/>
     <dialog.ConfirmDialog/>
     <hand.Carried/>
     <tooltips.Tooltips/>

@@ -46,11 +46,14 @@ tested claim @hints_taken == record_of(@choice).hints
 var notice: Remark? = none
 pub var hinted_cell: Cell? = none
 
+// What came of copying or opening a link, which is said of a finished window too.
+pub var news: Remark? = none
+
 pub live is_first_visit = @last_theme.found is none and @last_own.found is none
 pub live table = @bench.table
 pub live words_made = runs.words_made(@table)
 pub live is_finished = finish.is_finished(@table)
-pub live remark = @notice else remarks.remark_on(@bench)
+pub live remark = @news else @notice else remarks.remark_on(@bench)
 pub live can_undo = @history.can_undo()
 pub live can_redo = @history.can_redo()
 
@@ -100,6 +103,7 @@ pub fn open(choice: Choice) {
 pub fn keep_and_open(window: OwnWindow) {
   @collection.change(it => it.keep(window))
   open(:own(window))
+  @news = none
 }
 
 pub fn remove(window: OwnWindow) {
@@ -168,7 +172,9 @@ fn chime_for(before: Table) {
   }
 }
 
-fn forget_notice() { (@notice, @hinted_cell) = (none, none) }
+fn forget_notice() { (@notice, @hinted_cell, @news) = (none, none, none) }
+
+pub fn announce(news: Remark) { @news = news }
 
 fn refuse(text: Str) { @notice = Remark { text, tone: :wrong } }
 

@@ -16,6 +16,8 @@
 h2 { margin: 0 0 16px; color: var(--gold); font: 500 2.3rem / 1.1 var(--font-heading); white-space: pre-wrap; overflow-wrap: anywhere; outline: none }
 .words { color: #f4e8d2; font: 1.05rem / 1.6 var(--font-heading); letter-spacing: 0.05em }
 .account { color: var(--faded); font: italic 1rem / 1.4 var(--font-heading) }
+.news { min-height: 1.3em; color: #b4e695; font: 1rem / 1.3 var(--font-heading) }
+.news[data-tone="wrong"] { color: #ffa79c }
 .choices { display: flex; flex-wrap: wrap; gap: 8px; margin: 20px 0 12px }
 
 /* A late tap that was meant for the table mustn't land on a button that can't be seen yet. */

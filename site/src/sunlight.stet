@@ -33,6 +33,7 @@ pub view Sunlight() {
           <button on.click={game.open_next_edition(theme)}>"Another on this subject"</button>
         }
       </div>
+      <p class="news" role="status" data-tone={game.news?.tone.name}>{game.news?.text else ""}</p>
       if game.next_theme is none {
         <p class="account">"Every window in the chapel is restored."</p>
       }
