@@ -29,9 +29,10 @@ body { background: var(--night) }
 .masthead { z-index: 1; display: flex; align-items: center; gap: 6px; padding: 10px 20px }
 .masthead hgroup { display: block; min-width: 0; margin-right: auto }
 .masthead p { margin: 0; color: var(--faded); font-size: 0.72rem; letter-spacing: 0.16em; text-transform: uppercase; white-space: nowrap }
-.masthead h1 { margin: 0; color: var(--gold); font-size: 1.55rem; font-weight: 500; line-height: 1.15; white-space: nowrap }
+.masthead h1 { max-height: 4.6em; margin: 0; overflow: clip; overflow-clip-margin: 4px; color: var(--gold); font-size: 1.55rem; font-weight: 500; line-height: 1.15; white-space: pre-wrap; overflow-wrap: anywhere }
+.masthead button { flex: none }
 
-dialog.confirm { overflow-wrap: anywhere }
+dialog.confirm { white-space: pre-wrap; overflow-wrap: anywhere }
 
 main { display: flex; flex: 1; min-height: 0 }
 
@@ -65,7 +66,13 @@ main { display: flex; flex: 1; min-height: 0 }
   .workshop { grid-template-columns: minmax(0, 1fr) 42vw; gap: 2px 10px; padding: 0 10px 4px }
 }
 
-@media (max-width: 400px) {
+/* A long title takes the room of the page's name too, so that it takes none from the table. */
+@media (max-width: 640px) {
+  .masthead .long-title p { display: none }
+  .masthead .long-title h1 { font-size: 0.9rem }
+}
+
+@media (max-width: 440px) {
   .masthead button span { display: none }
 }
 

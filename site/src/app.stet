@@ -40,7 +40,7 @@ view Page() {
     <glass.Sheen/>
     <lancet.Patterns/>
     <header class="masthead">
-      <hgroup>
+      <hgroup class.long-title={game.choice.title().char_count() > 13}>
         <p>"The Numbered Panes"</p>
         <h1>{game.choice.title()}</h1>
       </hgroup>

@@ -1,5 +1,5 @@
 import test_tabs { css, open_tab }
-import ./player { loose, open_orchard, place, press_keys, tap_panes }
+import ./player { loose, open_orchard, open_window, place, press_keys, tap_panes }
 
 with test_tabs
 
@@ -54,4 +54,13 @@ test "a finger lays a pane with a tap, just once" {
 test "nothing that's done at random breaks the page" {
   set_time_limit(120s)
   open_orchard().run_random_steps(80)
+}
+
+test "on a small phone, the longest subject's title has one line, beside all the buttons" {
+  tab = open_window(:sky)
+  for width in [320, 401, 441] {
+    tab.resize(width, 568)
+    expect tab.bounding_box(css("h1")).height < 30.0
+    expect not tab.bounding_box(css(".masthead p")).overlaps(tab.bounding_box("Chapel"))
+  }
 }

@@ -31,13 +31,33 @@ pub view Glass(pane: Pane) {
     <text class="letter" class.broad={pane.letter is 'M' | 'W'} x="30" y="42">
       "{Char(pane.letter)}"
     </text>
-    <text class="number" x="11" y="18">"{pane.number(:across)}"</text>
-    if pane.is_crossing() {
-      <path class="arrow" d="M17.5 8.5l6 3.5l-6 3.5Z"/>
-      <text class="number" x="50" y="46">"{pane.number(:down)}"</text>
-      <path class="arrow" d="M46.5 49h7l-3.5 6Z"/>
-    }
+    <Numbers pane={pane}/>
   </g>
+}
+
+// Two digits are set at a fixed width, clear of the letter, the arrow and the pane's edge.
+view Numbers(pane: Pane) {
+  (across, down) = (pane.number(:across), pane.number(:down))
+
+  if across < 10 {
+    <text class="number" x="11" y="18">"{across}"</text>
+  } else {
+    <TwoDigits number={across} x={13} y={17}/>
+  }
+  if pane.is_crossing() {
+    <path class="arrow" d="M{if across < 10 { 17.5 } else { 23.5 }} 8.5l6 3.5l-6 3.5Z"/>
+    if down < 10 {
+      <text class="number" x="50" y="46">"{down}"</text>
+      <path class="arrow" d="M46.5 49h7l-3.5 6Z"/>
+    } else {
+      <TwoDigits number={down} x={48} y={55}/>
+      <path class="arrow" d="M31 49h7l-3.5 6Z"/>
+    }
+  }
+}
+
+view TwoDigits(number: Int, x: Int, y: Int) {
+  <text class="number" x={x} y={y} textLength="18" lengthAdjust="spacingAndGlyphs">"{number}"</text>
 }
 
 // Hand-blown glass has a streak and a few bubbles.

@@ -88,3 +88,21 @@ test "with no room to save, a window can still be made and played" {
   wait(1s)
   expect own_bays(tab) == ["Tea: 2 panes laid"] and tab.count(css(".pane")) == 2
 }
+
+test "on a small phone, a window is made by touch, and all of the form is in sight" {
+  set_time_limit(120s)
+  tab = open_orchard()
+  tab.resize(320, 568)
+  tab.tap("Chapel")
+  tab.tap("Make a window")
+  try_to_make(tab, "Try", "{"x".repeat(60)} ox ax ex tomatoes planed\n\n\n\n\n\n\n\n\n\n\n\n")
+  for box in tab.bounding_boxes(css("form > *")) {
+    expect 0.0 <= box.x <= 320.0 - box.width and 0.0 <= box.y <= 568.0 - box.height
+  }
+
+  tab.type("Words", "tea cake")
+  tab.tap("Make it")
+  tab.tap("Copy link")
+  wait(1s)
+  expect title_of(tab) == "Try" and tab.is_visible("Link copied.")
+}

@@ -47,3 +47,8 @@
   .shelf, .slots { display: contents }
   .shelf-name { display: none }
 }
+
+/* Only a window of the player's own has so many panes, which would leave a narrow phone no table. */
+@media (max-width: 400px) {
+  .shelves.crowded.packed { --slot: 32px }
+}

@@ -66,6 +66,7 @@ view Shelves() {
   <div
     class="shelves"
     class.crowded={game.table.panes.size > 30}
+    class.packed={game.table.panes.size > 53}
     class.tall={are_tall(@shelves)}
     on.mount={watch_size(element)}
   >

@@ -1,8 +1,9 @@
 import test_tabs { BrowserTab, css, wait }
-import ./player { open_saved, open_window }
+import ./player { make_window, open_saved, open_window, press_keys }
 import ./rules/designer { design }
 import ./rules/drawing { Drawing }
 import ./rules/helpers { rows_of }
+import ./rules/own { longest_words }
 import ./rules/puzzle { Puzzle }
 import ./rules/themes { Theme }
 
@@ -45,6 +46,38 @@ test "each subject's fullest rack is in sight in a small window, even above a fu
     }
 
     tab.close()
+  }
+}
+
+test "the most panes there can be are in sight under the widest title, and leave room for a table" {
+  set_time_limit(120s)
+  tab = open_window(:pets)
+  make_window(tab, "W".repeat(30), longest_words)
+  expect tab.texts(css(".tally span")) == ["0 of 7 words", "58 panes loose"]
+  press_keys(tab, "c r o w n")
+  for (width, height) in [(900, 600), (1024, 768), (320, 568), (361, 568), (401, 568)] {
+    tab.resize(width, height)
+    expect slots_in_sight(tab) == 58 and tab.bounding_box(css("#table")).height > 100.0
+    for box in tab.bounding_boxes(css("button, h1, .tally")) {
+      expect box.x >= 0.0 and box.x + box.width <= F64(width) and box.y + box.height <= F64(height)
+    }
+  }
+}
+
+test "a 10 on a crossing is inside its pane and clear of the arrows, across or down" {
+  set_time_limit(120s)
+  tab = open_window(:pets)
+  tab.resize(900, 600)
+  make_window(tab, "Long", longest_words)
+  for label in ["S 9 across 10 down", "S 10 across 8 down"] {
+    pane = ".loose[aria-label='{label}']"
+    (glass, ten) = (
+      tab.bounding_boxes(css("{pane} .sheen"))[0],
+      tab.bounding_boxes(css("{pane} .number", text: "10"))[0],
+    )
+
+    expect glass.x <= ten.x and ten.x + ten.width <= glass.x + glass.width
+    expect not tab.bounding_boxes(css("{pane} .arrow")).any(arrow => arrow.overlaps(ten))
   }
 }
 

@@ -3,7 +3,6 @@ import ./player {
   choose_window, finish_by_hints, make_window, open_orchard, open_window, own_bays, place,
   press_keys, remove_window, title_of,
 }
-import ./rules/themes { Theme }
 
 with test_tabs
 
