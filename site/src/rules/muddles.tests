@@ -3,11 +3,13 @@
 import random { Rng }
 import ./bench { Bench }
 import ./designer { design }
+import ./drawing { Drawing }
 import ./finish { is_finished }
 import ./grid { Axis, Cell }
 import ./helpers { table_of }
 import ./hints { Hint, give_hint }
 import ./moves
+import ./own { odd_window }
 import ./pane { Pane }
 import ./puzzle { Puzzle }
 import ./room { shift_to_clear }
@@ -217,6 +219,20 @@ test "hints keep every correct run, add no red cross, touch no wrong pane, and f
   set_time_limit(120s)
   var rng = random.new(seed)
   puzzle = design(theme, seed)
+  check_hints(muddle(puzzle, edit rng), puzzle)
+}
+
+test "hints keep their rules in a window of the player's own words" (seed: u16) {
+  set_time_limit(120s)
+  var rng = random.new(seed)
+  puzzle = odd_window(edit rng)
+  check_hints(muddle(puzzle, edit rng), puzzle)
+}
+
+test "hints keep their rules where words lie side by side, as a link could have them" (seed: u16) {
+  set_time_limit(120s)
+  var rng = random.new(seed)
+  puzzle = Puzzle.of(Drawing.read("SAP/ORE/WET")) else panic("not a window")
   check_hints(muddle(puzzle, edit rng), puzzle)
 }
 

@@ -1,4 +1,4 @@
-import random
+import random { Rng }
 import ./designer { design }
 import ./themes { Theme }
 import ./words { built_in }
@@ -49,7 +49,7 @@ test "any built-in words make a window of just those words, or get one of the la
 ) {
   set_time_limit(120s)
   var rng = random.new(seed)
-  words = rng.sample(built_in.into_list(), count)
+  words = rng.sample(all_words, count)
   window = make("Try", words.join(" ")) catch refusal {
     expect if words.join("").size > 64 { refusal == :letter_count } else { refusal is :no_place(_) }
     return
@@ -87,4 +87,25 @@ test "nor is a sound crossword with eleven words or 65 letters" {
   attempt = arrange(words_typed(words))
   expect attempt.left_out == [] and Puzzle.of(attempt.drawing) is not none
   expect OwnWindow.of("Try", attempt.drawing.rows()) is none
+}
+
+const all_words: List<Text> = built_in.into_list()
+
+// A window that's unlike the subjects', for the tests of play. Its words are long, or they share a
+// start, an end or a few letters, so that one is often part of another.
+pub fn odd_window(edit rng: Rng) -> Puzzle {
+  loop {
+    model = all_words[rng.below(all_words.size)]
+    kind = rng.below(4)
+    alike = all_words.filter(word => match kind {
+      0 => word.size >= 8
+      1 => word.starts_with(model[..3])
+      2 => word.ends_with(model[model.size - 3..])
+      else => word.bytes.all(letter => model.bytes.has(letter))
+    })
+
+    words = rng.sample(alike, min(alike.size, rng.between(2, most_words)))
+    window = make("Odd", words.join(" ")) catch _ { continue }
+    return window.puzzle
+  }
 }

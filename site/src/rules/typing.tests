@@ -1,6 +1,9 @@
+import random
 import ./designer { design }
 import ./grid { Axis, Cell }
 import ./helpers { rows_of, table_of }
+import ./own { odd_window }
+import ./puzzle { Puzzle }
 import ./runs { all_runs, words_made }
 import ./themes { Theme }
 
@@ -50,7 +53,16 @@ test "each of the original's words can be typed, as it lies or after one Turn" (
   axis: Axis,
 ) {
   set_time_limit(120s)
-  puzzle = design(theme, edition)
+  check_typing(design(theme, edition), axis)
+}
+
+test "so can each word of a window of the player's own" (seed: u16, axis: Axis) {
+  set_time_limit(120s)
+  var rng = random.new(seed)
+  check_typing(odd_window(edit rng), axis)
+}
+
+fn check_typing(puzzle: Puzzle, axis: Axis) {
   for word in all_runs(puzzle.original).map(run => run.text()) {
     var bench = Bench { table: puzzle.bare_table(), axis }
     for letter in word.bytes { expect type_letter(edit bench, letter) }
