@@ -2,6 +2,7 @@
 import ./glass { Glass, left_of, side, top_of }
 import ./keys { KeySheet }
 import ./rules/drawing { Drawing }
+import ./rules/own { fewest_words, most_words }
 import ./panel { Panel }
 
 pub view Help(on.close) {
@@ -39,6 +40,17 @@ pub view Help(on.close) {
         <li>"The arrow keys move the blue square, and with Shift they slide the piece there."</li>
       </ul>
       <KeySheet/>
+    </details>
+    <details>
+      <summary>"Making and sending a window"</summary>
+      <ul>
+        <li>
+          "In the chapel, choose Make a window, and give it a title and {fewest_words} to {most_words} built-in words. It hangs under Your windows until you remove it."
+        </li>
+        <li>
+          "Copy link, the chain at the top, sends whichever window is open. Your friend gets the same panes, and none of your work."
+        </li>
+      </ul>
     </details>
     <button class="primary begin" autofocus on.click={on.close()}>"To the light table"</button>
   </Panel>
