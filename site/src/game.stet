@@ -174,7 +174,7 @@ fn chime_for(before: Table) {
 
 fn forget_notice() { (@notice, @hinted_cell, @news) = (none, none, none) }
 
-pub fn announce(news: Remark) { @news = news }
+pub fn announce(news: Remark?) { @news = news }
 
 fn refuse(text: Str) { @notice = Remark { text, tone: :wrong } }
 

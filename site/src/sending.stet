@@ -39,6 +39,7 @@ action copy_link() {
   if await Copier.put(link) is :copied {
     game.announce(Remark { text: "Link copied.", tone: :good })
   } else {
+    game.announce(none)
     @uncopied = link
   }
 }

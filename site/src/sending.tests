@@ -149,8 +149,12 @@ LockedCopier is Copier {
 
 test "the link is shown if the browser won't copy it" with Copier = LockedCopier {} {
   tab = receive(party_link)
+  Copier.put.answer_next(:copied)
+  tab.click("Copy link")
+  wait(1s)
+  expect tab.texts(css(".remark")) == ["Link copied."]
   tab.click("Copy link")
   wait(1s)
   expect tab.value("Link").ends_with(party_link) and tab.is_focused("Link")
-  expect not tab.is_visible("Link copied.")
+  expect tab.texts(css(".remark")) != ["Link copied."]
 }
