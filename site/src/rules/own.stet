@@ -44,11 +44,13 @@ spec fn is_within_limits(title: Str, words: [Text]) -> Bool {
     and words.sum(word => word.size) <= 64
 }
 
+fn fits_as_title(title: Str) -> Bool { 1 <= title.char_count() <= longest_title }
+
 // The first of the refusals that don't depend on how the words are crossed.
 fn refusal_of(title: Str, words: [Text]) -> Refusal? {
   claim (result is none) == is_within_limits(title, words)
 
-  if not (1 <= title.char_count() <= longest_title) { return :title_length }
+  if not fits_as_title(title) { return :title_length }
   unknown = words.filter(word => not is_word(word))
   if not unknown.is_empty() { return :not_built_in(unknown) }
   if not (fewest_words <= words.size <= most_words) { return :word_count }
@@ -119,4 +121,15 @@ pub fn make(typed_title: Str, typed_words: Str) -> OwnWindow fails Refusal {
   window = OwnWindow.of(title, attempt.drawing.rows()) else panic("the search broke the rules")
   if lines_of(window.puzzle).sorted() != words.sorted() { panic("the search changed the words") }
   window
+}
+
+// The same window under the title that was typed.
+pub fn OwnWindow.retitled(self, typed_title: Str) -> OwnWindow fails Refusal {
+  claim succeeds == (1 <= unicode.trim(typed_title).char_count() <= 30)
+  claim if succeeds { result.title == unicode.trim(typed_title) }
+  claim if succeeds { result.rows == @rows and identical(result.puzzle, @puzzle) }
+
+  title = unicode.trim(typed_title)
+  if not fits_as_title(title) { fail Refusal.title_length }
+  OwnWindow.of(title, @rows) else panic("only the title has changed")
 }

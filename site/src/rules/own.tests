@@ -30,6 +30,25 @@ test "a title's length is counted in characters" {
   expect make(character.repeat(31), "tea cake") fails :title_length
 }
 
+fn expect_as_in_making(title: Str) {
+  window = make("Tae", "tea cake")
+  made = make(title, "tea cake") catch _ {
+    expect window.retitled(title) fails :title_length
+    return
+  }
+
+  expect window.retitled(title) == made
+}
+
+test "a new title is taken or refused as it would be in making the window" (title: Text) {
+  expect_as_in_making(title)
+}
+
+test "so is one that's blank, padded or at the limit" {
+  character = each("a", "ë", "🌞", " ", "\u{a0}")
+  for count in [0, 1, 30, 31] { expect_as_in_making("\u{a0} {character.repeat(count)}\t") }
+}
+
 test "three words can't all cross at one letter" {
   expect ["CAT", "CUP", "COW"]
     .map(word => "No place was found for {word}.")
