@@ -5,8 +5,8 @@ import ./game
 import ./lancet { Lancet }
 import ./maker { Maker }
 import ./rules/choice { Choice }
+import ./rules/collection { Kept }
 import ./rules/drawing { Drawing }
-import ./rules/own { OwnWindow }
 import ./rules/puzzle { Puzzle }
 import ./rules/records { Record }
 import ./rules/table { Table }
@@ -34,13 +34,13 @@ pub view Chapel(on.close) {
       <p class="no-bays">"Windows that you make, or that are sent to you, hang here."</p>
     } else {
       <ul class="bays yours" aria-labelledby="your-windows">
-        for window in game.own_windows key window.name() {
+        for kept in game.own_windows {
           <li>
-            <Bay choice={:own(window)} on.open={on.close()}/>
+            <Bay choice={:own(kept)} on.open={on.close()}/>
             <button
               class="ghost small remove"
-              aria-label="Remove {window.title}"
-              on.click={offer_to_remove(window)}
+              aria-label="Remove {kept.window.title}"
+              on.click={offer_to_remove(kept)}
             >
               "Remove"
             </button>
@@ -54,11 +54,11 @@ pub view Chapel(on.close) {
   }
 }
 
-action offer_to_remove(window: OwnWindow) {
+action offer_to_remove(kept: Kept) {
   skip if running
 
   is_agreed = await dialog.confirm(
-    "Remove “{window.title}”?",
+    "Remove “{kept.window.title}”?",
     detail: "Your work on it goes too.",
     accept: "Remove",
     decline: "Keep it",
@@ -66,7 +66,7 @@ action offer_to_remove(window: OwnWindow) {
   )
 
   if not is_agreed { return }
-  game.remove(window)
+  game.remove(kept.id)
   Window.focus("your-windows")
 }
 

@@ -5,7 +5,7 @@ import extra/undo
 import ./chimes
 import ./rules/bench { Bench }
 import ./rules/choice { Choice }
-import ./rules/collection { Collection }
+import ./rules/collection { Collection, Kept }
 import ./rules/finish
 import ./rules/grid { Axis, Cell }
 import ./rules/hints
@@ -25,7 +25,7 @@ live chapel = storage.slot("chapel", Chapel {}, on.outside_change: follow_other_
 live collection = storage.slot("collection", Collection(), on.outside_change: follow_other_tab())
 live last_theme = storage.slot("theme", "")
 
-// The name of the player's own window that was last opened, which is empty if a subject's was. A
+// The id of the player's own window that was last opened, which is empty if a subject's was. A
 // tab also keeps its own, so that a reload doesn't take it to a window that another tab has opened.
 live last_own = storage.slot("last_own", "")
 live own_in_tab = storage.slot("own_in_tab", "", area: :session, shows_notice: false)
@@ -67,27 +67,26 @@ pub live next_theme = Theme.all
 pub fn record_of(choice: Choice) -> Record {
   match choice {
     :subject(theme) => @chapel.value.records.get(theme.name) else Record {}
-    :own(window) => @collection.value.record_of(window) else Record {}
+    :own(kept) => @collection.value.record_of(kept.window) else Record {}
   }
 }
 
-fn is_kept(window: OwnWindow) -> Bool { @collection.value.record_of(window) is not none }
+fn own_choice(id: Str) -> Choice? { :own(Kept { id, window: try @collection.value.find(id) }) }
 
 fn last_choice() -> Choice {
-  name = @own_in_tab.found else @last_own.value
-  if name.is_empty() {
+  id = @own_in_tab.found else @last_own.value
+  if id.is_empty() {
     return :subject(Theme.from_name(@last_theme.value) else :pets)
   }
 
-  if OwnWindow.named(name) is some(window) and is_kept(window) { return :own(window) }
-  :subject(:pets)
+  own_choice(id) else :subject(:pets)
 }
 
 pub fn note_visit() {
   if @choice is :subject(theme) { @last_theme.set(theme.name) }
-  name = if @choice is :own(window) { window.name() } else { "" }
-  @last_own.set(name)
-  @own_in_tab.set(name)
+  id = if @choice is :own(kept) { kept.id } else { "" }
+  @last_own.set(id)
+  @own_in_tab.set(id)
 }
 
 // A first visit is noted once its help has been seen.
@@ -101,18 +100,22 @@ pub fn open(choice: Choice) {
 }
 
 pub fn keep_and_open(window: OwnWindow) {
-  @collection.change(it => it.keep(window))
-  open(:own(window))
+  open(:own(@collection.change(it => it.keep(window))))
   @news = none
 }
 
-pub fn remove(window: OwnWindow) {
-  @collection.change(it => it.remove(window))
-  leave_if_removed()
+pub fn remove(id: Str) {
+  @collection.change(it => it.remove(id))
+  follow_own_window()
 }
 
-fn leave_if_removed() {
-  if @choice is :own(window) and not is_kept(window) { open(:subject(:pets)) }
+// The open window may have been removed, or renamed, which leaves the work in hand as it is.
+fn follow_own_window() {
+  :own(kept) = @choice else return
+  match own_choice(kept.id) {
+    some(present) => @choice = present
+    none => open(:subject(:pets))
+  }
 }
 
 pub fn open_next_edition(theme: Theme) {
@@ -131,7 +134,7 @@ fn start(choice: Choice, record: Record) {
 
 // Undo would erase what the other tab did, so the history goes too.
 fn follow_other_tab() {
-  leave_if_removed()
+  follow_own_window()
   record = record_of(@choice)
   if @choice.resume(record).1 != @table { start(@choice, record) }
   @hints_taken = record.hints
@@ -143,7 +146,7 @@ fn save() {
     :subject(theme) => @chapel.change(
       it => it.records.get_or_insert(theme.name, Record {}).update(puzzle_now, table_now, hints)
     )
-    :own(window) => @collection.change(it => it.update(window, table_now, hints))
+    :own(kept) => @collection.change(it => it.update(kept.id, table_now, hints))
   }
 }
 

@@ -17,6 +17,7 @@ pub type Refusal =
   | word_count
   | letter_count
   | no_place(List<Text>)
+  | already_kept
 
 pub fn Refusal.message(self) -> Text {
   match self {
@@ -25,6 +26,7 @@ pub fn Refusal.message(self) -> Text {
     :word_count => "Use {fewest_words} to {most_words} words."
     :letter_count => "Use at most {most_letters} letters."
     :no_place(words) => "No place was found for {words.join(", ")}."
+    :already_kept => "Another of your windows has that title and the same panes."
   }
 }
 
