@@ -34,6 +34,9 @@ body { background: var(--night) }
 
 dialog.confirm { white-space: pre-wrap; overflow-wrap: anywhere }
 
+form { gap: 10px; margin: 0 }
+.refusal { min-height: 1.3em; max-height: 6.5em; margin: 0; overflow-y: auto; color: #ffa79c; font: 1rem / 1.3 var(--font-heading); overflow-wrap: anywhere }
+
 main { display: flex; flex: 1; min-height: 0 }
 
 .masthead [aria-pressed="true"]:not(:hover) { background: none }

@@ -3,8 +3,12 @@
 h3 { margin: 18px 0 8px; color: var(--gold); font: 500 1.25rem var(--font-heading); outline: none }
 .bays { display: grid; grid-template-columns: repeat(6, minmax(0, 1fr)); gap: 8px; margin: 0; padding: 0; list-style: none }
 .bays li { margin: 0 }
+
+/* These bays are wide enough for Rename beside Remove. */
+.bays.yours { grid-template-columns: repeat(auto-fill, minmax(125px, 1fr)) }
 .yours li { display: grid; grid-template: 1fr auto / minmax(0, 1fr); gap: 2px }
-.remove { justify-self: center }
+.upkeep { display: flex; flex-wrap: wrap }
+.upkeep button { flex: 1; padding-inline: 2px }
 
 .bay { display: flex; flex-direction: column; align-items: center; gap: 0; width: 100%; height: 100%; padding: 10px 4px; border-radius: 10px; text-align: center }
 .bay:hover { background: rgb(255 230 190 / 7%) }

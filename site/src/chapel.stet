@@ -4,6 +4,7 @@ import widgets/dialog
 import ./game
 import ./lancet { Lancet }
 import ./maker { Maker }
+import ./renamer { Renamer }
 import ./rules/choice { Choice }
 import ./rules/collection { Kept }
 import ./rules/drawing { Drawing }
@@ -35,16 +36,7 @@ pub view Chapel(on.close) {
     } else {
       <ul class="bays yours" aria-labelledby="your-windows">
         for kept in game.own_windows {
-          <li>
-            <Bay choice={:own(kept)} on.open={on.close()}/>
-            <button
-              class="ghost small remove"
-              aria-label="Remove {kept.window.title}"
-              on.click={offer_to_remove(kept)}
-            >
-              "Remove"
-            </button>
-          </li>
+          <OwnBay kept={kept} on.open={on.close()}/>
         }
       </ul>
     }
@@ -52,6 +44,32 @@ pub view Chapel(on.close) {
   if @is_making {
     <Maker on.close={@is_making = false} on.made={on.close()}/>
   }
+}
+
+// The form belongs to the bay, so it goes too if another tab removes the window.
+view OwnBay(kept: Kept, on.open) {
+  var is_renaming = false
+
+  <li>
+    <Bay choice={:own(kept)} on.open={on.open()}/>
+    <div class="upkeep">
+      <button
+        class="ghost small"
+        aria-label="Rename {kept.window.title}"
+        on.click={@is_renaming = true}
+      >
+        "Rename"
+      </button>
+      <button
+        class="ghost small"
+        aria-label="Remove {kept.window.title}"
+        on.click={offer_to_remove(kept)}
+      >
+        "Remove"
+      </button>
+    </div>
+    if @is_renaming { <Renamer kept={kept} on.close={@is_renaming = false}/> }
+  </li>
 }
 
 action offer_to_remove(kept: Kept) {

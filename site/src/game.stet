@@ -9,7 +9,7 @@ import ./rules/collection { Collection, Kept }
 import ./rules/finish
 import ./rules/grid { Axis, Cell }
 import ./rules/hints
-import ./rules/own { OwnWindow }
+import ./rules/own { OwnWindow, Refusal }
 import ./rules/pieces { Move }
 import ./rules/records { Record }
 import ./rules/remarks { Remark }
@@ -106,6 +106,11 @@ pub fn keep_and_open(window: OwnWindow) {
 
 pub fn remove(id: Str) {
   @collection.change(it => it.remove(id))
+  follow_own_window()
+}
+
+pub fn rename(id: Str, typed_title: Str) fails Refusal {
+  @collection.change(it => it.rename(id, typed_title))
   follow_own_window()
 }
 

@@ -63,6 +63,13 @@ pub fn remove_window(tab: BrowserTab, title: Str, answer: Str = "Remove") {
   wait(1s)
 }
 
+// Chooses Rename in the chapel, which has to be open, and sends the form.
+pub fn rename_window(tab: BrowserTab, title: Str, new_title: Str) {
+  tab.click("Rename {title}")
+  tab.type("Title", new_title)
+  tab.click("Rename it")
+}
+
 pub fn title_of(tab: BrowserTab) -> Text { tab.texts(css("h1")).join("") }
 
 pub fn finish_by_hints(tab: BrowserTab) {
