@@ -145,6 +145,15 @@ fn follow_other_tab() {
   @hints_taken = record.hints
 }
 
+// A tab that slept has missed what others saved. If it first heard of that while saving a step,
+// following it would take the step off the table. Returns false if the table has changed.
+fn catch_up() -> Bool {
+  seen = copy @table
+  @chapel.read_again()
+  @collection.read_again()
+  @table == seen
+}
+
 fn save() {
   (puzzle_now, table_now, hints) = (copy @puzzle, copy @table, @hints_taken)
   match copy @choice {
@@ -158,7 +167,7 @@ fn save() {
 // Every step goes through here. One that only moves the cursor isn't a step for Undo, and a
 // finished window takes no more.
 fn work(step: fn(edit Bench)) {
-  if @is_finished { return }
+  if not catch_up() or @is_finished { return }
   before = copy @bench
   var after = copy @bench
   forget_notice()
@@ -238,10 +247,10 @@ pub fn clear_table() { work(it => it = Bench { table: @puzzle.bare_table() }) }
 
 pub fn undo() {
   forget_notice()
-  if @history.undo(edit @bench) { save() }
+  if catch_up() and @history.undo(edit @bench) { save() }
 }
 
 pub fn redo() {
   forget_notice()
-  if @history.redo(edit @bench) { save() }
+  if catch_up() and @history.redo(edit @bench) { save() }
 }

@@ -30,6 +30,22 @@ test "a hint that another tab took and undid is counted, though this tab slept t
   expect tab.texts(css(".account")) == ["8 panes, set with 1 hint."]
 }
 
+test "a step in a tab that slept is kept, unless another tab has changed that table" {
+  set_time_limit(120s)
+  tab = open_orchard()
+  tab.store(:local, "chapel", `{"records":{"pets":{"hints":1}}}`, is_heard: false)
+  press_keys(tab, "b")
+  expect place(tab, "B11") == "0,0" and tab.is_enabled("Undo")
+
+  moved = `{"original":"..P/BEE/U.A/D.R","laid":[{"pane":0,"x":3,"y":1}]}`
+  tab.store(:local, "chapel", `{"records":{"orchard":` + moved + "}}", is_heard: false)
+  press_keys(tab, each("e", "ctrl+z"))
+  for _ in 0..2 {
+    expect tab.count(css(".pane")) == 1 and place(tab, "P1") == "3,1"
+    tab.reload()
+  }
+}
+
 test "saved text that can't be read gives a fresh table" {
   tab = open_orchard()
   tab.store(:local, "chapel", each("not JSON", `{"records":{"orchard":{"original":"XYZ"}}}`))
