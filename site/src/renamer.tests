@@ -1,7 +1,6 @@
-import test_tabs { BrowserTab, css, open_blank_tab, wait }
+import test_tabs { BrowserTab, css, open_blank_tab, open_tab, wait }
 import ./player {
-  choose_window, make_window, open_orchard, own_bays, place, press_keys, remove_window,
-  rename_window, title_of,
+  choose_window, make_window, open_orchard, own_bays, place, press_keys, rename_window, title_of,
 }
 
 with test_tabs
@@ -131,4 +130,94 @@ test "on a small phone, the widest title leaves Rename beside Remove, and both c
   tab.tap("Rename it")
   tab.tap("Remove {widest}")
   expect tab.is_visible("Your work on it goes too.")
+}
+
+test "another tab that has the window open stays in it, with its Undo, and after a reload" {
+  set_time_limit(120s)
+  first = open_orchard()
+  make_window(first, "Tae", "tea cake scone")
+  second = open_tab("/")
+  press_keys(second, "s")
+  first.click("Chapel")
+  rename_window(first, "Tae", "Tea")
+  wait(1s)
+  expect [first, second].all(tab => title_of(tab) == "Tea" and tab.count(css(".pane")) == 1)
+  second.click("Undo")
+  wait(1s)
+  expect [first, second].all(tab => tab.count(css(".pane")) == 0)
+  for tab in [first, second] {
+    tab.reload()
+    expect title_of(tab) == "Tea" and own_bays(tab) == ["Tea: 3 words"]
+  }
+
+  expect title_of(open_tab("/")) == "Tea"
+}
+
+test "a tab that slept through a rename follows its window, though another has the old title" {
+  set_time_limit(120s)
+  elsewhere = open_tab("/", browser: "elsewhere")
+  elsewhere.click("To the light table")
+  tab = open_orchard()
+  for either in [tab, elsewhere] { make_window(either, "Tae", "tea cake scone") }
+  elsewhere.click("Chapel")
+  rename_window(elsewhere, "Tae", "Tea")
+  elsewhere.click("Close")
+  make_window(elsewhere, "Tae", "tea cake scone")
+  saved = elsewhere.stored(:local, "collection") else panic("nothing was saved")
+  tab.store(:local, "collection", saved, is_heard: false)
+  if each(true, false) { tab.reload() }
+  press_keys(tab, "?")
+  wait(1s)
+  expect title_of(tab) == "Tea" and tab.is_enabled("Undo")
+  expect own_bays(tab) == ["Tae: 3 words", "Tea: 2 panes laid"]
+}
+
+test "a form or a question that's open keeps to its window while other tabs change it" {
+  set_time_limit(120s)
+  (first, second, third) = (open_orchard(), open_tab("/"), open_tab("/"))
+  make_window(first, "Tae", "tea cake scone")
+  for tab in [first, second, third] { tab.click("Chapel") }
+  second.click("Rename Tae")
+  second.type("Title", "Supper")
+  third.click("Remove Tae")
+  rename_window(first, "Tae", "Tea")
+  first.click("Close")
+  press_keys(first, "?")
+  second.click("Rename it")
+  wait(1s)
+  expect own_bays(first) == ["Supper: 2 panes laid"]
+
+  second.click("Rename Supper")
+  third.click(css(".confirm-buttons button", text: "Remove"))
+  wait(1s)
+  expect shows_just_chapel(second) and own_bays(first) == [] and title_of(first) == "Pets"
+  press_keys(second, "p")
+  expect second.count(css(".pane")) == 0
+}
+
+test "a window that was kept before there was Rename still opens, and can be renamed" {
+  set_time_limit(120s)
+  tab = open_orchard()
+  name = "CAT/..O/..P Tpo"
+  record = `{"edition":0,"original":"CAT/..O/..P","laid":[{"pane":0,"x":4,"y":2}],"hints":1}`
+  tab.store(:local, "collection", `{"records":{"` + name + `":` + record + "}}")
+  tab.store(:session, "own_in_tab", "\"{name}\"")
+  tab.reload()
+  tab.click("Chapel")
+  rename_window(tab, "Tpo", "Top")
+  tab.reload()
+  expect title_of(tab) == "Top" and place(tab, "C1") == "4,2"
+}
+
+test "with no room to save, a rename lasts until the page is closed" {
+  set_time_limit(120s)
+  tab = open_orchard()
+  make_window(tab, "Tae", "tea cake scone")
+  tab.set_storage_full(true)
+  tab.click("Chapel")
+  rename_window(tab, "Tae", "Tea")
+  press_keys(tab, "escape ?")
+  expect title_of(tab) == "Tea" and own_bays(tab) == ["Tea: 2 panes laid"]
+  tab.reload()
+  expect title_of(tab) == "Tae"
 }

@@ -1,7 +1,7 @@
 import test_tabs { BrowserTab, css, open_tab, wait }
 import ./player {
   choose_window, finish_by_hints, make_window, open_orchard, open_window, own_bays, place,
-  press_keys, remove_window, title_of,
+  press_keys, remove_window, rename_window, title_of,
 }
 
 with test_tabs
@@ -139,6 +139,44 @@ test "removing a window takes both its tabs to Pets, and nothing but its link br
 
   second.visit(party_link)
   expect own_bays(first) == ["{party}: 3 words"]
+}
+
+test "a link opens the title that it was copied with, whatever the window is renamed" {
+  set_time_limit(120s)
+  sender = open_orchard()
+  make_window(sender, "Tae", "tea cake scone")
+  panes = sender.texts(css(".loose"))
+  press_keys(sender, "?")
+  earlier = copy_from(sender)
+  sender.click("Chapel")
+  rename_window(sender, "Tae", "Tea")
+  sender.click("Close")
+  later = copy_from(sender)
+
+  friend = receive(earlier)
+  expect title_of(friend) == "Tae" and friend.texts(css(".loose")) == panes and panes.size == 10
+  friend.visit(later)
+  expect title_of(friend) == "Tea" and friend.texts(css(".loose")) == panes
+
+  sender.visit(earlier)
+  sender.reload()
+  expect title_of(sender) == "Tae" and sender.count(css(".pane")) == 0
+  sender.visit(later)
+  expect title_of(sender) == "Tea" and own_bays(sender) == ["Tae: 3 words", "Tea: 2 panes laid"]
+}
+
+test "a window that was sent can be renamed, or left with a title that no form could type" {
+  set_time_limit(120s)
+  tab = receive("/#{links.code_for("Two\nlines", "CAT/..O/..P")}")
+  saved = tab.stored(:local, "collection")
+  tab.click("Chapel")
+  tab.click(css(".upkeep button", text: "Rename"))
+  tab.click("Rename it")
+  expect tab.count(css("form")) == 0 and tab.stored(:local, "collection") == saved
+  tab.click(css(".upkeep button", text: "Rename"))
+  tab.type("Title", "One line")
+  tab.click("Rename it")
+  expect title_of(tab) == "One line"
 }
 
 type LockedCopier {}
