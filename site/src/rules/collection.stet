@@ -1,6 +1,7 @@
 // The player's own windows, and the work on each.
 import json { Json }
-import ./own { OwnWindow, Refusal }
+import unicode
+import ./own { OwnWindow, Refusal, name_of }
 import ./records { Record }
 import ./table { Table }
 
@@ -25,12 +26,18 @@ fn Collection.id_of(self, name: Str) -> Text { @ids.get(name) else name }
 pub fn Collection.windows(self) -> List<Kept> {
   @records.keys()
     .reversed()
-    .filter_map(name => { Kept { id: @id_of(name), window: try OwnWindow.named(name) } })
+    .filter_map(name => Kept { id: @id_of(name), window: try OwnWindow.named(name) })
+}
+
+fn Collection.name_with(self, id: Str) -> Text? {
+  @records.keys().first_where(name => @id_of(name) == id)
 }
 
 // The window under its present title. This is none if it's been removed.
 pub fn Collection.find(self, id: Str) -> OwnWindow? {
-  OwnWindow.named(try @records.keys().first_where(name => @id_of(name) == id))
+  claim if result is some(window) { @records.has(window.name()) and @id_of(window.name()) == id }
+
+  OwnWindow.named(try @name_with(id))
 }
 
 // This is none if the window isn't kept.
@@ -69,6 +76,9 @@ pub fn Collection.remove(edit self, id: Str) {
   removed = (@find(id) else return).name()
   @records.retain((name, _) => name != removed)
   @ids.swap_remove(removed)
+  prove every name: Text {
+    name == removed or @records.get(name) == (old @records).get(name)
+  }
 }
 
 // Work that's saved late doesn't bring back a window that another tab has removed.
@@ -83,16 +93,61 @@ pub fn Collection.update(edit self, id: Str, table: Table, hints: u32) {
 }
 
 pub fn Collection.rename(edit self, id: Str, typed_title: Str) fails Refusal {
+  spec title = unicode.trim(typed_title)
+  claim if fails or old @find(id) is none { identical(self, old self) }
+  claim if old @find(id) is some(window) {
+    succeeds
+      == (title == window.title
+        or (1 <= title.char_count() <= 30 and not (old @records).has(name_of(title, window.rows))))
+  }
+
+  claim if succeeds and old @find(id) is some(window) {
+    @find(id) is some(renamed)
+      and renamed.title == title
+      and identical(renamed.puzzle, window.puzzle)
+      and @record_of(renamed) == old @record_of(window)
+  }
+
+  // No work is lost or changed, and no bay moves or takes another's id or a title it wasn't given.
+  claim @records.values() == (old @records).values()
+  claim every k, name in (old @records).keys() {
+    @id_of(@records.key_at(k)) == old @id_of(name)
+      and (old @id_of(name) == id or @records.key_at(k) == name)
+  }
+
   window = @find(id) else return
-  (old_name, new_name) = (window.name(), window.retitled(typed_title).name())
+  retitled = window.retitled(typed_title)
+  (old_name, new_name) = (window.name(), retitled.name())
   if new_name == old_name { return }
   if @records.has(new_name) { fail Refusal.already_kept }
 
-  @records = Map.of(
-    @records.keys(),
-    name => (if name == old_name { new_name } else { name }, @records[name]),
-  )
+  @change_name(old_name, new_name)
+  prove identical(OwnWindow.named(new_name), some(retitled))
+}
+
+// The record stays where it is among the others, and takes its id along.
+fn Collection.change_name(edit self, old_name: Str, new_name: Str) {
+  proved require @records.has(old_name) and not @records.has(new_name)
+  claim @records.values() == (old @records).values()
+  claim @records.keys()
+    == (old @records).keys().map(name => if name == old_name { new_name } else { name })
+  claim @records.get(new_name) == (old @records).get(old_name)
+  claim @id_of(new_name) == old @id_of(old_name)
+  claim every id: Text {
+    if old @name_with(id) == old_name { @name_with(id) == new_name }
+  }
+
+  claim every name: Text {
+    name == old_name or name == new_name or @id_of(name) == old @id_of(name)
+  }
+
+  var records = Map<Text, Record>()
+  for name, record in @records {
+    records[if name == old_name { new_name } else { name }] = record
+  }
+
+  @records = records
+  @ids[new_name] = @id_of(old_name)
   @ids.swap_remove(old_name)
-  @ids[new_name] = id
   @renames += 1
 }

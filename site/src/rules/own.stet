@@ -98,6 +98,8 @@ pub fn OwnWindow.name(self) -> Text {
 }
 
 pub fn OwnWindow.named(name: Str) -> OwnWindow? {
+  claim if result is some(window) { name_of(window.title, window.rows) == name }
+
   (rows, title) = name.cut(' ')
   OwnWindow.of(try title, rows)
 }
