@@ -15,6 +15,7 @@ test "a first visit explains the game, once, and the explanation can be had agai
   expect tab.is_visible("The drawing is lost")
   tab.click("Making and sending a window")
   expect tab.has_text(css("details[open]"), "a title and 2 to 10 built-in words")
+  expect tab.has_text(css("details[open]"), "Rename, under any of your windows")
 }
 
 test "tapping loose panes lays them in a row, and a word is leaded" {

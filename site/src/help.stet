@@ -48,6 +48,9 @@ pub view Help(on.close) {
           "In the chapel, choose Make a window, and give it a title and {fewest_words} to {most_words} built-in words. It hangs under Your windows until you remove it."
         </li>
         <li>
+          "Rename, under any of your windows, changes its title and keeps your work. A link that you copied earlier still opens the old title."
+        </li>
+        <li>
           "Copy link, the chain at the top, sends whichever window is open. Your friend gets the same panes, and none of your work."
         </li>
       </ul>
