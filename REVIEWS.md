@@ -45,3 +45,42 @@ It was seen only with ten words that share a beginning or an ending, and not in 
 - 58 panes and a title of 30 Ws at 320 by 568, with the chapel, Rename and Remove.
 
 Touch and dragging weren't tried beyond reading their code.
+
+## 2027-01-09, a second review, at df3b5a5
+
+This one looked where the first didn't: typing among other glass, touch, dragging and the camera. Two more bugs were found, both in the built page in Chromium, which was sent touch, mouse and key events. No real phone was used. Neither bug loses work. The first review's two weren't tried again, and no code has changed since.
+
+### 1. Typing the right words in the right squares gives a wrong window
+
+**Input.** In The Orchard's first window, press Space and type PEAR, which runs down. Tap the square two to the left of its E, press Space and type BEE. Then tap the B, press Space and type BUD.
+
+**Right answer.** The finished window, with E2 in the middle of BEE and E32 at the crossing. Every letter is where the original had it, and the help says that you can "just type". README.md's rule for typing covers only a bare table, but this is the fault that the owner reported as "Typing a right word lays the wrong panes", one word later.
+
+**What it did.** It accepted every key, and left the two Es in each other's places. BEE reads `B11 E32 E2`, four red crosses show, and PEAR stops counting. The full table says "That E has one number, so it can be in only one word.", and "1 of 3 words". Exchanging the Es by a drag with Shift finishes it.
+
+- In The Kitchen's first window, press Space and type LADLE. Tap two to the left of its A, and type PLATE. It gets E25, and "In PLATE, the numbers jump from 4 to 2." Tap just left of LADLE's E, and type KETTLE. Its third letter is refused with "No loose T is numbered 6."
+- Each subject's first window was typed whole and in place, in ten drawn orders, with each word crossing an earlier one. Of those 120 tries, 28 didn't finish, in nine of the twelve subjects.
+
+### 2. On a small phone held sideways, a swipe on the rack doesn't scroll it
+
+**Input.** On a touch screen of 568 by 320, open The Cathedral. Three crossings are out of sight, E55, E55 and N71, and the rack says "More below". Swipe up from the middle of the rack.
+
+**Right answer.** The rack scrolls, since its sign says to, and a finger has no wheel.
+
+**What it did.** The swipe picked up a pane, and the rack stayed where it was. Of 40 swipes, 6 pixels apart across the rack, only one scrolled it, at the left edge. A slot that's been emptied works too, so play can go on. It's the same at 667 by 375, in a window made from `fortresses princesses sandwiches symphonies tapestries umbrellas crown`. Only the largest windows have to scroll.
+
+### For the owner to decide
+
+- **On a short, upright screen, the rack squeezes out the table.** The Cathedral's table is 7 pixels high at 320 by 454. That's below the promised 320 by 568, but it's about what a phone of that size has left inside its browser's bars.
+- **One tap outside "Make a window" loses what was typed.** The form closes without asking.
+- **Holding `?` gives the whole window away.** Each repeat of the key is a hint, and Undo doesn't act on a finished window. One of your own can then be played again only by removing it, or as a second bay under another title.
+- **Rotating the phone after a pinch can hide the work.** At 390 by 844, lay a pane, pinch to zoom in, and rotate. The pane is below the frame until "Show all" is chosen.
+
+### Also tried, with nothing found
+
+- About 2,400 random steps in nine subjects, by touch and by mouse. Half were drags, mostly of one letter onto its like, and about 30 of those sent a pane back to the rack. The rest were typed words, slides, turns, Put back and hints. Nothing panicked or stuck, no hint added a red cross, and Undo, Redo and a reload each gave back the exact table.
+- A drag after a long press or a pinch, on a scrolled page, with the page's text selected, with a right click in the middle, and with its release lost. A pane removed or a window finished under a finger, and double taps on a bay and on the plaque.
+- `/`, `?` and `0` on keyboards where they need Shift, and keys pressed while the help, the chapel or Remove's question is open.
+- A finished tab that was frozen or left, while another tab began the subject's next window.
+- The table and the plaque with touch-sized buttons, from 320 by 568 up, and 300 steps of Undo.
+- Typing with 200 finished windows of your own. The chapel then took 9 seconds to open, and 1 second with 30, on a busy machine with no GPU.
