@@ -1,5 +1,9 @@
 import test_tabs { BrowserTab, css, wait }
-import ./player { carry, loose, open_orchard, place, press_keys, tap_panes }
+import ./player {
+  carry, click_cell, loose, open_orchard, open_saved, open_window, place, press_keys, tap_panes,
+}
+import ./rules/designer { design }
+import ./rules/grid { Axis }
 
 with test_tabs
 
@@ -76,6 +80,55 @@ test "a key that exchanges an earlier pane is still one step for Undo" {
   expect tab.texts(css(".tally li")) == ["TOAST"]
   press_keys(tab, "ctrl+z ctrl+z")
   expect [place(tab, "T41"), place(tab, "T15"), place(tab, "S4")] == [none, "0,0", "3,0"]
+}
+
+// Takes the cursor to a cell, points it, and types a word, none of whose keys may be refused.
+fn type_at(tab: BrowserTab, x: Int, y: Int, axis: Axis, word: Str) {
+  click_cell(tab, x, y)
+  if tab.attribute(css(".cursor"), "data-axis") != axis.name { tab.press("space") }
+  for letter in word.chars {
+    tab.press("{letter}")
+    expect tab.attribute(css(".remark"), "data-tone") != "wrong"
+  }
+}
+
+fn places(tab: BrowserTab, marks: Str) -> Text {
+  marks.words().list().map(mark => place(tab, mark) else "loose").join(" ")
+}
+
+test "a word that's typed through another takes the plain pane that stood in for their crossing" {
+  tab = open_orchard()
+  type_at(tab, 0, 0, :down, "pear")
+  type_at(tab, -2, 1, :across, "bee")
+  expect places(tab, "B11 E2 E32 P1 A3 R4") == "-2,1 -1,1 0,1 0,0 0,2 0,3"
+  expect tab.count(css(".clash")) == 0
+
+  // The last E was already laid, so the second key was the last step, with its exchange.
+  tab.press("ctrl+z")
+  expect places(tab, "B11 E2 E32") == "-2,1 0,1 loose"
+  tab.press("ctrl+shift+z")
+  type_at(tab, -2, 1, :down, "bud")
+  expect tab.texts(css(".account")) == ["8 panes, set without a hint."]
+}
+
+test "a word gets its panes from those that are already laid, and no key is refused" {
+  set_time_limit(120s)
+  tab = open_window(:kitchen)
+  type_at(tab, 0, 0, :down, "ladle")
+  type_at(tab, -2, 1, :across, "plate")
+  type_at(tab, -1, 4, :across, "kettle")
+  expect places(tab, "L1 A32 D3 L4 E25 E5") == "0,0 0,1 0,2 0,3 0,4 2,1"
+  type_at(tab, 4, 0, :down, "butter")
+  type_at(tab, 2, 4, :down, "tea")
+  expect tab.texts(css(".plaque .words")) == ["BUTTER, KETTLE, LADLE, PLATE, TEA"]
+}
+
+test "a word's first letter gets its pane from the word that it's going to cross" {
+  tab = open_saved(design(:pets, 4), [])
+  type_at(tab, 0, 0, :down, "pony")
+  type_at(tab, -2, 0, :across, "puppy")
+  expect places(tab, "P1 U2 P31 P4 Y5") == "-2,0 -1,0 0,0 1,0 2,0"
+  expect tab.texts(css(".plaque .words")) == ["PONY, PUPPY"]
 }
 
 // How wide a square is on the screen, to the nearest pixel.
