@@ -1,10 +1,13 @@
-import random
+import random { Rng }
 import ./designer { design }
+import ./drawing { Drawing }
+import ./finish { is_finished }
 import ./grid { Axis, Cell }
 import ./helpers { rows_of, table_of }
+import ./moves
 import ./own { odd_window }
 import ./puzzle { Puzzle }
-import ./runs { all_runs, words_made }
+import ./runs { Run, all_runs, words_made }
 import ./themes { Theme }
 
 fn typed(take bench: Bench, letters: Str) -> List<Text> {
@@ -69,6 +72,94 @@ fn check_typing(puzzle: Puzzle, axis: Axis) {
     if words_made(bench.table) == [] { bench.turn() }
     expect words_made(bench.table).map(run => run.text()) == [word]
     expect bench.table.laid.size == word.size
+  }
+}
+
+// Whether the panes that are now in the line's cells count up, by their numbers along `numbering`.
+fn counts_along(table: Table, line: Run, numbering: Axis) -> Bool {
+  numbers = line.cells().map(cell => table.panes[table.laid[cell]].number(numbering))
+  numbers == List.filled_by(numbers.size, k => numbers[0] + k)
+}
+
+// Types a letter, and checks that it did no harm. Only the run being typed may come to need a Turn.
+fn check_key(edit bench: Bench, letter: u8) -> Bool {
+  before = copy bench
+  is_accepted = type_letter(edit bench, letter)
+  changed = before.table.laid.keys()
+    .filter(cell => before.table.pane_at(cell)?.letter != bench.table.pane_at(cell)?.letter)
+  expect changed.all(cell => cell == before.cursor)
+  for line in all_runs(before.table) {
+    if changed.any(cell => line.cells().has(cell)) { continue }
+    counted = Axis.all.filter(numbering => counts_along(before.table, line, numbering))
+    counts = Axis.all.filter(numbering => counts_along(bench.table, line, numbering))
+    expect counted == [] or counts != []
+    is_typed = line.axis == before.axis and line.cells().has(before.previous_cell())
+    expect is_typed or counts.has(line.axis) or not counted.has(line.axis)
+  }
+
+  is_accepted
+}
+
+// Types the original's words where they were, in a drawn order, each crossing an earlier one.
+fn check_typing_in_place(puzzle: Puzzle, edit rng: Rng) {
+  var bench = Bench { table: puzzle.bare_table() }
+  var done = List<Run>()
+  words = all_runs(puzzle.original)
+  while rng.choice(words.filter(it => may_come_next(it, done))) is some(word) {
+    (bench.cursor, bench.axis) = (word.start, word.axis)
+    for pane in word.panes { expect check_key(edit bench, pane.letter) }
+    done.push(word)
+    made = words_made(bench.table).map(run => run.cells())
+    expect done.all(it => made.has(it.cells()))
+  }
+
+  expect done.size == words.size and is_finished(bench.table)
+}
+
+fn may_come_next(word: Run, done: [Run]) -> Bool {
+  done.is_empty()
+    or (not done.has(word) and done.any(it => it.cells().any(cell => word.cells().has(cell))))
+}
+
+test "a subject's window can be typed in place, in any order" (theme: Theme, seed: u16) {
+  set_time_limit(120s)
+  var rng = random.new(seed)
+  check_typing_in_place(design(theme, seed), edit rng)
+}
+
+test "so can a window of the player's own" (seed: u16) {
+  set_time_limit(120s)
+  var rng = random.new(seed)
+  check_typing_in_place(odd_window(edit rng), edit rng)
+}
+
+// There, words that lie side by side make parts of others before those are typed.
+test "so can a solid window, as a link could have" (seed: u16) {
+  set_time_limit(120s)
+  var rng = random.new(seed)
+  rows = each("SAP/ORE/WET", "CARD/AREA/REAR/DART", "HEART/EMBER/ABUSE/RESIN/TREND")
+  check_typing_in_place(Puzzle.of(Drawing.read(rows)) else panic("not a window"), edit rng)
+}
+
+test "on any table, a key moves no letter, and every run that counted up still does" (
+  theme: Theme,
+  steps: List<moves.Step>,
+  seed: u16,
+) {
+  set_time_limit(120s)
+  var rng = random.new(seed)
+  puzzle = design(theme, 0)
+  var bench = Bench { table: puzzle.bare_table() }
+  for step in steps { moves.take_step(edit bench, step) }
+
+  // Each word goes through a pane with one of its letters, whether or not that's right.
+  for word in all_runs(puzzle.original) {
+    k = rng.below(word.panes.size)
+    shared =
+      bench.table.laid.filter((_, id) => bench.table.panes[id].letter == word.panes[k].letter)
+    bench.axis = Axis.all[rng.below(2)]
+    bench.cursor = (rng.choice(shared.keys()) else bench.cursor).step(bench.axis, count: -k)
+    for pane in word.panes { _ = check_key(edit bench, pane.letter) }
   }
 }
 
