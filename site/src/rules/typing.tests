@@ -76,7 +76,7 @@ fn check_typing(puzzle: Puzzle, axis: Axis) {
 }
 
 // Whether the panes that are now in the line's cells count up, by their numbers along `numbering`.
-fn counts_along(table: Table, line: Run, numbering: Axis) -> Bool {
+fn has_rising_numbers(table: Table, line: Run, numbering: Axis) -> Bool {
   numbers = line.cells().map(cell => table.panes[table.laid[cell]].number(numbering))
   numbers == List.filled_by(numbers.size, k => numbers[0] + k)
 }
@@ -90,8 +90,8 @@ fn check_key(edit bench: Bench, letter: u8) -> Bool {
   expect changed.all(cell => cell == before.cursor)
   for line in all_runs(before.table) {
     if changed.any(cell => line.cells().has(cell)) { continue }
-    counted = Axis.all.filter(numbering => counts_along(before.table, line, numbering))
-    counts = Axis.all.filter(numbering => counts_along(bench.table, line, numbering))
+    counted = Axis.all.filter(numbering => has_rising_numbers(before.table, line, numbering))
+    counts = Axis.all.filter(numbering => has_rising_numbers(bench.table, line, numbering))
     expect counted == [] or counts != []
     is_typed = line.axis == before.axis and line.cells().has(before.previous_cell())
     expect is_typed or counts.has(line.axis) or not counted.has(line.axis)
@@ -177,9 +177,31 @@ test "a run whose crossings count up both ways is carried on from 1" {
   expect typed(Bench { table: table_of([], loose: "S15 S31 T42 O5 O3") }, "STO") == ["S31 T42 O3"]
 }
 
-test "a pane that's also in another run isn't exchanged" {
+test "a pane isn't exchanged if another run would stop counting up" {
   table = table_of(["C1 A25", ". B6"], loose: "A42 T53")
   expect typed(Bench { table, cursor: Cell { x: 2, y: 0 } }, "T") == ["C1 A25", ". B6"]
+}
+
+test "nor if that run counts up only after a Turn" {
+  table = table_of(["B15", "E2"], loose: "E12")
+  expect typed(Bench { table, cursor: Cell { x: 0, y: 1 } }, "E") == ["B15", "E2"]
+}
+
+test "a word that lies apart gives up a pane, if a loose one does as well there" {
+  table = table_of(["C1 A2 T3"], loose: "H1 A25")
+  expect typed(Bench { table, cursor: Cell { x: 4, y: 0 }, axis: :down }, "HA")
+    == ["C1 A25 T3 . H1", ". . . . A2"]
+}
+
+test "chalk from a crossing is believed, until the line spells a word that can count from 1" {
+  table = table_of([". . T41", ". . O2"], loose: "E1 E2 A2 A3 T31")
+  expect typed(Bench { table: copy table }, "E") == ["E2 . T41", ". . O2"]
+  expect typed(Bench { table }, "EA") == ["E1 A2 T31", ". . O2"]
+}
+
+test "chalk from a run that's in no other is always believed" {
+  table = table_of([". . T4 E5"], loose: "E1")
+  expect typed(Bench { table }, "E") == ["T4 E5"]
 }
 
 test "a letter that's refused exchanges nothing" {
