@@ -9,13 +9,14 @@ import ./grid { Axis, Cell }
 import ./helpers { table_of }
 import ./hints { Hint, give_hint }
 import ./moves
-import ./own { odd_window }
+import ./own { make, odd_window }
 import ./pane { Pane }
 import ./puzzle { Puzzle }
 import ./room { shift_to_clear }
 import ./runs { Run, all_runs, run_through, seams }
 import ./table { Table }
 import ./themes { Theme }
+import ./typing { type_letter }
 
 // Letters, each with its position in a word.
 type Spelling = List<(u8, Int)>
@@ -335,4 +336,48 @@ test "the check itself wants the BE of BED kept, and of BE and EAR in BEAR, just
   [was, now] =
     [before, after].map(row => correct_parts(table_of([row]), original)) else panic("there are two")
   expect keeps_correct_runs(was, now) == is_kept
+}
+
+// Taps each run's panes in the rack, with Enter after each.
+fn tapped(puzzle: Puzzle, runs: Str) -> Bench {
+  var bench = Bench { table: puzzle.bare_table() }
+  for run in runs.split(';') {
+    for mark in run.words() {
+      id = bench.table.loose().first_where(it => bench.table.panes[it] == helpers.pane(mark))
+      bench.lay(id else panic("that pane isn't loose"))
+    }
+
+    bench.start_new_run(copy bench.axis)
+  }
+
+  bench
+}
+
+// These three keep the usual time limit, which trying every way would far exceed.
+test "hints don't try every way to place runs that could end any of ten words" {
+  words = "ballet bullet cutlet outlet fillet pallet mallet tablet piglet wallet"
+  puzzle = make("Lets", words).puzzle
+  runs = "L4 E5 T6;".repeat(6)
+    + "P11 A2; L44 E5; E5 T6; E55 T61; U2 T3; I2 G3; A2 L3; F1 I2; L3 L44; U22 T3; A2 L3; M1 A2; A2 L3"
+  check_hints(tapped(puzzle, runs), puzzle)
+}
+
+test "nor runs that could begin any of them" {
+  words = "strange stranger strict strait stray stroll strand struck string strong"
+  puzzle = make("Strs", words).puzzle
+  runs = "S1 T2 R3;".repeat(4)
+    + "S11 T2 R3; S11 T2 R33; S11 T2 R33; N5 G6; N5 G6; C5 T26; T2 R83; O4 N5; N55 G6; A4 Y5; G6 E7"
+  check_hints(tapped(puzzle, runs), puzzle)
+}
+
+test "nor a word that's typed ten times, and begins all the others" {
+  words = "rev reverse review reveal revise revive revolt revel revue revere"
+  puzzle = make("Revs", words).puzzle
+  var bench = Bench { table: puzzle.bare_table() }
+  for _ in 0..10 {
+    for letter in "REV".bytes { _ = type_letter(edit bench, letter) }
+    bench.start_new_run(copy bench.axis)
+  }
+
+  check_hints(bench, puzzle)
 }
