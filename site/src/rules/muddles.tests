@@ -9,7 +9,7 @@ import ./grid { Axis, Cell }
 import ./helpers { table_of }
 import ./hints { Hint, give_hint }
 import ./moves
-import ./own { make, odd_window }
+import ./own { alike_window, make, odd_window }
 import ./pane { Pane }
 import ./puzzle { Puzzle }
 import ./room { shift_to_clear }
@@ -228,6 +228,29 @@ test "hints keep their rules in a window of the player's own words" (seed: u16) 
   var rng = random.new(seed)
   puzzle = odd_window(edit rng)
   check_hints(muddle(puzzle, edit rng), puzzle)
+}
+
+// As many short runs as the panes allow, so that they compete for the same few places.
+fn crowd(puzzle: Puzzle, edit rng: Rng) -> Bench {
+  words = all_runs(puzzle.original).map(spelling_of)
+  var table = puzzle.bare_table()
+  for _ in 0..8 * words.size {
+    word = words[rng.below(words.size)]
+    from = rng.below(word.size - 1)
+    run = word[from..min(from + rng.between(2, 3), word.size)]
+    loose = table.loose().map(id => table.panes[id])
+    if run.all(((letter, at)) => loose.any(it => can_spell(it, letter, at))) {
+      spell_apart(edit table, run, edit rng)
+    }
+  }
+
+  Bench { cursor: near_the_glass(table, edit rng), table }
+}
+
+test "hints come, and keep their rules, where many runs could each go in many words" (seed: u16) {
+  var rng = random.new(seed)
+  puzzle = alike_window(edit rng)
+  check_hints(crowd(puzzle, edit rng), puzzle)
 }
 
 test "hints keep their rules where words lie side by side, as a link could have them" (seed: u16) {
