@@ -2,6 +2,7 @@
 // original's did are placed as one fit, and runs that cross anywhere else are placed apart.
 import ./grid { Axis, Cell }
 import ./pieces { Move, spread }
+import ./seating
 import ./stretches { Stretch, find_stretches }
 import ./table { Table }
 
@@ -77,7 +78,7 @@ pub fn find_fits(table: Table, original: Table) -> List<Fit> {
     invariant every it in found[..k] { kept.has(it) or overlapping.any(fit => it.ways.has(fit)) }
 
     kept.push(group)
-    if place_all(kept, Set()) is some(fits) {
+    if (place_last(group, placed) else place_all(kept)) is some(fits) {
       placed = fits
     } else {
       overlapping.push(kept.remove(kept.size - 1).ways[0])
@@ -85,7 +86,7 @@ pub fn find_fits(table: Table, original: Table) -> List<Fit> {
   }
 
   // It's better to turn one run than to exchange another's panes.
-  best = place_all(kept.map(group => closest_ways(group, table, original)), Set()) else placed
+  best = place_all(kept.map(group => closest_ways(group, table, original))) else placed
   prove has_a_way_each(kept, best)
   all = (best + overlapping).sorted_by(fit => -fit.cells.size)
   prove every it in found { all.any(fit => it.ways.has(fit)) }
@@ -103,17 +104,22 @@ fn closest_ways(group: Group, table: Table, original: Table) -> Group {
   Group { ways: group.ways.filter(way => way.stand_ins(table, original).size == fewest) }
 }
 
-fn place_all(groups: [Group], taken: Set<(Cell, Axis)>) -> List<Fit>? {
+// The group takes its first way that's still free, and the others stay where they are.
+fn place_last(group: Group, placed: [Fit]) -> List<Fit>? {
+  taken = Set.of(placed.flat_map(fit => fit.slots().into_list()))
+  placed + [try group.ways.first_where(way => not way.slots().has_any(taken))]
+}
+
+fn place_all(groups: [Group]) -> List<Fit>? {
   claim if result is some(fits) { has_a_way_each(groups, fits) }
 
-  first = groups.first() else return []
-  for way in first.ways {
-    slots = way.slots()
-    if slots.has_any(taken) { continue }
-    if place_all(groups[1..], slots.union(taken)) is some(others) { return [way] + others }
-  }
+  var numbers = Map<(Cell, Axis), Int>()
+  runs = groups.map(group => group.ways.map(way => {
+    way.slots().into_list().map(slot => copy numbers.get_or_insert(slot, numbers.size))
+  }))
 
-  none
+  chosen = try seating.seat(runs, numbers.size)
+  List.filled_by(groups.size, k => copy groups[k].ways[chosen[k]])
 }
 
 // Each correct run is in one group, and the largest group comes first.
