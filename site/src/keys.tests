@@ -4,6 +4,7 @@ import ./player {
 }
 import ./rules/designer { design }
 import ./rules/grid { Axis }
+import ./rules/themes { Theme }
 
 with test_tabs
 
@@ -129,6 +130,29 @@ test "a word's first letter gets its pane from the word that it's going to cross
   type_at(tab, -2, 0, :across, "puppy")
   expect places(tab, "P1 U2 P31 P4 Y5") == "-2,0 -1,0 0,0 1,0 2,0"
   expect tab.texts(css(".plaque .words")) == ["PONY, PUPPY"]
+}
+
+test "a word that's typed after Enter keeps clear of the last, though it turns out to run down" {
+  (theme, keys, first, second) = each(
+    (Theme.garden, "s o i l enter d a i s y", "SOIL", "DAISY"),
+    (Theme.sky, "s t a r enter n e b u l a", "STAR", "NEBULA"),
+  )
+
+  tab = open_window(theme)
+  press_keys(tab, keys)
+  expect tab.texts(css(".tally li")) == [second, first]
+  expect tab.count(css(".pane")) == first.size + second.size
+  expect tab.count(css(".lead, .clash")) == first.size - 1 + second.size - 1
+}
+
+test "so does one that's tapped" {
+  tab = open_window(:garden)
+  tap_panes(tab, "F1 O2 W3 L41")
+  tab.press("enter")
+  expect tab.attribute(css(".cursor"), "data-cell") != "4,0"
+  tap_panes(tab, "D41 R2 A3 S4 Y45")
+  expect tab.texts(css(".tally li")) == ["FOWL"]
+  expect tab.count(css(".pane")) == 9 and tab.count(css(".lead, .clash")) == 7
 }
 
 // How wide a square is on the screen, to the nearest pixel.
