@@ -101,11 +101,22 @@ fn Bench.prepare_first_letter(edit self, pane: Pane) {
 pub fn Bench.start_new_run(edit self, axis: Axis) {
   claim identical(@table, old @table) and not @table.laid.has(@cursor)
 
+  // A word of ten letters would neither cover nor touch any glass, whichever way it ran.
+  claim every either: Axis {
+    every k in 0..10 {
+      if @cursor.along(either, k) is some(cell) { is_clear(@table, cell) }
+    }
+  }
+
   var start = @cursor
   while @table.laid.has(start.step(@axis, count: -1)) { start = start.step(@axis, count: -1) }
   line = List.filled_by(room_for_a_word, k => start.step(axis, count: k))
   @cursor = start.plus(shift_to_clear(@table, line))
   @axis = axis
+}
+
+spec fn is_clear(table: Table, cell: Cell) -> Bool {
+  every other, _ in table.laid { other != cell and not cell.touches(other) }
 }
 
 pub fn Bench.put_back(edit self) {

@@ -1,10 +1,12 @@
 // Plays with drawn windows. The claims in pieces.stet and bench.stet say what a move does to the
 // piece that it's given, so these check which piece that is, where the cursor goes, and that the
 // moves which a player needs are allowed.
+import random
 import ./bench { Bench }
 import ./designer { design }
 import ./grid { Axis, Cell }
 import ./helpers { rows_of }
+import ./own { odd_window }
 import ./pane { Pane }
 import ./pieces { Move, piece_at }
 import ./runs { Run, all_runs, run_through, words_made }
@@ -89,6 +91,38 @@ test "after any steps, a piece is just the panes that follow on, and the cursor 
 
   for cell, _ in bench.table.laid {
     expect Set.of(piece_at(bench.table, cell)) == plain_piece(bench.table, cell)
+  }
+}
+
+test "a word that's typed or tapped after Enter neither covers nor touches earlier glass" (
+  theme: Theme?,
+  steps: List<Step>,
+  seed: u16,
+) {
+  set_time_limit(120s)
+  var rng = random.new(seed)
+  puzzle = theme.map(it => design(it, seed)) else odd_window(edit rng)
+  var bench = Bench { table: puzzle.bare_table() }
+  for step in steps { take_step(edit bench, step) }
+  var words = all_runs(puzzle.original)
+  rng.shuffle(edit words)
+  for word in words {
+    before = copy bench.table
+    bench.start_new_run(copy bench.axis)
+    is_typed = rng.chance(0.5)
+    for pane in word.panes {
+      if is_typed {
+        _ = type_letter(edit bench, pane.letter)
+      } else {
+        bench.lay(bench.table.loose().first_where(id => bench.table.panes[id] == pane) else break)
+      }
+    }
+
+    expect before.laid.all(
+      (cell, id) => bench.table.pane_at(cell)?.letter == before.panes[id].letter
+    )
+    added = bench.table.laid.keys().filter(cell => not before.laid.has(cell))
+    expect not added.any(cell => cell.neighbors().any(next => before.laid.has(next)))
   }
 }
 

@@ -134,7 +134,8 @@ pub fn alike_window(edit rng: Rng) -> Puzzle {
   loop {
     model = all_words[rng.below(all_words.size)]
     (start, end) = if rng.chance(0.5) { (model[..3], "") } else { ("", model[model.size - 3..]) }
-    alike = all_words.filter(it => it.size == model.size and it.starts_with(start) and it.ends_with(end))
+    alike =
+      all_words.filter(it => it.size == model.size and it.starts_with(start) and it.ends_with(end))
     if alike.size < most_words { continue }
     window = make("Alike", rng.sample(alike, most_words).join(" ")) catch _ { continue }
     return window.puzzle
