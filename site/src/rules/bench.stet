@@ -8,8 +8,8 @@ import ./room { shift_to_clear }
 import ./runs { chalk_marks }
 import ./table { Table }
 
-// A new run starts where there's room for this many panes.
-const room_for_a_word = 6
+// A new run starts where there's room for this many panes, which is the longest built-in word.
+const room_for_a_word = 10
 
 pub data Bench { table: Table, cursor: Cell = origin, axis: Axis = :across }
 
@@ -97,7 +97,8 @@ fn Bench.prepare_first_letter(edit self, pane: Pane) {
   }
 }
 
-// Takes the cursor to a clear line near the start of the run that it was on.
+// Takes the cursor to a clear place near the start of the run that it was on. There has to be room
+// both ways, since a first letter that's a crossing may turn the cursor.
 pub fn Bench.start_new_run(edit self, axis: Axis) {
   claim identical(@table, old @table) and not @table.laid.has(@cursor)
 
@@ -110,8 +111,9 @@ pub fn Bench.start_new_run(edit self, axis: Axis) {
 
   var start = @cursor
   while @table.laid.has(start.step(@axis, count: -1)) { start = start.step(@axis, count: -1) }
-  line = List.filled_by(room_for_a_word, k => start.step(axis, count: k))
-  @cursor = start.plus(shift_to_clear(@table, line))
+  across = List.filled_by(room_for_a_word, k => start.step(:across, count: k))
+  down = List.filled_by(room_for_a_word, k => start.step(:down, count: k))
+  @cursor = start.plus(shift_to_clear(@table, across + down))
   @axis = axis
 }
 

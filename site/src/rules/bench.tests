@@ -1,5 +1,8 @@
 import ./helpers { pane, rows_of, table_of }
 import ./runs { all_runs }
+import ./words { built_in }
+
+expect built_in.all(word => word.size <= room_for_a_word)
 
 fn tap(edit bench: Bench, marks: Str) {
   for mark in marks.words() {
@@ -54,7 +57,7 @@ test "putting back takes the last pane, again and again" {
 test "a new run keeps clear of the chalk" {
   var bench = Bench { table: table_of([], loose: "C11 A2 D1") }
   tap(edit bench, "C11 A2 D1")
-  expect rows_of(bench.table) == ["D1 .", ". .", "C11 A2"]
+  expect rows_of(bench.table) == ["C11 A2", ". .", ". .", ". .", "D1 ."]
 }
 
 test "a run that was laid sideways turns as a whole, and the cursor with it" {
