@@ -1,5 +1,5 @@
-import test_tabs { BrowserTab, css, wait }
-import ./player { make_window, open_saved, open_window, press_keys }
+import test_tabs { BrowserTab, css, open_blank_tab, wait }
+import ./player { loose, make_window, middle_of, open_saved, open_window, place, press_keys }
 import ./rules/designer { design }
 import ./rules/drawing { Drawing }
 import ./rules/helpers { rows_of }
@@ -103,4 +103,42 @@ test "a rack that has to scroll says which way there's more, and no other does" 
   tab.click("Chapel")
   tab.click(css(".bay", showing: "Pets"))
   expect signs(tab) == []
+}
+
+fn open_on_phone(width: Int, height: Int) -> BrowserTab {
+  tab = open_blank_tab()
+  tab.add_touch_screen()
+  tab.resize(width, height)
+  tab.store(:local, "theme", `"cathedral"`)
+  tab.visit("/")
+  wait(500ms)
+  tab
+}
+
+// Slides a finger from a point of the screen, which has to be on the rack.
+fn swipe(tab: BrowserTab, from: (F64, F64), right: F64, down: F64) {
+  rack = tab.bounding_box(css("#rack"))
+  (x, y) = (from.0 - rack.x, from.1 - rack.y)
+  tab.finger_down(css("#rack"), x, y)
+  tab.finger_move(css("#rack"), x + right, y + down)
+  tab.finger_up()
+}
+
+fn middle(box: test_tabs.BoundingBox) -> (F64, F64) {
+  (box.x + box.width / 2.0, box.y + box.height / 2.0)
+}
+
+test "a swipe from a pane scrolls the rack, whose last panes can then be tapped or dragged" {
+  set_time_limit(120s)
+  tab = open_on_phone(568, 320)
+  expect slots_in_sight(tab) < 45 - 2
+  swipe(tab, middle(tab.bounding_boxes(css(".loose"))[20]), 0.0, -100.0)
+  expect signs(tab) == ["More above"] and tab.count(css(".pane, .carried")) == 0
+  tab.tap(loose("N71"))
+  expect place(tab, "N71") == "0,0"
+
+  (x, y) = middle_of(tab, 1, -2)
+  (table, from) = (tab.bounding_box(css("#table")), middle(tab.bounding_boxes(loose("E55"))[0]))
+  swipe(tab, from, table.x + x - from.0, table.y + y - from.1)
+  expect place(tab, "E55") == "1,-2"
 }
