@@ -142,3 +142,34 @@ test "a swipe from a pane scrolls the rack, whose last panes can then be tapped 
   swipe(tab, from, table.x + x - from.0, table.y + y - from.1)
   expect place(tab, "E55") == "1,-2"
 }
+
+fn top_of_shelves(tab: BrowserTab) -> F64 { tab.bounding_box(css(".shelves")).y }
+
+test "wherever a swipe starts on a rack that has more, it scrolls that way and lays nothing" {
+  set_time_limit(240s)
+  (width, height) = each((568, 320), (1280, 540), (320, 400))
+  tab = open_on_phone(width, height)
+  tab.tap(loose("A21"))
+  rack = tab.bounding_box(css("#rack"))
+  for column in 0..5 {
+    for row in 0..3 {
+      from = (
+        rack.x + rack.width * (0.03 + 0.23 * F64(column)),
+        rack.y + rack.height * (0.15 + 0.35 * F64(row)),
+      )
+      before = top_of_shelves(tab)
+      swipe(tab, from, -8.0, -45.0)
+      scrolled = top_of_shelves(tab)
+      swipe(tab, from, 8.0, 45.0)
+      expect scrolled < before and top_of_shelves(tab) > scrolled
+      expect tab.count(css(".pane")) == 1 and tab.count(css(".carried")) == 0
+    }
+  }
+}
+
+test "where the rack shows all that it has, a finger drags a pane straight up to the table" {
+  tab = open_on_phone(390, 700)
+  (table, from) = (middle(tab.bounding_box(css("#table"))), middle(tab.bounding_box(loose("N71"))))
+  swipe(tab, from, 0.0, table.1 - from.1)
+  expect place(tab, "N71") is not none
+}
