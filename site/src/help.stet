@@ -36,6 +36,9 @@ pub view Help(on.close) {
         <li>
           "Drop or slide a run across another at their shared letter. They join if a crossing pane keeps both counting up, as they lie or after one Turn. That pane is one of the two that meet, or else comes from the rack, and any that it replaces go back."
         </li>
+        <li>
+          "When the rack has more than it shows, swipe up or down to scroll it. To drag a pane out of it then, set off sideways."
+        </li>
         <li>"Drag the bare table to move it, and pinch to zoom."</li>
         <li>"The arrow keys move the blue square, and with Shift they slide the piece there."</li>
       </ul>

@@ -29,6 +29,11 @@
 .loose.lifted { opacity: 0.2 }
 .loose svg { display: block; width: 100%; height: 100% }
 
+/* Where there's more to see, the browser scrolls for a finger that sets off up or down, and calls off
+   its drag. A swipe past the top mustn't reload the page. */
+.scrolls { overscroll-behavior-y: contain }
+.scrolls .loose { touch-action: pan-y }
+
 @media (hover: hover) {
   .loose:hover { translate: 0 -2px; filter: brightness(1.08) }
 }
