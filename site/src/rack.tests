@@ -1,5 +1,7 @@
 import test_tabs { BrowserTab, css, open_blank_tab, wait }
-import ./player { loose, make_window, middle_of, open_saved, open_window, place, press_keys }
+import ./player {
+  finish_by_hints, loose, make_window, middle_of, open_saved, open_window, place, press_keys,
+}
 import ./rules/designer { design }
 import ./rules/drawing { Drawing }
 import ./rules/helpers { rows_of }
@@ -103,6 +105,19 @@ test "a rack that has to scroll says which way there's more, and no other does" 
   tab.click("Chapel")
   tab.click(css(".bay", showing: "Pets"))
   expect signs(tab) == []
+}
+
+test "the rack's signs don't stay on the finished window" {
+  set_time_limit(120s)
+  (width, height, scroll, sign) =
+    each((1280, 600, 0.0, "More below"), (568, 320, 1000.0, "More above"))
+  tab = open_window(:cathedral)
+  tab.resize(width, height)
+  tab.scroll_by(css("#rack"), 0.0, scroll)
+  for _ in 0..35 { tab.press("?") }
+  expect tab.is_visible(sign)
+  finish_by_hints(tab)
+  expect not tab.is_visible("More below") and not tab.is_visible("More above")
 }
 
 fn open_on_phone(width: Int, height: Int) -> BrowserTab {
