@@ -120,6 +120,20 @@ test "the rack's signs don't stay on the finished window" {
   expect not tab.is_visible("More below") and not tab.is_visible("More above")
 }
 
+test "nothing of the rack shows on a finished window, on any screen, and it's back for the next" {
+  set_time_limit(120s)
+  puzzle = design(:cathedral, 0)
+  tab = open_saved(puzzle, rows_of(puzzle.original))
+  for (width, height) in [(1280, 800), (1280, 600), (568, 320), (320, 400), (390, 700)] {
+    tab.resize(width, height)
+    wait(3s)
+    expect not tab.is_visible(css("#rack, #rack *"))
+  }
+
+  tab.click("Another on this subject")
+  expect tab.is_visible(css("#rack .loose"))
+}
+
 fn open_on_phone(width: Int, height: Int) -> BrowserTab {
   tab = open_blank_tab()
   tab.add_touch_screen()
