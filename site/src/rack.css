@@ -8,6 +8,9 @@
 
 #rack.receiving { box-shadow: 0 0 0 2px var(--gold) }
 
+/* It keeps its room, so that the table doesn't shift while the sun comes through. */
+#rack.finished { visibility: hidden }
+
 /* These signs take no room, so that showing one doesn't change how far the rack scrolls. */
 .more { position: sticky; z-index: 1; display: flex; justify-content: center; height: 0; margin: 0; pointer-events: none }
 .more.above { top: 3px; align-items: flex-start }

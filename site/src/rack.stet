@@ -46,6 +46,7 @@ pub view Rack() {
     aria-label="Loose panes"
     tabindex="-1"
     class.receiving={hand.is_over_rack}
+    class.finished={game.is_finished}
     class.scrolls={@has_more_above or @has_more_below}
     on.mount={watch_size(element)}
     on.scroll={look_for_more()}
