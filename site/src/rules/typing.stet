@@ -109,18 +109,11 @@ spec fn are_counts(ways: [List<Need>], line: Run) -> Bool {
   }
 }
 
+// Whichever way was chosen for a protected line, it has the line count up.
 proof fn goes_on_counting(before: Table, after: Table, options: [Options], line: Run) {
   require protects(options, before, line) and meets_each(after, options) and line.panes.size >= 2
   require every cell, _ in before.laid { after.laid.has(cell) }
   claim still_counts(before, after, line)
-
-  prove every it in options {
-    every way in it.ways {
-      if counts_up(before, line) and are_counts(it.ways, line) and meets(after, way) {
-        counts_along(after, line, way[0].numbering)
-      }
-    }
-  }
 }
 
 // This is none if the window has no such letter to spare.
@@ -145,6 +138,12 @@ fn key_for(bench: Bench, letter: u8) -> Key? {
     id = try spare.min_by(it => table.panes[it].is_crossing() != is_crossed(bench))
     table.lay(id, bench.cursor)
     kept.lift(bench.cursor)
+  }
+
+  // Lifting the pane that's written over leaves every other line as it was.
+  prove every line in all_runs(bench.table) {
+    is_written_over(bench, letter, line)
+      or (is_line(kept, line) and if counts_up(bench.table, line) { counts_up(kept, line) })
   }
 
   joints =
