@@ -1,5 +1,5 @@
 import test_tabs { css, open_tab, wait }
-import ./player { open_orchard, place, press_keys, tap_panes }
+import ./player { open_orchard, open_window, place, press_keys, tap_panes }
 
 with test_tabs
 
@@ -9,6 +9,14 @@ test "the table is as it was after a reload, even if the last step was Undo" {
   tab.click("Undo")
   tab.reload()
   expect [place(tab, "B11"), place(tab, "E2"), place(tab, "E32")] == ["0,0", "1,0", none]
+}
+
+test "hints stay counted through Undo, Clear and a reload" {
+  tab = open_window(:pets)
+  for button in ["Hint", "Undo", "Hint", "Clear"] { tab.click(button) }
+  tab.reload()
+  press_keys(tab, "p o n y left left left up space d o g")
+  expect tab.texts(css(".account")) == ["6 panes, set with 2 hints."]
 }
 
 test "two tabs work on one table, and neither can undo the other's work" {

@@ -1,5 +1,7 @@
 import test_tabs { css }
-import ./player { carry, drag, loose, middle_of, open_orchard, place, point_at_cell, tap_panes }
+import ./player {
+  carry, drag, loose, middle_of, open_orchard, place, places, point_at_cell, tap_panes,
+}
 
 with test_tabs
 
@@ -10,6 +12,19 @@ test "a loose pane is dragged to a cell" {
   point_at_cell(tab, -2, 1)
   tab.pointer_up()
   expect place(tab, "A3") == "-2,1" and tab.count(css(".pane")) == 1
+}
+
+test "a loose pane that's dropped on another replaces it, until Undo" {
+  tab = open_orchard()
+  tap_panes(tab, "B11 E2")
+  tab.hover(loose("U2"))
+  tab.pointer_down()
+  point_at_cell(tab, 1, 0)
+  tab.pointer_up()
+  expect places(tab, "B11 U2 E2") == "0,0 1,0 loose"
+  expect tab.texts(css(".remark")) == ["BU isn't a built-in word yet."]
+  tab.click("Undo")
+  expect places(tab, "B11 E2 U2") == "0,0 1,0 loose"
 }
 
 test "a loose pane that's dropped off the table stays in the rack" {

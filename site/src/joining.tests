@@ -1,7 +1,7 @@
 // Lays one word across another on the page, each time in a subject's first window.
 import test_tabs { BrowserTab, css }
 import ./player {
-  carry, click_cell, drag, loose, open_window, place, point_at_cell, press_keys, tap_panes,
+  carry, click_cell, drag, loose, open_window, place, places, point_at_cell, press_keys, tap_panes,
 }
 
 with test_tabs
@@ -14,10 +14,6 @@ fn cell_of(tab: BrowserTab, mark: Str) -> (Int, Int) {
 
 // Drags a piece by the pane with one mark, and drops it on the pane with the other.
 fn drop(tab: BrowserTab, held: Str, onto: Str) { drag(tab, cell_of(tab, held), cell_of(tab, onto)) }
-
-fn places(tab: BrowserTab, marks: Str) -> List<Text?> {
-  marks.words().list().map(mark => place(tab, mark))
-}
 
 fn kettle_and_ladle() -> BrowserTab {
   tab = open_window(:kitchen)

@@ -1,6 +1,7 @@
 import test_tabs { BrowserTab, css, wait }
 import ./player {
-  carry, click_cell, loose, open_orchard, open_saved, open_window, place, press_keys, tap_panes,
+  carry, click_cell, loose, open_orchard, open_saved, open_window, place, places, press_keys,
+  tap_panes,
 }
 import ./rules/designer { design }
 import ./rules/grid { Axis }
@@ -83,6 +84,31 @@ test "a key that exchanges an earlier pane is still one step for Undo" {
   expect [place(tab, "T41"), place(tab, "T15"), place(tab, "S4")] == [none, "0,0", "3,0"]
 }
 
+test "a key writes over another letter, whose pane is loose until Undo" {
+  tab = open_window(:pets)
+  press_keys(tab, "p o n left g")
+  expect places(tab, "P1 O22 G3 N3") == "0,0 1,0 2,0 loose"
+  expect tab.texts(css(".remark")) == ["POG isn't a built-in word yet."]
+  tab.click("Undo")
+  expect places(tab, "P1 O22 N3 G3") == "0,0 1,0 2,0 loose"
+}
+
+test "typing letters that are already there moves the cursor, and isn't a step for Undo" {
+  tab = open_window(:pets)
+  press_keys(tab, "p o n left left o n")
+  expect place(tab, "N3") == "2,0" and tab.attribute(css(".cursor"), "data-cell") == "3,0"
+  tab.click("Undo")
+  expect places(tab, "P1 O22") == "0,0 1,0" and tab.count(css(".pane")) == 2
+}
+
+test "Redo lasts while the cursor moves, and ends when a key lays a pane" {
+  tab = open_window(:pets)
+  press_keys(tab, "p o n ctrl+z left right")
+  expect tab.is_enabled("Redo")
+  press_keys(tab, "g")
+  expect places(tab, "P1 O22 G3") == "0,0 1,0 2,0" and tab.is_disabled("Redo")
+}
+
 // Takes the cursor to a cell, points it, and types a word, none of whose keys may be refused.
 fn type_at(tab: BrowserTab, x: Int, y: Int, axis: Axis, word: Str) {
   click_cell(tab, x, y)
@@ -91,10 +117,6 @@ fn type_at(tab: BrowserTab, x: Int, y: Int, axis: Axis, word: Str) {
     tab.press("{letter}")
     expect tab.attribute(css(".remark"), "data-tone") != "wrong"
   }
-}
-
-fn places(tab: BrowserTab, marks: Str) -> Text {
-  marks.words().list().map(mark => place(tab, mark) else "loose").join(" ")
 }
 
 test "a word that's typed through another takes the plain pane that stood in for their crossing" {

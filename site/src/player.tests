@@ -90,6 +90,11 @@ pub fn place(tab: BrowserTab, mark: Str) -> Text? {
   if tab.count(pane) == 0 { none } else { tab.attribute(pane, "data-cell") }
 }
 
+// The cells of several panes, such as "0,0 1,0 loose".
+pub fn places(tab: BrowserTab, marks: Str) -> Text {
+  marks.words().list().map(mark => place(tab, mark) else "loose").join(" ")
+}
+
 // The middle of a cell, from the table's corner. It's measured from the grid that's drawn.
 pub fn middle_of(tab: BrowserTab, x: Int, y: Int) -> (F64, F64) {
   wait(500ms)

@@ -73,6 +73,16 @@ test "a link that's opened in another tab doesn't move this one, even at a reloa
   expect [first, second].map(title_of) == ["The Orchard", party]
 }
 
+test "word of a copied link replaces a refusal, and gives way at the next key" {
+  tab = open_window(:pets)
+  press_keys(tab, "z")
+  expect tab.texts(css(".remark")) == ["There's no loose Z."]
+  _ = copy_from(tab)
+  expect tab.texts(css(".remark")) == ["Link copied."]
+  press_keys(tab, "p")
+  expect tab.texts(css(".remark")) == ["P is letter 1 of its word."]
+}
+
 test "a damaged link says so, and play goes on" {
   set_time_limit(120s)
   tab = open_orchard()

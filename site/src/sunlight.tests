@@ -1,5 +1,7 @@
 import test_tabs { BrowserTab, css, wait }
-import ./player { click_cell, open_orchard, press_keys, tap_panes }
+import ./player {
+  click_cell, finish_by_hints, open_orchard, open_window, press_keys, tap_panes, title_of,
+}
 
 with test_tabs
 
@@ -54,6 +56,23 @@ test "a finished window leads on to the next subject, or to another edition" {
   tab.reload()
   expect tab.texts(css("h1")) == [title]
   expect tab.count(css(".sunlight")) == 0 and tab.count(css(".pane")) == 0
+}
+
+test "Next goes round from the last subject to the first, until all twelve are restored" {
+  set_time_limit(240s)
+  tab = open_window(:cathedral)
+  finish_by_hints(tab)
+  expect tab.texts(css(".choices .primary")) == ["Next: Pets"]
+  for _ in 0..11 {
+    tab.click(css(".choices .primary"))
+    finish_by_hints(tab)
+  }
+
+  expect title_of(tab) == "The Castle"
+  expect tab.is_visible("Every window in the chapel is restored.")
+  expect tab.texts(css(".plaque button")) == ["Another on this subject"]
+  tab.click("Chapel")
+  expect tab.texts(css(".count")) == ["12 of 12 windows restored"]
 }
 
 test "another window on a subject has other words, twenty times over" {

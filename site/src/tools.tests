@@ -18,6 +18,13 @@ test "the tally counts the words made and the panes left" {
   expect tab.texts(css(".tally li")) == ["BEE", "BUD"]
 }
 
+test "with no pane at the cursor, the remark says what to tap" {
+  tab = open_window(:pets)
+  expect tab.texts(css(".remark")) == ["Tap a pane marked 1 to begin a word."]
+  press_keys(tab, "p down down")
+  expect tab.texts(css(".remark")) == ["Tap a loose pane to lay it in the blue square."]
+}
+
 test "a run that's laid the wrong way is flagged, and Turn mends it" {
   tab = open_orchard()
   tap_panes(tab, "P1 E32 A3 R4")
