@@ -9,6 +9,8 @@ import ./runs { Run, all_runs, chalk_marks, is_line, run_through }
 import ./table { Table }
 import ./words { is_word }
 
+part trial, proofs/typing
+
 // Returns false, and changes nothing, if no pane suits. As in a crossword, the cursor goes on by
 // one cell, so that a word can be typed straight through a crossing.
 pub fn type_letter(edit bench: Bench, letter: u8) -> Bool {
@@ -35,13 +37,13 @@ pub fn type_letter(edit bench: Bench, letter: u8) -> Bool {
     (old bench.table).laid.has(cell) or bench.cursor.along(bench.axis, -1) == cell
   }
 
-  key = key_for(bench, letter) else return false
-  if (in_place(bench, key) else continue_run(bench, key)) is some(table) {
+  trial = Trial.of(bench, letter) else return false
+  if (in_place(bench, trial) else continue_run(bench, trial)) is some(table) {
     prove every line in all_runs(bench.table) {
-      if protects(key.options, bench.table, line) { still_counts(bench.table, table, line) }
+      if protects(trial.options, bench.table, line) { still_counts(bench.table, table, line) }
     } by {
-      if protects(key.options, bench.table, line) {
-        goes_on_counting(bench.table, table, key.options, line)
+      if protects(trial.options, bench.table, line) {
+        goes_on_counting(bench.table, table, trial.options, line)
       }
     }
 
@@ -56,26 +58,6 @@ pub fn type_letter(edit bench: Bench, letter: u8) -> Bool {
   true
 }
 
-spec fn is_written_over(bench: Bench, letter: u8, line: Run) -> Bool {
-  line.passes_through(bench.cursor) and bench.table.pane_at(bench.cursor)?.letter != letter
-}
-
-spec fn still_counts(before: Table, after: Table, line: Run) -> Bool {
-  not counts_up(before, line) or counts_up(after, line)
-}
-
-// The panes in the line's cells count up, as they lie or after one Turn.
-spec fn counts_up(table: Table, line: Run) -> Bool {
-  any numbering: Axis { counts_along(table, line, numbering) }
-}
-
-spec fn counts_along(table: Table, line: Run, numbering: Axis) -> Bool {
-  table.pane_at(line.start) is some(first) and every k in 0..line.panes.size {
-    table.pane_along(line.start, line.axis, k) is some(pane)
-      and pane.number(numbering) == first.number(numbering) + k
-  }
-}
-
 // The position that the run or the chalk calls for at the cursor, if either does.
 pub fn number_wanted(bench: Bench) -> Int? {
   if bench.table.pane_at(bench.previous_cell()) is some(previous) {
@@ -86,138 +68,17 @@ pub fn number_wanted(bench: Bench) -> Int? {
   if chalk.axis == bench.axis { chalk.number } else { none }
 }
 
-// The `table` has the typed letter at the cursor, on a pane that may not suit. The rest says what
-// no exchange may spoil.
-data Key { table: Table, options: List<Options>, crossings: List<Cell> }
-
-spec fn Key.allows(self, table: Table) -> Bool {
-  has_same_letters(@table, table) and meets_each(table, @options)
-}
-
-// If the line counts up, then one of the options has it count up in every way.
-spec fn protects(options: [Options], table: Table, line: Run) -> Bool {
-  not counts_up(table, line) or any it in options { are_counts(it.ways, line) }
-}
-
-spec fn are_counts(ways: [List<Need>], line: Run) -> Bool {
-  every way in ways {
-    way.size == line.panes.size and every k, need in way {
-      line.start.along(line.axis, k) == need.cell
-        and need.numbering == way[0].numbering
-        and need.number == way[0].number + k
-    }
-  }
-}
-
-// Whichever way was chosen for a protected line, it has the line count up.
-proof fn goes_on_counting(before: Table, after: Table, options: [Options], line: Run) {
-  require protects(options, before, line) and meets_each(after, options) and line.panes.size >= 2
-  require every cell, _ in before.laid { after.laid.has(cell) }
-  claim still_counts(before, after, line)
-}
-
-// This is none if the window has no such letter to spare.
-fn key_for(bench: Bench, letter: u8) -> Key? {
-  claim if result is some(key) {
-    key.table.panes == bench.table.panes
-      and key.table.pane_at(bench.cursor)?.letter == letter
-      and every cell: Cell {
-        cell == bench.cursor or key.table.laid.get(cell) == bench.table.laid.get(cell)
-      }
-  }
-
-  claim if result is some(key) {
-    every line in all_runs(bench.table) {
-      is_written_over(bench, letter, line) or protects(key.options, bench.table, line)
-    }
-  }
-
-  var table = copy bench.table, kept = copy bench.table
-  if table.pane_at(bench.cursor)?.letter != letter {
-    spare = table.loose().filter(id => table.panes[id].letter == letter)
-    id = try spare.min_by(it => table.panes[it].is_crossing() != is_crossed(bench))
-    table.lay(id, bench.cursor)
-    kept.lift(bench.cursor)
-  }
-
-  // Lifting the pane that's written over leaves every other line as it was.
-  prove every line in all_runs(bench.table) {
-    is_written_over(bench, letter, line)
-      or (is_line(kept, line) and if counts_up(bench.table, line) { counts_up(kept, line) })
-  }
-
-  joints =
-    kept.laid.filter((cell, id) => kept.panes[id].is_crossing() and is_in_two_runs(kept, cell))
-  Key { table, options: options_on(kept, bench), crossings: joints.keys() }
-}
-
-// A single pane keeps both its numbers, and a whole word is the last run to give up its own.
-fn options_on(table: Table, bench: Bench) -> List<Options> {
-  claim every line in all_runs(table) { protects(result, table, line) }
-
-  typed = run_being_typed(bench).map(((cells, _)) => copy cells) else []
-  singles = table.laid.keys()
-    .filter(cell => Axis.all.all(axis => is_alone(table, cell, axis)) and not typed.has(cell))
-  as_they_are = singles.flat_map(cell => Axis.all.map(axis => as_it_is(table, cell, axis)))
-  lines =
-    all_runs(table).sorted_by(it => (it.reading() != :word, it.start.y, it.start.x, Int(it.axis)))
-  [Options { ways: [as_they_are] }]
-    + lines.map(line => options_for(table, line, if line.axis == bench.axis { typed } else { [] }))
-}
-
-// A run keeps its numbers, unless each of its panes is being `typed` or is in another run. Words
-// that lie side by side make such a run by chance, and it may turn out to start anywhere in a word.
-fn options_for(table: Table, line: Run, typed: [Cell]) -> Options {
-  claim if is_line(table, line) and counts_up(table, line) { are_counts(result.ways, line) }
-
-  cells = line.cells()
-  settled = cells.filter(cell => not typed.has(cell) and not is_in_two_runs(table, cell))
-  numbering = if line.first_break(line.axis) is none { line.axis } else { line.axis.other() }
-  if line.first_break(numbering) is not none {
-    prove if is_line(table, line) {
-      not counts_along(table, line, :across) and not counts_along(table, line, :down)
-    }
-
-    return Options { ways: [settled.map(cell => as_it_is(table, cell, line.axis))] }
-  }
-
-  var ways: List<List<Need>> = [counting(cells, numbering, line.panes[0].number(numbering))]
-  if settled.is_empty() {
-    ways.append(ways_to_count(table, line, line.axis))
-    if typed.has(line.start) { ways.append(ways_to_count(table, line, line.axis.other())) }
-  }
-
-  Options { ways: Set.of(ways).into_list() }
-}
-
-fn as_it_is(table: Table, cell: Cell, numbering: Axis) -> Need {
-  Need { cell, numbering, number: table.panes[table.laid[cell]].number(numbering) }
-}
-
-fn counting(cells: [Cell], numbering: Axis, first_number: Int) -> List<Need> {
-  List.filled_by(cells.size, k => Need { cell: cells[k], numbering, number: first_number + k })
-}
-
-// From each number that the line's first letter could have.
-fn ways_to_count(table: Table, line: Run, numbering: Axis) -> List<List<Need>> {
-  claim are_counts(result, line)
-
-  alike = table.panes.filter(pane => pane.letter == line.panes[0].letter)
-  numbers = Set.of(alike.map(pane => pane.number(numbering))).into_list()
-  numbers.map(first_number => counting(line.cells(), numbering, first_number))
-}
-
 // The table with both lines through the cursor counting up as they lie, and with a crossing pane
 // wherever they meet another. A word that's typed where the original had it can always be so, since
 // the original's own panes would do.
-fn in_place(bench: Bench, key: Key) -> Table? {
-  claim if result is some(table) { key.allows(table) }
+fn in_place(bench: Bench, trial: Trial) -> Table? {
+  claim if result is some(table) { trial.allows(table) }
 
-  (table, axis) = (key.table, bench.axis)
+  (table, axis) = (trial.table, bench.axis)
   line = run_through(table, bench.cursor, axis)
   if line.first_break(axis) is some(k) and line.cells()[k + 1..].has(bench.cursor) { return none }
 
-  var options = copy key.options, crossings = key.crossings + crossed_cells(table, line)
+  var options = copy trial.options, crossings = trial.crossings + crossed_cells(table, line)
   if is_crossed(bench) {
     other = run_through(table, bench.cursor, axis.other())
     options.push(Options { ways: ways_to_count(table, other, other.axis) })
@@ -257,14 +118,14 @@ fn is_borne_out(table: Table, line: Run, first_number: Int) -> Bool {
 
 // The table with the run being typed carried on, so that all its numbers count up across, or all of
 // them down. A way that leaves its panes as they are is better.
-fn continue_run(bench: Bench, key: Key) -> Table? {
-  claim if result is some(table) { key.allows(table) }
+fn continue_run(bench: Bench, trial: Trial) -> Table? {
+  claim if result is some(table) { trial.allows(table) }
 
   (typed, first_number) = try run_being_typed(bench)
   cells = typed + [bench.cursor]
   [bench.axis, bench.axis.other()]
     .map(numbering => Options { ways: [counting(cells, numbering, first_number)] })
-    .filter_map(run => exchanged(key.table, copy key.options + [run], key.crossings))
+    .filter_map(run => exchanged(trial.table, copy trial.options + [run], trial.crossings))
     .min_by(table => typed.any(cell => table.laid[cell] != bench.table.laid[cell]))
 }
 
@@ -312,7 +173,3 @@ fn misfit(bench: Bench, pane: Pane) -> Int? {
 
 // Whether another run passes through the cursor.
 fn is_crossed(bench: Bench) -> Bool { not is_alone(bench.table, bench.cursor, bench.axis.other()) }
-
-spec fn is_loose(table: Table, id: Int, letter: u8) -> Bool {
-  table.panes.get(id)?.letter == letter and table.place_of(id) is none
-}
