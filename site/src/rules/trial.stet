@@ -4,7 +4,7 @@ part of typing
 // The `table` is a copy with the typed letter at the cursor. Its pane there only holds the place,
 // since exchanges keep every square's letter, and it may not suit. The `options` keep the other
 // runs counting up, and the `crossings` are the squares that have to keep a crossing pane.
-data Trial { table: Table, options: List<Options>, crossings: List<Cell> }
+data Trial { table: Table, typed: TypedRun?, options: List<Options>, crossings: List<Cell> }
 
 // This is none if the window has no such letter to spare.
 fn Trial.of(bench: Bench, letter: u8) -> Trial? {
@@ -24,9 +24,7 @@ fn Trial.of(bench: Bench, letter: u8) -> Trial? {
 
   var table = copy bench.table, kept = copy bench.table
   if table.pane_at(bench.cursor)?.letter != letter {
-    spare = table.loose().filter(id => table.panes[id].letter == letter)
-    id = try spare.min_by(it => table.panes[it].is_crossing() != is_crossed(bench))
-    table.lay(id, bench.cursor)
+    table.lay(try spare_panes(bench, letter).first(), bench.cursor)
     kept.lift(bench.cursor)
   }
 
@@ -38,21 +36,22 @@ fn Trial.of(bench: Bench, letter: u8) -> Trial? {
 
   joints =
     kept.laid.filter((cell, id) => kept.panes[id].is_crossing() and is_in_two_runs(kept, cell))
-  Trial { table, options: options_on(kept, bench), crossings: joints.keys() }
+  typed = run_being_typed(bench)
+  options = options_on(kept, typed?.cells else [], bench.axis)
+  Trial { table, typed, options, crossings: joints.keys() }
 }
 
 // A single pane keeps both its numbers, and a whole word is the last run to give up its own.
-fn options_on(table: Table, bench: Bench) -> List<Options> {
+fn options_on(table: Table, typed: [Cell], typed_axis: Axis) -> List<Options> {
   claim every line in all_runs(table) { protects(result, table, line) }
 
-  typed = run_being_typed(bench).map(((cells, _)) => copy cells) else []
   singles = table.laid.keys()
     .filter(cell => Axis.all.all(axis => is_alone(table, cell, axis)) and not typed.has(cell))
   as_they_are = singles.flat_map(cell => Axis.all.map(axis => as_it_is(table, cell, axis)))
   lines =
     all_runs(table).sorted_by(it => (it.reading() != :word, it.start.y, it.start.x, Int(it.axis)))
   [Options { ways: [as_they_are] }]
-    + lines.map(line => options_for(table, line, if line.axis == bench.axis { typed } else { [] }))
+    + lines.map(line => options_for(table, line, if line.axis == typed_axis { typed } else { [] }))
 }
 
 // A run keeps its numbers, unless each of its panes is being `typed` or is in another run. Words

@@ -1,4 +1,4 @@
-// The words that `type_letter` and its stages use in their claims, and the lemma that links them.
+// The words that `type_letter` and its stages use in their claims, and the lemmas that link them.
 part of typing
 
 spec fn is_written_over(bench: Bench, letter: u8, line: Run) -> Bool {
@@ -37,6 +37,19 @@ spec fn are_counts(ways: [List<Need>], line: Run) -> Bool {
         and need.numbering == way[0].numbering
         and need.number == way[0].number + k
     }
+  }
+}
+
+proof fn protected_lines_count(before: Table, after: Table, options: [Options]) {
+  require meets_each(after, options) and every cell, _ in before.laid { after.laid.has(cell) }
+  claim every line in all_runs(before) {
+    if protects(options, before, line) { still_counts(before, after, line) }
+  }
+
+  prove every line in all_runs(before) {
+    if protects(options, before, line) { still_counts(before, after, line) }
+  } by {
+    if protects(options, before, line) { goes_on_counting(before, after, options, line) }
   }
 }
 
