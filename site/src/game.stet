@@ -1,5 +1,4 @@
 // The window that's being restored, and each thing that the player can do to it.
-import json { Json }
 import storage
 import extra/undo
 import ./chimes
@@ -14,14 +13,12 @@ import ./rules/pieces { Move }
 import ./rules/records { Record }
 import ./rules/remarks { Remark }
 import ./rules/runs
+import ./rules/subjects { Subjects }
 import ./rules/table { Table }
 import ./rules/themes { Theme }
 import ./rules/typing
 
-// The records are kept by their subjects' names.
-data Chapel is Json { records: Map<Text, Record> = Map() }
-
-live chapel = storage.slot("chapel", Chapel {}, on.outside_change: follow_other_tab())
+live subjects = storage.slot("chapel", Subjects(), on.outside_change: follow_other_tab())
 live collection = storage.slot("collection", Collection(), on.outside_change: follow_other_tab())
 live last_theme = storage.slot("theme", "")
 
@@ -66,7 +63,7 @@ pub live next_theme = Theme.all
 
 pub fn record_of(choice: Choice) -> Record {
   match choice {
-    :subject(theme) => @chapel.value.records.get(theme.name) else Record {}
+    :subject(theme) => @subjects.value.record_of(theme)
     :own(kept) => @collection.value.record_of(kept.window) else Record {}
   }
 }
@@ -125,7 +122,7 @@ fn follow_own_window() {
 
 pub fn open_next_edition(theme: Theme) {
   record = record_of(:subject(theme)).next_edition(theme)
-  @chapel.change(it => it.records[theme.name] = record)
+  @subjects.change(it => it.replace(theme, record))
   start(:subject(theme), record)
 }
 
@@ -149,7 +146,7 @@ fn follow_other_tab() {
 // following it would take the step off the table. Returns false if the table has changed.
 fn catch_up() -> Bool {
   seen = copy @table
-  @chapel.read_again()
+  @subjects.read_again()
   @collection.read_again()
   @table == seen
 }
@@ -157,9 +154,7 @@ fn catch_up() -> Bool {
 fn save() {
   (puzzle_now, table_now, hints) = (copy @puzzle, copy @table, @hints_taken)
   match copy @choice {
-    :subject(theme) => @chapel.change(
-      it => it.records.get_or_insert(theme.name, Record {}).update(puzzle_now, table_now, hints)
-    )
+    :subject(theme) => @subjects.change(it => it.update(theme, puzzle_now, table_now, hints))
     :own(kept) => @collection.change(it => it.update(kept.id, table_now, hints))
   }
 }

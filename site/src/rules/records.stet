@@ -1,4 +1,4 @@
-// What's kept of each subject's window between visits.
+// What's kept of a window between visits, whether it's a subject's or one of the player's own.
 import json { Json }
 import ./designer { design, early_design }
 import ./drawing { Drawing }
@@ -11,6 +11,7 @@ import ./themes { Theme }
 pub data Laid is Json { pane: Int, x: i32, y: i32 }
 
 pub data Record is Json {
+  // Which of its subject's designs this is. One of the player's own has no others.
   edition: u32 = 0,
   // The original's rows are kept, so that a change to the designer can't spoil a game that's begun.
   original: Text = "",
@@ -20,7 +21,7 @@ pub data Record is Json {
   restored: Text? = none,
 }
 
-// Makes a record's puzzle and table again. If it's new or damaged, its edition starts afresh.
+// Makes a subject's puzzle and table again. If it's new or damaged, its edition starts afresh.
 pub fn Record.resume(self, theme: Theme) -> (Puzzle, Table) {
   claim result.1.panes == result.0.original.panes
 
@@ -33,7 +34,7 @@ pub fn Record.resume(self, theme: Theme) -> (Puzzle, Table) {
   (puzzle, puzzle.bare_table())
 }
 
-// The same for a window that's known without its record.
+// The table of one of the player's own windows, whose puzzle is known without its record.
 pub fn Record.table_for(self, puzzle: Puzzle) -> Table {
   claim result.panes == puzzle.original.panes
 
