@@ -3,6 +3,7 @@ import icons { Icon }
 import router
 import widgets/dialog
 import widgets/tooltips
+import ./bookmark
 import ./chapel { Chapel }
 import ./chimes
 import ./game
@@ -21,11 +22,11 @@ with Copier = BrowserCopier {}
 
 view Page() {
   var shows_chapel = false
-  var shows_help = game.is_first_visit
+  var shows_help = bookmark.is_first_visit
 
   fn close_help() {
     @shows_help = false
-    game.note_visit()
+    bookmark.set(game.choice)
   }
 
   task follow_link {

@@ -16,7 +16,8 @@ import ./panel { Panel }
 
 pub view Chapel(on.close) {
   var is_making = false
-  live restored = Theme.all.count(theme => game.record_of(:subject(theme)).restored is not none)
+  live restored =
+    Theme.all.count(theme => game.saved.record_of(:subject(theme)).restored is not none)
 
   <Panel title="The chapel" is_wide={true} on.close={on.close()}>
     <div class="lead-in">
@@ -31,11 +32,11 @@ pub view Chapel(on.close) {
       }
     </ul>
     <h3 id="your-windows" tabindex="-1">"Your windows"</h3>
-    if game.own_windows.is_empty() {
+    if game.saved.own_windows.is_empty() {
       <p class="no-bays">"Windows that you make, or that are sent to you, hang here."</p>
     } else {
       <ul class="bays yours" aria-labelledby="your-windows">
-        for kept in game.own_windows {
+        for kept in game.saved.own_windows {
           <OwnBay kept={kept} on.open={on.close()}/>
         }
       </ul>
@@ -89,7 +90,7 @@ action offer_to_remove(kept: Kept) {
 }
 
 view Bay(choice: Choice, on.open) {
-  live record = game.record_of(choice)
+  live record = game.saved.record_of(choice)
   live glass = restored_window(@record)
 
   <button

@@ -1,10 +1,9 @@
 // The window that's being restored, and each thing that the player can do to it.
-import storage
 import extra/undo
+import ./bookmark
 import ./chimes
 import ./rules/bench { Bench }
 import ./rules/choice { Choice }
-import ./rules/collection { Collection, Kept }
 import ./rules/finish
 import ./rules/grid { Axis, Cell }
 import ./rules/hints
@@ -13,31 +12,24 @@ import ./rules/pieces { Move }
 import ./rules/records { Record }
 import ./rules/remarks { Remark }
 import ./rules/runs
-import ./rules/subjects { Subjects }
 import ./rules/table { Table }
 import ./rules/themes { Theme }
 import ./rules/typing
+import ./saves { saved_work }
 
-live subjects = storage.slot("chapel", Subjects(), on.outside_change: follow_other_tab())
-live collection = storage.slot("collection", Collection(), on.outside_change: follow_other_tab())
-live last_theme = storage.slot("theme", "")
+pub live saved = saved_work(on.other_tab: follow_other_tab())
 
-// The id of the player's own window that was last opened, which is empty if a subject's was. A
-// tab also keeps its own, so that a reload doesn't take it to a window that another tab has opened.
-live last_own = storage.slot("last_own", "")
-live own_in_tab = storage.slot("own_in_tab", "", area: :session, shows_notice: false)
-
-pub var choice = last_choice()
-pub var puzzle = @choice.resume(record_of(@choice)).0
-pub var bench = Bench.resume(@choice.resume(record_of(@choice)).1)
-pub var hints_taken = record_of(@choice).hints
+pub var choice = bookmark.last_choice(@saved)
+pub var puzzle = @choice.resume(@saved.record_of(@choice)).0
+pub var bench = Bench.resume(@choice.resume(@saved.record_of(@choice)).1)
+pub var hints_taken = @saved.record_of(@choice).hints
 var history = undo.History<Bench>.new()
 
 // Hints and the finish both take it that the table has just this window's panes.
 tested claim @bench.table.panes == @puzzle.original.panes
 
 // Each step saves this count, so a stale one would overwrite the hints that another tab took.
-tested claim @hints_taken == record_of(@choice).hints
+tested claim @hints_taken == @saved.record_of(@choice).hints
 
 // What came of the last step, where the table itself doesn't show it.
 var notice: Remark? = none
@@ -46,7 +38,6 @@ pub var hinted_cell: Cell? = none
 // What came of copying or opening a link, which is said of a finished window too.
 pub var news: Remark? = none
 
-pub live is_first_visit = @last_theme.found is none and @last_own.found is none
 pub live table = @bench.table
 pub live words_made = runs.words_made(@table)
 pub live is_finished = finish.is_finished(@table)
@@ -54,75 +45,48 @@ pub live remark = @news else @notice else remarks.remark_on(@bench)
 pub live can_undo = @history.can_undo()
 pub live can_redo = @history.can_redo()
 
-pub live own_windows = @collection.value.windows()
-
 // The next subject along that isn't yet restored, going round to the first if need be.
 pub live next_theme = Theme.all
-  .filter(other => other != @choice.theme() and record_of(:subject(other)).restored is none)
+  .filter(other => other != @choice.theme() and @saved.record_of(:subject(other)).restored is none)
   .min_by(other => (Int(other) - Int(@choice.theme() else Theme.all[0])).floor_mod(Theme.all.size))
-
-pub fn record_of(choice: Choice) -> Record {
-  match choice {
-    :subject(theme) => @subjects.value.record_of(theme)
-    :own(kept) => @collection.value.record_of(kept.window) else Record {}
-  }
-}
-
-fn own_choice(id: Str) -> Choice? { :own(Kept { id, window: try @collection.value.find(id) }) }
-
-fn last_choice() -> Choice {
-  id = @own_in_tab.found else @last_own.value
-  if id.is_empty() {
-    return :subject(Theme.from_name(@last_theme.value) else :pets)
-  }
-
-  own_choice(id) else :subject(:pets)
-}
-
-pub fn note_visit() {
-  if @choice is :subject(theme) { @last_theme.set(theme.name) }
-  id = if @choice is :own(kept) { kept.id } else { "" }
-  @last_own.set(id)
-  @own_in_tab.set(id)
-}
 
 // A first visit is noted once its help has been seen.
 task note_return {
-  if not @is_first_visit { note_visit() }
+  if not bookmark.is_first_visit { bookmark.set(@choice) }
 }
 
 pub fn open(choice: Choice) {
-  if choice != @choice { start(choice, record_of(choice)) }
-  note_visit()
+  if choice != @choice { start(choice, @saved.record_of(choice)) }
+  bookmark.set(@choice)
 }
 
 pub fn keep_and_open(window: OwnWindow) {
-  open(:own(@collection.change(it => it.keep(window))))
+  open(:own(@saved.keep(window)))
   @news = none
 }
 
 pub fn remove(id: Str) {
-  @collection.change(it => it.remove(id))
+  @saved.remove(id)
   follow_own_window()
 }
 
 pub fn rename(id: Str, typed_title: Str) fails Refusal {
-  @collection.change(it => it.rename(id, typed_title))
+  @saved.rename(id, typed_title)
   follow_own_window()
 }
 
 // The open window may have been removed, or renamed, which leaves the work in hand as it is.
 fn follow_own_window() {
   :own(kept) = @choice else return
-  match own_choice(kept.id) {
+  match @saved.own_choice(kept.id) {
     some(present) => @choice = present
     none => open(:subject(:pets))
   }
 }
 
 pub fn open_next_edition(theme: Theme) {
-  record = record_of(:subject(theme)).next_edition(theme)
-  @subjects.change(it => it.replace(theme, record))
+  record = @saved.record_of(:subject(theme)).next_edition(theme)
+  @saved.replace(theme, record)
   start(:subject(theme), record)
 }
 
@@ -137,7 +101,7 @@ fn start(choice: Choice, record: Record) {
 // Undo would erase what the other tab did, so the history goes too.
 fn follow_other_tab() {
   follow_own_window()
-  record = record_of(@choice)
+  record = @saved.record_of(@choice)
   if @choice.resume(record).1 != @table { start(@choice, record) }
   @hints_taken = record.hints
 }
@@ -146,17 +110,12 @@ fn follow_other_tab() {
 // following it would take the step off the table. Returns false if the table has changed.
 fn catch_up() -> Bool {
   seen = copy @table
-  @subjects.read_again()
-  @collection.read_again()
+  @saved.read_again()
   @table == seen
 }
 
 fn save() {
-  (puzzle_now, table_now, hints) = (copy @puzzle, copy @table, @hints_taken)
-  match copy @choice {
-    :subject(theme) => @subjects.change(it => it.update(theme, puzzle_now, table_now, hints))
-    :own(kept) => @collection.change(it => it.update(kept.id, table_now, hints))
-  }
+  @saved.update(copy @choice, copy @puzzle, copy @table, @hints_taken)
 }
 
 // Every step goes through here. One that only moves the cursor isn't a step for Undo, and a
