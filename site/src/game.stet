@@ -2,6 +2,7 @@
 import extra/undo
 import ./bookmark
 import ./chimes
+import ./messages
 import ./rules/bench { Bench }
 import ./rules/choice { Choice }
 import ./rules/finish
@@ -10,7 +11,7 @@ import ./rules/hints
 import ./rules/own { OwnWindow, Refusal }
 import ./rules/pieces { Move }
 import ./rules/records { Record }
-import ./rules/remarks { Remark }
+import ./rules/remarks
 import ./rules/runs
 import ./rules/table { Table }
 import ./rules/themes { Theme }
@@ -31,17 +32,9 @@ tested claim @bench.table.panes == @puzzle.original.panes
 // Each step saves this count, so a stale one would overwrite the hints that another tab took.
 tested claim @hints_taken == @saved.record_of(@choice).hints
 
-// What came of the last step, where the table itself doesn't show it.
-var notice: Remark? = none
-pub var hinted_cell: Cell? = none
-
-// What came of copying or opening a link, which is said of a finished window too.
-pub var news: Remark? = none
-
 pub live table = @bench.table
 pub live words_made = runs.words_made(@table)
 pub live is_finished = finish.is_finished(@table)
-pub live remark = @news else @notice else remarks.remark_on(@bench)
 pub live can_undo = @history.can_undo()
 pub live can_redo = @history.can_redo()
 
@@ -62,7 +55,7 @@ pub fn open(choice: Choice) {
 
 pub fn keep_and_open(window: OwnWindow) {
   open(:own(@saved.keep(window)))
-  @news = none
+  messages.report_link(none)
 }
 
 pub fn remove(id: Str) {
@@ -95,7 +88,7 @@ fn start(choice: Choice, record: Record) {
   (@choice, @puzzle, @hints_taken) = (choice, puzzle_to_do, record.hints)
   @bench = Bench.resume(table_so_far)
   @history.clear()
-  forget_notice()
+  messages.clear()
 }
 
 // Undo would erase what the other tab did, so the history goes too.
@@ -124,7 +117,7 @@ fn work(step: fn(edit Bench)) {
   if not catch_up() or @is_finished { return }
   before = copy @bench
   var after = copy @bench
-  forget_notice()
+  messages.clear()
   step(edit after)
   @bench = after
   if @bench.table == before.table { return }
@@ -143,12 +136,6 @@ fn chime_for(before: Table) {
   }
 }
 
-fn forget_notice() { (@notice, @hinted_cell, @news) = (none, none, none) }
-
-pub fn announce(news: Remark?) { @news = news }
-
-fn refuse(text: Str) { @notice = Remark { text, tone: :wrong } }
-
 pub fn choose(cell: Cell) { work(it => it.choose(cell)) }
 
 pub fn lay(id: Int) { work(it => it.lay(id)) }
@@ -162,16 +149,13 @@ pub fn start_new_run() { work(it => it.start_new_run(copy it.axis)) }
 pub fn type_letter(letter: u8) {
   work(it => {
     if typing.type_letter(edit it, letter) { return }
-    refuse(match typing.number_wanted(it) {
-      some(number) => "No loose {Char(letter)} is numbered {number}. Enter starts a new word."
-      none => "There's no loose {Char(letter)}."
-    })
+    messages.report_refusal(remarks.on_refused_key(it, letter))
   })
 }
 
 pub fn slide(axis: Axis, count: Int) {
   work(it => {
-    it.slide(axis, count) catch refusal { refuse(remarks.on_refusal(refusal)) }
+    it.slide(axis, count) catch refusal { messages.report_refusal(remarks.on_refused_drop(refusal)) }
   })
 }
 
@@ -183,7 +167,7 @@ pub fn drop_loose(id: Int, cell: Cell) { work(it => it.drop_loose(id, cell)) }
 
 pub fn drop_piece(piece: [Cell], move: Move) {
   work(it => {
-    it.drop_piece(piece, move) catch refusal { refuse(remarks.on_refusal(refusal)) }
+    it.drop_piece(piece, move) catch refusal { messages.report_refusal(remarks.on_refused_drop(refusal)) }
   })
 }
 
@@ -193,18 +177,18 @@ pub fn take_hint() {
   work(it => {
     hint = hints.give_hint(edit it, @puzzle) else return
     @hints_taken += 1
-    (@notice, @hinted_cell) = (remarks.on_hint(it.table, hint), hint.cell)
+    messages.report_hint(remarks.on_hint(it.table, hint), hint.cell)
   })
 }
 
 pub fn clear_table() { work(it => it = Bench { table: @puzzle.bare_table() }) }
 
 pub fn undo() {
-  forget_notice()
+  messages.clear()
   if catch_up() and @history.undo(edit @bench) { save() }
 }
 
 pub fn redo() {
-  forget_notice()
+  messages.clear()
   if catch_up() and @history.redo(edit @bench) { save() }
 }

@@ -2,6 +2,7 @@
 import ./game
 import ./glass { Glass, left_of, side, top_of }
 import ./hand
+import ./messages
 import ./rules/runs
 import ./rules/table { Table }
 
@@ -23,7 +24,7 @@ pub view Panes(table: Table) {
     cell = table.place_of(id) else continue
     <g
       class="pane"
-      class.hinted={game.hinted_cell is not none}
+      class.hinted={messages.hinted_cell is not none}
       class.lifted={hand.is_carrying_pane(id)}
       class.in-word={game.words_made.any(word => word.cells().has(cell))}
       role="img"
@@ -73,7 +74,7 @@ pub view Cursor() {
 }
 
 pub view HintGlow() {
-  cell = game.hinted_cell else return
+  cell = messages.hinted_cell else return
 
   <rect
     key={game.hints_taken}

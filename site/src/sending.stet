@@ -4,6 +4,7 @@ import browser
 import icons { Icon }
 import router
 import ./game
+import ./messages
 import ./panel { Panel }
 import ./rules/links
 import ./rules/remarks { Remark }
@@ -13,7 +14,7 @@ pub fn open_link(code: Str) {
   router.replace("/")
   match links.window_in(code) {
     some(sent) => game.keep_and_open(sent)
-    none => game.announce(Remark { text: "This link doesn't hold a window.", tone: :wrong })
+    none => messages.report_link(Remark { text: "This link doesn't hold a window.", tone: :wrong })
   }
 }
 
@@ -37,9 +38,9 @@ action copy_link() {
 
   link = "{window.origin}/#{links.code_for(game.choice.title(), game.puzzle.rows())}"
   if await Copier.put(link) is :copied {
-    game.announce(Remark { text: "Link copied.", tone: :good })
+    messages.report_link(Remark { text: "Link copied.", tone: :good })
   } else {
-    game.announce(none)
+    messages.report_link(none)
     @uncopied = link
   }
 }

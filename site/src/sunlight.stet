@@ -1,6 +1,7 @@
 // What the player sees on finishing a window, and where they can go next.
 import ./game
 import ./lancet
+import ./messages
 import ./scene { Scene }
 
 pub view Sunlight() {
@@ -33,7 +34,7 @@ pub view Sunlight() {
           <button on.click={game.open_next_edition(theme)}>"Another on this subject"</button>
         }
       </div>
-      <p class="news" role="status" data-tone={game.news?.tone.name}>{game.news?.text else ""}</p>
+      <p class="news" role="status" data-tone={messages.link_remark?.tone.name}>{messages.link_remark?.text else ""}</p>
       if game.next_theme is none {
         <p class="account">"Every window in the chapel is restored."</p>
       }

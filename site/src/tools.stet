@@ -1,13 +1,15 @@
 // The remark and the buttons below the table, and the tally beside it.
 import icons { Icon }
 import ./game
+import ./messages
 
 pub view Tools() {
+  live remark = messages.shown_remark(game.bench)
   live has_subject = game.bench.subject() is not none
 
   <div class="tools">
-    <p class="remark" role="status" data-tone={game.remark.tone.name}>
-      <span>{game.remark.text}</span>
+    <p class="remark" role="status" data-tone={@remark.tone.name}>
+      <span>{@remark.text}</span>
     </p>
     <div class="buttons">
       <button

@@ -6,6 +6,7 @@ import ./hints { Hint }
 import ./joins { Refusal }
 import ./runs { Run, is_overworked, run_through }
 import ./table { Table }
+import ./typing { number_wanted }
 
 pub type Tone = plain | good | wrong | hint
 
@@ -89,12 +90,23 @@ fn on_run(run: Run) -> Remark {
   }
 }
 
-pub fn on_refusal(refusal: Refusal) -> Text {
-  match refusal {
+pub fn on_refused_key(bench: Bench, letter: u8) -> Remark {
+  text = match number_wanted(bench) {
+    some(number) => "No loose {Char(letter)} is numbered {number}. Enter starts a new word."
+    none => "There's no loose {Char(letter)}."
+  }
+
+  Remark { text, tone: :wrong }
+}
+
+pub fn on_refused_drop(refusal: Refusal) -> Remark {
+  text = match refusal {
     :in_the_way => "Other panes are in the way."
     :no_crossing => "No crossing pane fits there."
     :crossing_elsewhere(letter) => "The crossing {Char(letter)} is elsewhere on the table."
   }
+
+  Remark { text, tone: :wrong }
 }
 
 pub fn on_hint(table: Table, hint: Hint) -> Remark {
