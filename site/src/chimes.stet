@@ -1,6 +1,9 @@
 // The sound of glass. Each position has its own note, so a word that's laid in order is a scale.
 import browser
 import storage
+import ./rules/bench { Bench }
+import ./rules/runs { Run }
+import ./rules/table { Table }
 
 // A pentatonic scale from C5, in hertz, in which no two notes clash.
 const scale = [523.3, 587.3, 659.3, 784.0, 880.0, 1046.5, 1174.7, 1318.5]
@@ -13,14 +16,25 @@ var audio: AudioContext? = none
 
 pub fn toggle() { @muted.set(@is_on) }
 
-pub fn for_pane(number: Int) { ring(note(number), delay: 0.0, length: 0.35) }
+// A step rings for a new word, or else for a pane from the rack, and also if it's the last.
+pub fn for_step(before: Table, after: Bench, words_made: [Run], is_finished: Bool) {
+  known = runs.words_made(before).map(run => run.text())
+  if is_finished { for_window() }
+  if words_made.first_where(run => not known.has(run.text())) is some(word) {
+    for_word(word.panes.size)
+  } else if before.loose().first_where(id => after.table.place_of(id) is not none) is some(id) {
+    for_pane(after.table.panes[id].number(after.axis))
+  }
+}
 
-pub fn for_word(size: Int) {
+fn for_pane(number: Int) { ring(note(number), delay: 0.0, length: 0.35) }
+
+fn for_word(size: Int) {
   for k in 0..size { ring(note(k + 1), delay: 0.055 * F64(k), length: 0.7) }
 }
 
 // This peal is timed to meet the sun as it comes out.
-pub fn for_window() {
+fn for_window() {
   for k, number in [1, 3, 4, 6, 5, 4, 6, 8] {
     ring(note(number) / 2.0, delay: 1.2 + 0.24 * F64(k), length: 3.0)
   }

@@ -6,16 +6,10 @@ import ./messages
 import ./rules/bench { Bench }
 import ./rules/choice { Choice }
 import ./rules/finish
-import ./rules/grid { Axis, Cell }
-import ./rules/hints
 import ./rules/own { OwnWindow, Refusal }
-import ./rules/pieces { Move }
 import ./rules/records { Record }
-import ./rules/remarks
 import ./rules/runs
-import ./rules/table { Table }
 import ./rules/themes { Theme }
-import ./rules/typing
 import ./saves { saved_work }
 
 pub live saved = saved_work(on.other_tab: follow_other_tab())
@@ -113,7 +107,7 @@ fn save() {
 
 // Every step goes through here. One that only moves the cursor isn't a step for Undo, and a
 // finished window takes no more.
-fn work(step: fn(edit Bench)) {
+pub fn take_step(step: fn(edit Bench)) {
   if not catch_up() or @is_finished { return }
   before = copy @bench
   var after = copy @bench
@@ -121,67 +115,13 @@ fn work(step: fn(edit Bench)) {
   step(edit after)
   @bench = after
   if @bench.table == before.table { return }
-  chime_for(before.table)
+  chimes.for_step(before.table, @bench, @words_made, @is_finished)
   @history.record(before)
   save()
 }
 
-fn chime_for(before: Table) {
-  known = runs.words_made(before).map(run => run.text())
-  if @is_finished { chimes.for_window() }
-  if @words_made.first_where(run => not known.has(run.text())) is some(word) {
-    chimes.for_word(word.panes.size)
-  } else if before.loose().first_where(id => @table.place_of(id) is not none) is some(id) {
-    chimes.for_pane(@table.panes[id].number(@bench.axis))
-  }
-}
-
-pub fn choose(cell: Cell) { work(it => it.choose(cell)) }
-
-pub fn lay(id: Int) { work(it => it.lay(id)) }
-
-pub fn step_cursor(axis: Axis, count: Int) {
-  work(it => it.cursor = it.cursor.step(axis, count: count))
-}
-
-pub fn start_new_run() { work(it => it.start_new_run(copy it.axis)) }
-
-pub fn type_letter(letter: u8) {
-  work(it => {
-    if typing.type_letter(edit it, letter) { return }
-    messages.report_refusal(remarks.on_refused_key(it, letter))
-  })
-}
-
-pub fn slide(axis: Axis, count: Int) {
-  work(it => {
-    it.slide(axis, count) catch refusal { messages.report_refusal(remarks.on_refused_drop(refusal)) }
-  })
-}
-
-pub fn turn() { work(it => it.turn()) }
-
-pub fn put_back() { work(it => it.put_back()) }
-
-pub fn drop_loose(id: Int, cell: Cell) { work(it => it.drop_loose(id, cell)) }
-
-pub fn drop_piece(piece: [Cell], move: Move) {
-  work(it => {
-    it.drop_piece(piece, move) catch refusal { messages.report_refusal(remarks.on_refused_drop(refusal)) }
-  })
-}
-
-pub fn put_back_piece(piece: [Cell]) { work(it => it.table.lift_all(piece)) }
-
-pub fn take_hint() {
-  work(it => {
-    hint = hints.give_hint(edit it, @puzzle) else return
-    @hints_taken += 1
-    messages.report_hint(remarks.on_hint(it.table, hint), hint.cell)
-  })
-}
-
-pub fn clear_table() { work(it => it = Bench { table: @puzzle.bare_table() }) }
+// Call this during the hint's step, which saves the count. Undo doesn't lower it.
+pub fn count_hint() { @hints_taken += 1 }
 
 pub fn undo() {
   messages.clear()

@@ -3,6 +3,7 @@ import page
 import ./camera
 import ./game
 import ./glass { Glass, left_of, side, top_of }
+import ./play
 import ./rules/grid { Cell, origin }
 import ./rules/joins
 import ./rules/pane { Pane }
@@ -84,9 +85,9 @@ pub fn cancel() { @held = none }
 
 fn drop(load: Load, target: Target) {
   match (load, target) {
-    (:loose(id), :table(cell)) => game.drop_loose(id, cell)
-    (:piece(cells, from), :table(to)) => game.drop_piece(cells, Move { from, to })
-    (:piece(cells, _), :rack) => game.put_back_piece(cells)
+    (:loose(id), :table(cell)) => play.drop_loose(id, cell)
+    (:piece(cells, from), :table(to)) => play.drop_piece(cells, Move { from, to })
+    (:piece(cells, _), :rack) => play.put_back_piece(cells)
     (:loose(_), :rack) | (_, :nowhere) => {}
   }
 }

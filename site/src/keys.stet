@@ -5,6 +5,7 @@ import ./camera
 import ./game
 import ./hand
 import ./light_table
+import ./play
 import ./rules/grid { Axis }
 
 const zoom_step = 1.4
@@ -61,7 +62,7 @@ pub fn press(event: KeyEvent) {
   if event.key is " " | "Enter" and document.active_element?.tag_name == "BUTTON" { return }
   if letter_of(event) is some(letter) {
     event.prevent_default()
-    game.type_letter(letter)
+    play.type_letter(letter)
   } else {
     obey(@listener.press(event, tools + movements) else return)
   }
@@ -77,13 +78,13 @@ fn letter_of(event: KeyEvent) -> u8? {
 
 fn obey(order: Order) {
   match order {
-    :step(axis, count) => game.step_cursor(axis, count)
-    :slide(axis, count) => game.slide(axis, count)
-    :flip => game.choose(game.bench.cursor)
-    :new_word => game.start_new_run()
-    :put_back => game.put_back()
-    :turn => game.turn()
-    :hint => game.take_hint()
+    :step(axis, count) => play.step_cursor(axis, count)
+    :slide(axis, count) => play.slide(axis, count)
+    :flip => play.choose(game.bench.cursor)
+    :new_word => play.start_new_run()
+    :put_back => play.put_back()
+    :turn => play.turn()
+    :hint => play.take_hint()
     :undo => game.undo()
     :redo => game.redo()
     :zoom_in => camera.zoom(zoom_step, game.bench.cursor)

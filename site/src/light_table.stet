@@ -7,6 +7,7 @@ import ./game
 import ./glass { left_of, side, top_of }
 import ./hand
 import ./marks { ChalkMarks, Cursor, HintGlow, Leads, Panes }
+import ./play
 import ./rules/grid { Bounds, Cell }
 import ./rules/pieces
 import ./rules/runs
@@ -45,7 +46,7 @@ fn move(event: PointerEvent) {
 
 fn lift(event: PointerEvent) {
   is_tap = @pointers.lift(event)
-  if not hand.let_go(event) and is_tap { game.choose(camera.cell_at(event.x, event.y)) }
+  if not hand.let_go(event) and is_tap { play.choose(camera.cell_at(event.x, event.y)) }
 }
 
 pub view LightTable() {

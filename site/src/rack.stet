@@ -4,6 +4,7 @@ import extra/gestures
 import ./game
 import ./glass { Glass }
 import ./hand
+import ./play
 import ./rules/pane { Pane }
 
 data Shelf { key name: Text, ids: List<Int> }
@@ -120,7 +121,7 @@ view LoosePane(id: Int, pane: Pane) {
       @pointers.cancel(event)
       hand.cancel()
     }
-    on.click={if event.click_count == 0 or not @was_dragged { game.lay(id) }}
+    on.click={if event.click_count == 0 or not @was_dragged { play.lay(id) }}
   >
     <svg viewBox="0 0 60 60" aria-hidden="true"><Glass pane={pane}/></svg>
   </button>

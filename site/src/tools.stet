@@ -2,6 +2,7 @@
 import icons { Icon }
 import ./game
 import ./messages
+import ./play
 
 pub view Tools() {
   live remark = messages.shown_remark(game.bench)
@@ -15,21 +16,21 @@ pub view Tools() {
       <button
         disabled={not @has_subject}
         data-tip="Turn this run across or down"
-        on.click={game.turn()}
+        on.click={play.turn()}
       >
         <Icon name={icons.corner_right_down}/>"Turn"
       </button>
       <button
         disabled={not @has_subject}
         data-tip="Return this pane to the rack"
-        on.click={game.put_back()}
+        on.click={play.put_back()}
       >
         <Icon name={icons.delete}/>"Put back"
       </button>
       <button
         disabled={game.table.laid.is_empty()}
         data-tip="Return every pane to the rack"
-        on.click={game.clear_table()}
+        on.click={play.clear_table()}
       >
         <Icon name={icons.eraser}/>"Clear"
       </button>
@@ -39,7 +40,7 @@ pub view Tools() {
       <button disabled={not game.can_redo} on.click={game.redo()}>
         <Icon name={icons.redo_2}/>"Redo"
       </button>
-      <button class="primary" data-tip="Build on what you have right" on.click={game.take_hint()}>
+      <button class="primary" data-tip="Build on what you have right" on.click={play.take_hint()}>
         <Icon name={icons.lightbulb}/>"Hint"
       </button>
     </div>
