@@ -13,11 +13,11 @@ import ./rules/records { Record }
 import ./rules/table { Table }
 import ./rules/themes { Theme }
 import ./panel { Panel }
+import ./windows
 
 pub view Chapel(on.close) {
   var is_making = false
-  live restored =
-    Theme.all.count(theme => game.saved.record_of(:subject(theme)).restored is not none)
+  live restored = Theme.all.count(theme => windows.is_restored(theme))
 
   <Panel title="The chapel" is_wide={true} on.close={on.close()}>
     <div class="lead-in">
@@ -85,7 +85,7 @@ action offer_to_remove(kept: Kept) {
   )
 
   if not is_agreed { return }
-  game.remove(kept.id)
+  windows.remove(kept.id)
   Window.focus("your-windows")
 }
 

@@ -1,4 +1,5 @@
-// The window that's being restored, and each thing that the player can do to it.
+// The window that's open and the work on it, which is kept in step with what's saved. The player
+// chooses the window through windows.stet, and works on it through play.stet.
 import extra/undo
 import ./bookmark
 import ./chimes
@@ -6,10 +7,8 @@ import ./messages
 import ./rules/bench { Bench }
 import ./rules/choice { Choice }
 import ./rules/finish
-import ./rules/own { OwnWindow, Refusal }
 import ./rules/records { Record }
 import ./rules/runs
-import ./rules/themes { Theme }
 import ./saves { saved_work }
 
 pub live saved = saved_work(on.other_tab: follow_other_tab())
@@ -32,57 +31,27 @@ pub live is_finished = finish.is_finished(@table)
 pub live can_undo = @history.can_undo()
 pub live can_redo = @history.can_redo()
 
-// The next subject along that isn't yet restored, going round to the first if need be.
-pub live next_theme = Theme.all
-  .filter(other => other != @choice.theme() and @saved.record_of(:subject(other)).restored is none)
-  .min_by(other => (Int(other) - Int(@choice.theme() else Theme.all[0])).floor_mod(Theme.all.size))
-
-// A first visit is noted once its help has been seen.
-task note_return {
-  if not bookmark.is_first_visit { bookmark.set(@choice) }
-}
-
 pub fn open(choice: Choice) {
   if choice != @choice { start(choice, @saved.record_of(choice)) }
   bookmark.set(@choice)
 }
 
-pub fn keep_and_open(window: OwnWindow) {
-  open(:own(@saved.keep(window)))
-  messages.report_link(none)
-}
-
-pub fn remove(id: Str) {
-  @saved.remove(id)
-  follow_own_window()
-}
-
-pub fn rename(id: Str, typed_title: Str) fails Refusal {
-  @saved.rename(id, typed_title)
-  follow_own_window()
-}
-
-// The open window may have been removed, or renamed, which leaves the work in hand as it is.
-fn follow_own_window() {
-  :own(kept) = @choice else return
-  match @saved.own_choice(kept.id) {
-    some(present) => @choice = present
-    none => open(:subject(:pets))
-  }
-}
-
-pub fn open_next_edition(theme: Theme) {
-  record = @saved.record_of(:subject(theme)).next_edition(theme)
-  @saved.replace(theme, record)
-  start(:subject(theme), record)
-}
-
-fn start(choice: Choice, record: Record) {
+// Takes up the window as its record left it, with nothing to undo.
+pub fn start(choice: Choice, record: Record) {
   (puzzle_to_do, table_so_far) = choice.resume(record)
   (@choice, @puzzle, @hints_taken) = (choice, puzzle_to_do, record.hints)
   @bench = Bench.resume(table_so_far)
   @history.clear()
   messages.clear()
+}
+
+// The open window may have been removed, or renamed, which leaves the work in hand as it is.
+pub fn follow_own_window() {
+  :own(kept) = @choice else return
+  match @saved.own_choice(kept.id) {
+    some(present) => @choice = present
+    none => open(:subject(:pets))
+  }
 }
 
 // Undo would erase what the other tab did, so the history goes too.

@@ -1,7 +1,7 @@
 // The form that makes a window of the player's own words.
-import ./game
 import ./panel { Panel }
 import ./rules/own { Refusal, fewest_words, most_letters, most_words }
+import ./windows
 
 pub view Maker(on.close, on.made) {
   var title = ""
@@ -14,7 +14,7 @@ pub view Maker(on.close, on.made) {
       return
     }
 
-    game.keep_and_open(window)
+    windows.keep_and_open(window)
     on.made()
   }
 

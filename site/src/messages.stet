@@ -21,4 +21,6 @@ pub fn report_hint(remark: Remark, cell: Cell) { (@step_remark, @hinted_cell) = 
 
 pub fn report_link(remark: Remark?) { @link_remark = remark }
 
-pub fn clear() { (@step_remark, @hinted_cell, @link_remark) = (none, none, none) }
+pub fn clear() {
+  (@step_remark, @hinted_cell, @link_remark) = (none, none, none)
+}

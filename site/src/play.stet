@@ -56,4 +56,6 @@ pub fn take_hint() {
   })
 }
 
-pub fn clear_table() { game.take_step(it => it = Bench { table: game.puzzle.bare_table() }) }
+pub fn clear_table() {
+  game.take_step(it => it = Bench { table: game.puzzle.bare_table() })
+}

@@ -1,16 +1,16 @@
 // The form that gives one of the player's windows a new title.
 import browser
-import ./game
 import ./panel { Panel }
 import ./rules/collection { Kept }
 import ./rules/own { Refusal }
+import ./windows
 
 pub view Renamer(kept: Kept, on.close) {
   var title = kept.window.title
   var refusal: Refusal? = none
 
   fn rename() {
-    game.rename(kept.id, @title) catch reason {
+    windows.rename(kept.id, @title) catch reason {
       @refusal = reason
       return
     }

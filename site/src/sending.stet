@@ -8,12 +8,13 @@ import ./messages
 import ./panel { Panel }
 import ./rules/links
 import ./rules/remarks { Remark }
+import ./windows
 
 // The code is taken out of the address, so that a reload doesn't act on it again.
 pub fn open_link(code: Str) {
   router.replace("/")
   match links.window_in(code) {
-    some(sent) => game.keep_and_open(sent)
+    some(sent) => windows.keep_and_open(sent)
     none => messages.report_link(Remark { text: "This link doesn't hold a window.", tone: :wrong })
   }
 }

@@ -3,6 +3,7 @@ import ./game
 import ./lancet
 import ./messages
 import ./scene { Scene }
+import ./windows
 
 pub view Sunlight() {
   live words = game.words_made.map(run => run.text()).sorted()
@@ -25,17 +26,19 @@ pub view Sunlight() {
         <p class="account own">"The old window was different, but yours satisfies every pane."</p>
       }
       <div class="choices">
-        if game.next_theme is some(theme) {
+        if windows.next_theme is some(theme) {
           <button class="primary" on.click={game.open(:subject(theme))}>
             "Next: {theme.title}"
           </button>
         }
         if game.choice is :subject(theme) {
-          <button on.click={game.open_next_edition(theme)}>"Another on this subject"</button>
+          <button on.click={windows.open_next_edition(theme)}>"Another on this subject"</button>
         }
       </div>
-      <p class="news" role="status" data-tone={messages.link_remark?.tone.name}>{messages.link_remark?.text else ""}</p>
-      if game.next_theme is none {
+      <p class="news" role="status" data-tone={messages.link_remark?.tone.name}>
+        {messages.link_remark?.text else ""}
+      </p>
+      if windows.next_theme is none {
         <p class="account">"Every window in the chapel is restored."</p>
       }
     </div>
