@@ -16,13 +16,13 @@ const largest_scale = 1.15
 const own_hue = 70
 
 // Where the crossword goes in the window.
-pub data Setting { x: F64, y: F64, scale: F64 }
+pub data Framing { x: F64, y: F64, scale: F64 }
 
-pub fn Setting.of(table: Table) -> Setting {
+pub fn Framing.of(table: Table) -> Framing {
   bounds = Bounds.around(table.laid.keys())
   (width, height) = (F64(bounds.width()) * side, F64(bounds.height()) * side)
   scale = min(field_side / max(width, height), largest_scale)
-  Setting {
+  Framing {
     x: field_x - (left_of(bounds.first) + width / 2.0) * scale,
     y: field_y - (top_of(bounds.first) + height / 2.0) * scale,
     scale,
@@ -81,9 +81,9 @@ view Rose() {
 }
 
 view Crossword(table: Table) {
-  setting = Setting.of(table)
+  framing = Framing.of(table)
 
-  <g class="crossword" transform="translate({setting.x} {setting.y}) scale({setting.scale})">
+  <g class="crossword" transform="translate({framing.x} {framing.y}) scale({framing.scale})">
     for cell, id in table.laid key id {
       <g
         class="set-pane"

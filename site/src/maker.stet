@@ -1,12 +1,12 @@
 // The form that makes a window of the player's own words.
 import ./panel { Panel }
-import ./rules/own { Refusal, fewest_words, most_letters, most_words }
+import ./rules/own { WindowRefusal, fewest_words, most_letters, most_words }
 import ./windows
 
 pub view Maker(on.close, on.made) {
   var title = ""
   var words = ""
-  var refusal: Refusal? = none
+  var refusal: WindowRefusal? = none
 
   fn make() {
     window = own.make(@title, @words) catch reason {

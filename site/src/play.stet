@@ -4,7 +4,7 @@ import ./messages
 import ./rules/bench { Bench }
 import ./rules/grid { Axis, Cell }
 import ./rules/hints
-import ./rules/joins { Refusal }
+import ./rules/joins { DropRefusal }
 import ./rules/pieces { Move }
 import ./rules/remarks
 import ./rules/typing
@@ -44,7 +44,7 @@ pub fn drop_piece(piece: [Cell], move: Move) {
   })
 }
 
-fn refuse_drop(refusal: Refusal) { messages.report_refusal(remarks.on_refused_drop(refusal)) }
+fn refuse_drop(refusal: DropRefusal) { messages.report_refusal(remarks.on_refused_drop(refusal)) }
 
 pub fn put_back_piece(piece: [Cell]) { game.take_step(it => it.table.lift_all(piece)) }
 

@@ -2,12 +2,12 @@
 import browser
 import ./panel { Panel }
 import ./rules/collection { Kept }
-import ./rules/own { Refusal }
+import ./rules/own { WindowRefusal }
 import ./windows
 
 pub view Renamer(kept: Kept, on.close) {
   var title = kept.window.title
-  var refusal: Refusal? = none
+  var refusal: WindowRefusal? = none
 
   fn rename() {
     windows.rename(kept.id, @title) catch reason {

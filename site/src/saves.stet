@@ -2,7 +2,7 @@
 import storage
 import ./rules/choice { Choice }
 import ./rules/collection { Collection, Kept }
-import ./rules/own { OwnWindow, Refusal }
+import ./rules/own { OwnWindow, WindowRefusal }
 import ./rules/puzzle { Puzzle }
 import ./rules/records { Record }
 import ./rules/subjects { Subjects }
@@ -41,7 +41,7 @@ pub helper saved_work(on.other_tab) {
 
   pub fn remove(id: Str) { @collection.change(it => it.remove(id)) }
 
-  pub fn rename(id: Str, typed_title: Str) fails Refusal {
+  pub fn rename(id: Str, typed_title: Str) fails WindowRefusal {
     @collection.change(it => it.rename(id, typed_title))
   }
 

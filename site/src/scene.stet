@@ -1,6 +1,6 @@
 // The finished window in its wall, with the sun coming through it.
 import ./glass { left_of, side, tint_of, top_of }
-import ./lancet { Lancet, Setting }
+import ./lancet { Lancet, Framing }
 import ./rules/table { Table }
 
 // These are in the window's own units.
@@ -26,11 +26,11 @@ fn on_floor(point: Point) -> Point {
 data Opening { corners: List<Point>, tint: Int }
 
 fn openings(table: Table) -> List<Opening> {
-  setting = Setting.of(table)
-  size = side * setting.scale
+  framing = Framing.of(table)
+  size = side * framing.scale
   table.laid.map((cell, id) => {
     (left, top) =
-      (setting.x + left_of(cell) * setting.scale, setting.y + top_of(cell) * setting.scale)
+      (framing.x + left_of(cell) * framing.scale, framing.y + top_of(cell) * framing.scale)
     corners = [(left, top), (left + size, top), (left + size, top + size), (left, top + size)]
     Opening {
       corners: corners.map(((x, y)) => Point { x, y }),

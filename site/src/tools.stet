@@ -6,7 +6,7 @@ import ./play
 
 pub view Tools() {
   live remark = messages.shown_remark(game.bench)
-  live has_subject = game.bench.subject() is not none
+  live has_active_cell = game.bench.active_cell() is not none
 
   <div class="tools">
     <p class="remark" role="status" data-tone={@remark.tone.name}>
@@ -14,14 +14,14 @@ pub view Tools() {
     </p>
     <div class="buttons">
       <button
-        disabled={not @has_subject}
+        disabled={not @has_active_cell}
         data-tip="Turn this run across or down"
         on.click={play.turn()}
       >
         <Icon name={icons.corner_right_down}/>"Turn"
       </button>
       <button
-        disabled={not @has_subject}
+        disabled={not @has_active_cell}
         data-tip="Return this pane to the rack"
         on.click={play.put_back()}
       >

@@ -2,7 +2,7 @@
 import ./bookmark
 import ./game
 import ./messages
-import ./rules/own { OwnWindow, Refusal }
+import ./rules/own { OwnWindow, WindowRefusal }
 import ./rules/themes { Theme }
 
 // A first visit is noted once its help has been seen.
@@ -37,7 +37,7 @@ pub fn remove(id: Str) {
   game.follow_own_window()
 }
 
-pub fn rename(id: Str, typed_title: Str) fails Refusal {
+pub fn rename(id: Str, typed_title: Str) fails WindowRefusal {
   game.saved.rename(id, typed_title)
   game.follow_own_window()
 }

@@ -20,8 +20,8 @@ pub fn Bench.resume(take table: Table) -> Bench {
   bench
 }
 
-// The pane that the tools act on. It's under the cursor, or else just behind it.
-pub fn Bench.subject(self) -> Cell? {
+// Where the pane is that the tools act on. It's under the cursor, or else just behind it.
+pub fn Bench.active_cell(self) -> Cell? {
   claim if @table.laid.has(@cursor) {
     result == @cursor
   } else {
@@ -124,10 +124,11 @@ spec fn is_clear(table: Table, cell: Cell) -> Bool {
 pub fn Bench.put_back(edit self) {
   claim @table.panes == old @table.panes
   claim every cell: Cell {
-    @table.laid.get(cell) == if old @subject() == cell { none } else { (old @table).laid.get(cell) }
+    @table.laid.get(cell)
+      == if old @active_cell() == cell { none } else { (old @table).laid.get(cell) }
   }
 
-  cell = @subject() else return
+  cell = @active_cell() else return
   @table.lift(cell)
   @cursor = cell
 }
@@ -153,34 +154,34 @@ pub fn Bench.drop_piece(edit self, piece: [Cell], move: Move) {
   @skip_laid_panes()
 }
 
-// Slides the subject's piece, and the cursor with it.
+// Slides the piece at the active cell, and the cursor with it.
 pub fn Bench.slide(edit self, axis: Axis, count: Int) {
   claim @table.panes == old @table.panes
-  claim if old @subject() is some(from) {
+  claim if old @active_cell() is some(from) {
     spec piece = piece_at(old @table, from)
     spec move = Move { from, to: from.step(axis, count: count) }
     (if dropped(old @table, piece, move) returns after { succeeds and identical(@table, after) })
       and if dropped(old @table, piece, move) fails refusal { fails refusal }
   }
 
-  claim if fails or old @subject() is none { identical(self, old self) }
+  claim if fails or old @active_cell() is none { identical(self, old self) }
 
   // The tools go on acting on the piece that was slid.
-  claim if succeeds and old @subject() is some(from) and @subject() returns now {
+  claim if succeeds and old @active_cell() is some(from) and @active_cell() returns now {
     now == from.along(axis, count)
   }
 
-  from = @subject() else return
+  from = @active_cell() else return
   move = Move { from, to: from.step(axis, count: count) }
   @table = dropped(@table, piece_at(@table, from), move)
   @follow(move)
 }
 
-// Turns the subject's piece between across and down. If it would then touch other glass, it moves
-// to a clear place, unless it's a single pane.
+// Turns the piece at the active cell between across and down. If it would then touch other glass,
+// it moves to a clear place, unless it's a single pane.
 pub fn Bench.turn(edit self) {
   claim @table.panes == old @table.panes
-  claim if old @subject() is some(pivot) {
+  claim if old @active_cell() is some(pivot) {
     spec piece = piece_at(old @table, pivot)
     spec in_place = Move { from: pivot, to: pivot, is_turned: true }
     if piece.size == 1 or touches_nothing(old @table, piece, in_place) {
@@ -197,7 +198,7 @@ pub fn Bench.turn(edit self) {
   }
 
   // A piece of two panes or more is left touching no glass but its own.
-  claim if old @subject() is some(pivot) and piece_at(old @table, pivot).size > 1 {
+  claim if old @active_cell() is some(pivot) and piece_at(old @table, pivot).size > 1 {
     lies_apart(old @table, @table, piece_at(old @table, pivot))
   }
 
@@ -207,11 +208,11 @@ pub fn Bench.turn(edit self) {
   }
 
   // The tools go on acting on the same pane.
-  claim if old @subject() is some(pivot) and @subject() returns now {
+  claim if old @active_cell() is some(pivot) and @active_cell() returns now {
     now is some(cell) and @table.laid.get(cell) == (old @table).laid.get(pivot)
   }
 
-  pivot = @subject() else return
+  pivot = @active_cell() else return
   piece = piece_at(@table, pivot)
   var move = Move { from: pivot, to: pivot, is_turned: true }
   if piece.size > 1 and not pieces.has_room(@table, piece, move) {
@@ -227,5 +228,5 @@ pub fn Bench.turn(edit self) {
 // The cursor goes along with its piece, but not onto another, which the tools would then act on.
 fn Bench.follow(edit self, move: Move) {
   @cursor = move.of(@cursor)
-  if @subject() != move.to { @cursor = move.to }
+  if @active_cell() != move.to { @cursor = move.to }
 }

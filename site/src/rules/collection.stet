@@ -1,7 +1,7 @@
 // The player's own windows, and the work on each.
 import json { Json }
 import unicode
-import ./own { OwnWindow, Refusal, name_of }
+import ./own { OwnWindow, WindowRefusal, name_of }
 import ./records { Record }
 import ./table { Table }
 
@@ -92,7 +92,7 @@ pub fn Collection.update(edit self, id: Str, table: Table, hints: u32) {
   @records[window.name()].update(window.puzzle, table, hints)
 }
 
-pub fn Collection.rename(edit self, id: Str, typed_title: Str) fails Refusal {
+pub fn Collection.rename(edit self, id: Str, typed_title: Str) fails WindowRefusal {
   spec title = unicode.trim(typed_title)
   claim if fails or old @find(id) is none { identical(self, old self) }
   claim if old @find(id) is some(window) {
@@ -119,7 +119,7 @@ pub fn Collection.rename(edit self, id: Str, typed_title: Str) fails Refusal {
   retitled = window.retitled(typed_title)
   (old_name, new_name) = (window.name(), retitled.name())
   if new_name == old_name { return }
-  if @records.has(new_name) { fail Refusal.already_kept }
+  if @records.has(new_name) { fail WindowRefusal.already_kept }
 
   @change_name(old_name, new_name)
   prove identical(OwnWindow.named(new_name), some(retitled))

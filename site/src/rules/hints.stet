@@ -34,7 +34,7 @@ data Step { kind: Kind, place: Cell, axis: Axis }
 data Opening { place: Cell, axis: Axis, continues_word: Bool }
 
 spec fn may_be_helped(fit: Fit, fits: [Fit], bench: Bench) -> Bool {
-  (bench.subject() is some(cell) and fit.cells.has(cell))
+  (bench.active_cell() is some(cell) and fit.cells.has(cell))
     or every other in fits { other.cells.size <= fit.cells.size }
 }
 
@@ -117,7 +117,7 @@ fn lay_first_letter(edit bench: Bench, original: Table) {
 
 // With no run to build on, a single pane will do, since every pane fits somewhere.
 fn lone_pane(bench: Bench, original: Table) -> Fit {
-  cell = bench.subject() else copy bench.table.laid.key_at(0)
+  cell = bench.active_cell() else copy bench.table.laid.key_at(0)
   place = original.place_of(bench.table.laid[cell]) else panic("the original has every pane")
   Fit { cells: [cell], to_original: Move { from: cell, to: place } }
 }
@@ -126,10 +126,10 @@ fn lone_pane(bench: Bench, original: Table) -> Fit {
 // One that only repeats what earlier fits have is passed over.
 fn fit_in_hand(bench: Bench, fits: [Fit], original: Table) -> Fit? {
   claim if result is some(fit) {
-    fits.has(fit) and bench.subject() is some(cell) and fit.cells.has(cell)
+    fits.has(fit) and bench.active_cell() is some(cell) and fit.cells.has(cell)
   }
 
-  cell = try bench.subject()
+  cell = try bench.active_cell()
   in_need = fits.filter(fit => {
     fit.cells.has(cell)
       and fit.slots().any(slot => fits.first_where(it => it.slots().has(slot)) == fit)
@@ -178,7 +178,7 @@ fn next_step(bench: Bench, original: Table, fits: [Fit], fit: Fit) -> Step {
 
 // Whether the opening carries on a word that the cursor's pane is in.
 fn continues_at_cursor(opening: Opening, fit: Fit, bench: Bench, original: Table) -> Bool {
-  cell = bench.subject() else return false
+  cell = bench.active_cell() else return false
   opening.continues_word
     and fit.cells.has(cell)
     and run_through(original, opening.place, opening.axis).cells().has(fit.to_original.of(cell))

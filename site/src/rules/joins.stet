@@ -9,7 +9,7 @@ import ./table { Table }
 
 part proofs/joins
 
-pub type Refusal = in_the_way | no_crossing | crossing_elsewhere(letter: u8)
+pub type DropRefusal = in_the_way | no_crossing | crossing_elsewhere(letter: u8)
 
 // A piece that's about to land. `above` has just its panes, where they're going, and `below` has
 // the rest.
@@ -18,9 +18,9 @@ data Layers { above: Table, below: Table }
 type Source = met | rack | elsewhere
 
 // The pane that's chosen for a joint, and where it was.
-data Choice { id: Int, source: Source }
+data Pick { id: Int, source: Source }
 
-type Choices = Map<Cell, Choice>
+type Picks = Map<Cell, Pick>
 
 // The table after the player drops or slides a piece.
 pub fn dropped(table: Table, piece: [Cell], move: Move) -> Table {
@@ -50,10 +50,10 @@ pub fn dropped(table: Table, piece: [Cell], move: Move) -> Table {
 
   layers = Layers.of(table, piece, move)
   if not layers.above.laid.any((cell, _) => layers.is_crossed(cell)) {
-    return pieces.moved(table, piece, move) else fail Refusal.in_the_way
+    return pieces.moved(table, piece, move) else fail DropRefusal.in_the_way
   }
 
-  landed = land_across(table, piece, move, layers) else fail Refusal.in_the_way
+  landed = land_across(table, piece, move, layers) else fail DropRefusal.in_the_way
   after = joined(table, layers, landed)
 
   // Without this step, the proof takes a long search.
@@ -215,32 +215,28 @@ fn joined(table: Table, layers: Layers, landed: Table) -> Table {
 
   to_join = layers.joined_runs()
   prove to_join == layers.joined_runs()
-  if to_join.any(run => is_lengthened(landed, run)) { fail Refusal.in_the_way }
+  if to_join.any(run => is_lengthened(landed, run)) { fail DropRefusal.in_the_way }
   lines = overlapped_lines(layers, landed) + to_join[..]
-  choices = best_crossings(table, layers, landed, lines) else fail Refusal.no_crossing
+  picks = best_crossings(table, layers, landed, lines) else fail DropRefusal.no_crossing
   prove every run in to_join { lines.has(run) }
 
   var after = copy landed
-  for cell, choice in choices {
+  for cell, pick in picks {
     invariant after.panes == landed.panes
-    invariant every other, it in choices { _rest.has(other) or it.source != :elsewhere }
+    invariant every other, it in picks { _rest.has(other) or it.source != :elsewhere }
     invariant every other: Cell {
       after.laid.get(other)
-        == if _rest.has(other) {
-          landed.laid.get(other)
-        } else {
-          planned_id(landed, choices, other)
-        }
+        == if _rest.has(other) { landed.laid.get(other) } else { planned_id(landed, picks, other) }
     }
 
-    if choice.source == :elsewhere {
-      fail Refusal.crossing_elsewhere(table.panes[choice.id].letter)
+    if pick.source == :elsewhere {
+      fail DropRefusal.crossing_elsewhere(table.panes[pick.id].letter)
     }
 
-    after.lay(choice.id, cell)
+    after.lay(pick.id, cell)
   }
 
-  proof choices_spoil_none(table, layers, landed, choices, after, layers.joined_runs())
+  proof picks_spoil_none(table, layers, landed, picks, after, layers.joined_runs())
   after
 }
 
@@ -260,22 +256,22 @@ fn overlapped_lines(layers: Layers, landed: Table) -> List<Run> {
 }
 
 // The panes that meet come before loose ones, and a tie goes to the runs as they lie.
-fn best_crossings(table: Table, layers: Layers, landed: Table, lines: [Run]) -> Choices? {
-  claim if result is some(choices) {
-    are_suitable(table, layers, landed, choices) and any is_turned: Bool {
-      every run in lines { counts_up(landed, choices, run, is_turned) }
+fn best_crossings(table: Table, layers: Layers, landed: Table, lines: [Run]) -> Picks? {
+  claim if result is some(picks) {
+    are_suitable(table, layers, landed, picks) and any is_turned: Bool {
+      every run in lines { counts_up(landed, picks, run, is_turned) }
     }
   }
 
   as_they_lie = choose_crossings(table, layers, landed, lines, false)
   once_turned = choose_crossings(table, layers, landed, lines, true) else return as_they_lie
-  if as_they_lie is some(choices) and fetched(choices) <= fetched(once_turned) { return choices }
+  if as_they_lie is some(picks) and fetched(picks) <= fetched(once_turned) { return picks }
   once_turned
 }
 
 // How many of the panes are laid elsewhere, and how many are loose.
-fn fetched(choices: Choices) -> (Int, Int) {
-  (choices.count((_, it) => it.source == :elsewhere), choices.count((_, it) => it.source == :rack))
+fn fetched(picks: Picks) -> (Int, Int) {
+  (picks.count((_, it) => it.source == :elsewhere), picks.count((_, it) => it.source == :rack))
 }
 
 // A pane for each joint, with which every line counts up, either as it lies or once turned.
@@ -285,43 +281,43 @@ fn choose_crossings(
   landed: Table,
   lines: [Run],
   is_turned: Bool,
-) -> Choices? {
-  claim if result is some(choices) {
-    are_suitable(table, layers, landed, choices)
-      and every run in lines { counts_up(landed, choices, run, is_turned) }
+) -> Picks? {
+  claim if result is some(picks) {
+    are_suitable(table, layers, landed, picks)
+      and every run in lines { counts_up(landed, picks, run, is_turned) }
   }
 
-  var choices: Choices = Map()
+  var picks: Picks = Map()
   for k, cell in layers.joints() {
-    invariant every other: Cell { choices.has(other) == layers.joints()[..k].has(other) }
-    invariant are_distinct(choices)
-    invariant every other, it in choices { is_suitable(table, layers, landed, other, it) }
+    invariant every other: Cell { picks.has(other) == layers.joints()[..k].has(other) }
+    invariant are_distinct(picks)
+    invariant every other, it in picks { is_suitable(table, layers, landed, other, it) }
 
     wanted = crossing_for(landed, layers.joints(), cell, is_turned)
-    choice = try candidates(table, layers, cell).first_where(it => {
-      table.panes[it.id] == wanted and choices.all((_, earlier) => earlier.id != it.id)
+    pick = try candidates(table, layers, cell).first_where(it => {
+      table.panes[it.id] == wanted and picks.all((_, earlier) => earlier.id != it.id)
     })
 
-    choices[cell] = choice
+    picks[cell] = pick
   }
 
-  if lines.all(run => would_count_up(landed, choices, run, is_turned)) { choices } else { none }
+  if lines.all(run => would_count_up(landed, picks, run, is_turned)) { picks } else { none }
 }
 
 // Every pane, with those that a joint would rather have first.
-fn candidates(table: Table, layers: Layers, cell: Cell) -> List<Choice> {
-  claim every choice in result { is_from_source(table, layers, cell, choice) }
+fn candidates(table: Table, layers: Layers, cell: Cell) -> List<Pick> {
+  claim every pick in result { is_from_source(table, layers, cell, pick) }
 
-  [layers.below.laid[cell], layers.above.laid[cell]].map(id => Choice { id, source: :met })
-    + table.loose().map(id => Choice { id, source: :rack })
-    + table.laid.values().map(id => Choice { id, source: :elsewhere })
+  [layers.below.laid[cell], layers.above.laid[cell]].map(id => Pick { id, source: :met })
+    + table.loose().map(id => Pick { id, source: :rack })
+    + table.laid.values().map(id => Pick { id, source: :elsewhere })
 }
 
 // Whether the run would count up, with the chosen panes in its joints.
-fn would_count_up(landed: Table, choices: Choices, run: Run, is_turned: Bool) -> Bool {
-  claim if result { counts_up(landed, choices, run, is_turned) }
+fn would_count_up(landed: Table, picks: Picks, run: Run, is_turned: Bool) -> Bool {
+  claim if result { counts_up(landed, picks, run, is_turned) }
 
-  panes = run.cells().map(cell => landed.panes[choices.get(cell)?.id else landed.laid[cell]])
+  panes = run.cells().map(cell => landed.panes[picks.get(cell)?.id else landed.laid[cell]])
   Run { ..run, panes }.first_break(numbering(run.axis, is_turned)) is none
 }
 

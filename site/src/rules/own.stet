@@ -11,7 +11,7 @@ pub const fewest_words = 2
 pub const most_words = 10
 pub const most_letters = 64
 
-pub type Refusal =
+pub type WindowRefusal =
   | title_length
   | not_built_in(List<Text>)
   | word_count
@@ -19,7 +19,7 @@ pub type Refusal =
   | no_place(List<Text>)
   | already_kept
 
-pub fn Refusal.message(self) -> Text {
+pub fn WindowRefusal.message(self) -> Text {
   match self {
     :title_length => "Give it a title of 1 to {longest_title} characters."
     :not_built_in(words) => "Not built in: {words.join(", ")}."
@@ -49,7 +49,7 @@ spec fn is_within_limits(title: Str, words: [Text]) -> Bool {
 fn fits_as_title(title: Str) -> Bool { 1 <= title.char_count() <= longest_title }
 
 // The first of the refusals that don't depend on how the words are crossed.
-fn refusal_of(title: Str, words: [Text]) -> Refusal? {
+fn refusal_of(title: Str, words: [Text]) -> WindowRefusal? {
   claim (result is none) == is_within_limits(title, words)
 
   if not fits_as_title(title) { return :title_length }
@@ -110,7 +110,7 @@ fn words_typed(text: Str) -> List<Text> {
 }
 
 // Makes a window from what was typed in the form.
-pub fn make(typed_title: Str, typed_words: Str) -> OwnWindow fails Refusal {
+pub fn make(typed_title: Str, typed_words: Str) -> OwnWindow fails WindowRefusal {
   claim if succeeds { result.title == unicode.trim(typed_title) }
   claim if succeeds {
     is_permutation(lines_of(result.puzzle), words_typed(typed_words))
@@ -120,7 +120,7 @@ pub fn make(typed_title: Str, typed_words: Str) -> OwnWindow fails Refusal {
   if refusal_of(title, words) is some(refusal) { fail refusal }
   attempt = arrange(words)
   left_out = words.filter(word => attempt.left_out.has(word))
-  if not left_out.is_empty() { fail Refusal.no_place(left_out) }
+  if not left_out.is_empty() { fail WindowRefusal.no_place(left_out) }
 
   window = OwnWindow.of(title, attempt.drawing.rows()) else panic("the search broke the rules")
   if lines_of(window.puzzle).sorted() != words.sorted() { panic("the search changed the words") }
@@ -128,12 +128,12 @@ pub fn make(typed_title: Str, typed_words: Str) -> OwnWindow fails Refusal {
 }
 
 // The same window under the title that was typed.
-pub fn OwnWindow.retitled(self, typed_title: Str) -> OwnWindow fails Refusal {
+pub fn OwnWindow.retitled(self, typed_title: Str) -> OwnWindow fails WindowRefusal {
   claim succeeds == (1 <= unicode.trim(typed_title).char_count() <= 30)
   claim if succeeds { result.title == unicode.trim(typed_title) }
   claim if succeeds { result.rows == @rows and identical(result.puzzle, @puzzle) }
 
   title = unicode.trim(typed_title)
-  if not fits_as_title(title) { fail Refusal.title_length }
+  if not fits_as_title(title) { fail WindowRefusal.title_length }
   OwnWindow.of(title, @rows) else panic("only the title has changed")
 }

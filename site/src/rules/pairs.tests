@@ -3,7 +3,7 @@
 import ./bench { Bench }
 import ./designer { design }
 import ./grid { Axis, Cell }
-import ./joins { Refusal }
+import ./joins { DropRefusal }
 import ./pane { Pane }
 import ./pieces { Move }
 import ./runs { Run, all_runs, run_through }
@@ -46,7 +46,7 @@ fn check_drop(table: Table, held: Side, lying: Side) {
   var bench = Bench { table }
   move = Move { from: held.cell(), to: lying.cell() }
   crossing = first_to_suit(met, sides) else first_to_suit(rack(table), sides) else {
-    refusal: Refusal = match first_to_suit(table.panes, sides) {
+    refusal: DropRefusal = match first_to_suit(table.panes, sides) {
       some(pane) => :crossing_elsewhere(pane.letter)
       none => :no_crossing
     }

@@ -3,7 +3,7 @@ import ./bench { Bench }
 import ./finish { is_alone, is_finished, is_settled }
 import ./grid { Axis, Cell }
 import ./hints { Hint }
-import ./joins { Refusal }
+import ./joins { DropRefusal }
 import ./runs { Run, is_overworked, run_through }
 import ./table { Table }
 import ./typing { number_wanted }
@@ -19,7 +19,7 @@ pub fn remark_on(bench: Bench) -> Remark {
   }
 
   if table.loose().is_empty() { return on_full_table(table) }
-  cell = bench.subject()
+  cell = bench.active_cell()
     else return Remark { text: "Tap a loose pane to lay it in the blue square." }
   on_pane(
     table,
@@ -99,7 +99,7 @@ pub fn on_refused_key(bench: Bench, letter: u8) -> Remark {
   Remark { text, tone: :wrong }
 }
 
-pub fn on_refused_drop(refusal: Refusal) -> Remark {
+pub fn on_refused_drop(refusal: DropRefusal) -> Remark {
   text = match refusal {
     :in_the_way => "Other panes are in the way."
     :no_crossing => "No crossing pane fits there."

@@ -18,74 +18,68 @@ spec fn has_letters_of(landed: Table, layer: Table) -> Bool {
   every cell, _ in layer.laid { landed.pane_at(cell)?.letter == layer.pane_at(cell)?.letter }
 }
 
-spec fn is_from_source(table: Table, layers: Layers, cell: Cell, choice: Choice) -> Bool {
-  match choice.source {
-    :met => layers.holds(cell, choice.id)
-    :rack => table.place_of(choice.id) is none
+spec fn is_from_source(table: Table, layers: Layers, cell: Cell, pick: Pick) -> Bool {
+  match pick.source {
+    :met => layers.holds(cell, pick.id)
+    :rack => table.place_of(pick.id) is none
     :elsewhere => true
   }
 }
 
-spec fn is_suitable(
-  table: Table,
-  layers: Layers,
-  landed: Table,
-  cell: Cell,
-  choice: Choice,
-) -> Bool {
-  table.panes.get(choice.id) is some(pane)
+spec fn is_suitable(table: Table, layers: Layers, landed: Table, cell: Cell, pick: Pick) -> Bool {
+  table.panes.get(pick.id) is some(pane)
     and pane.is_crossing()
     and landed.pane_at(cell)?.letter == pane.letter
-    and is_from_source(table, layers, cell, choice)
+    and is_from_source(table, layers, cell, pick)
 }
 
-spec fn are_distinct(choices: Choices) -> Bool {
-  every here, one in choices {
-    every there, other in choices { one.id != other.id or here == there }
+spec fn are_distinct(picks: Picks) -> Bool {
+  every here, one in picks {
+    every there, other in picks { one.id != other.id or here == there }
   }
 }
 
-spec fn are_suitable(table: Table, layers: Layers, landed: Table, choices: Choices) -> Bool {
-  (every cell: Cell { choices.has(cell) == layers.joints().has(cell) })
-    and are_distinct(choices)
-    and every cell, choice in choices { is_suitable(table, layers, landed, cell, choice) }
+spec fn are_suitable(table: Table, layers: Layers, landed: Table, picks: Picks) -> Bool {
+  (every cell: Cell { picks.has(cell) == layers.joints().has(cell) })
+    and are_distinct(picks)
+    and every cell, pick in picks { is_suitable(table, layers, landed, cell, pick) }
 }
 
-spec fn planned_id(landed: Table, choices: Choices, cell: Cell) -> Int? {
-  if choices.get(cell) is some(choice) { choice.id } else { landed.laid.get(cell) }
+spec fn planned_id(landed: Table, picks: Picks, cell: Cell) -> Int? {
+  if picks.get(cell) is some(pick) { pick.id } else { landed.laid.get(cell) }
 }
 
-spec fn planned_pane(landed: Table, choices: Choices, run: Run, k: Int) -> Pane? {
-  landed.panes.get(try planned_id(landed, choices, try run.start.along(run.axis, k)))
+spec fn planned_pane(landed: Table, picks: Picks, run: Run, k: Int) -> Pane? {
+  landed.panes.get(try planned_id(landed, picks, try run.start.along(run.axis, k)))
 }
 
-spec fn counts_up(landed: Table, choices: Choices, run: Run, is_turned: Bool) -> Bool {
+spec fn counts_up(landed: Table, picks: Picks, run: Run, is_turned: Bool) -> Bool {
   opaque
   every k in 1..run.panes.size {
-    planned_pane(landed, choices, run, k - 1) is some(previous)
-      and planned_pane(landed, choices, run, k) is some(pane)
+    planned_pane(landed, picks, run, k - 1) is some(previous)
+      and planned_pane(landed, picks, run, k) is some(pane)
       and pane.follows(previous, numbering(run.axis, is_turned))
   }
 }
 
-spec fn is_as_planned(landed: Table, choices: Choices, after: Table) -> Bool {
+spec fn is_as_planned(landed: Table, picks: Picks, after: Table) -> Bool {
   after.panes == landed.panes
-    and every cell: Cell { after.laid.get(cell) == planned_id(landed, choices, cell) }
+    and every cell: Cell { after.laid.get(cell) == planned_id(landed, picks, cell) }
 }
 
-proof fn choices_spoil_none(
+proof fn picks_spoil_none(
   table: Table,
   layers: Layers,
   landed: Table,
-  choices: Choices,
+  picks: Picks,
   after: Table,
   lines: [Run],
 ) {
   require is_merged(table, layers, landed)
-  require are_suitable(table, layers, landed, choices) and is_as_planned(landed, choices, after)
+  require are_suitable(table, layers, landed, picks) and is_as_planned(landed, picks, after)
   require every run in lines { layers.has_line(run) and has_clear_ends(landed, run) }
   require any is_turned: Bool {
-    every run in lines { counts_up(landed, choices, run, is_turned) }
+    every run in lines { counts_up(landed, picks, run, is_turned) }
   }
 
   claim spoils_none(lines, after)
@@ -93,22 +87,22 @@ proof fn choices_spoil_none(
   prove every cell: Cell { after.pane_at(cell)?.letter == landed.pane_at(cell)?.letter }
   prove every run in lines {
     every is_turned: Bool {
-      if counts_up(landed, choices, run, is_turned) { is_unspoiled(after, run, is_turned) }
+      if counts_up(landed, picks, run, is_turned) { is_unspoiled(after, run, is_turned) }
     }
   } by {
-    line_is_unspoiled(layers, landed, choices, after, run, is_turned)
+    line_is_unspoiled(layers, landed, picks, after, run, is_turned)
   }
 }
 
 proof fn line_is_unspoiled(
   layers: Layers,
   landed: Table,
-  choices: Choices,
+  picks: Picks,
   after: Table,
   run: Run,
   is_turned: Bool,
 ) {
-  require is_as_planned(landed, choices, after) and counts_up(landed, choices, run, is_turned)
+  require is_as_planned(landed, picks, after) and counts_up(landed, picks, run, is_turned)
   require every cell: Cell { after.pane_at(cell)?.letter == landed.pane_at(cell)?.letter }
   require has_letters_of(landed, layers.above) and has_letters_of(landed, layers.below)
   require layers.has_line(run) and has_clear_ends(landed, run)
