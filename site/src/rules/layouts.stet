@@ -8,16 +8,16 @@ import ./table { Table }
 pub type Layout = Map<Cell, Int>
 
 // Two panes, of which the second lies just after the first.
-pub spec data Join { first: Int, second: Int, axis: Axis }
+pub spec data Bond { first: Int, second: Int, axis: Axis }
 
-pub spec fn has_join_at(layout: Layout, join: Join, cell: Cell) -> Bool {
-  layout.get(cell) == join.first
-    and cell.along(join.axis, 1) is some(next)
-    and layout.get(next) == join.second
+pub spec fn has_bond_at(layout: Layout, bond: Bond, cell: Cell) -> Bool {
+  layout.get(cell) == bond.first
+    and cell.along(bond.axis, 1) is some(next)
+    and layout.get(next) == bond.second
 }
 
-pub spec fn has_join(layout: Layout, join: Join) -> Bool {
-  any cell, _ in layout { has_join_at(layout, join, cell) }
+pub spec fn has_bond(layout: Layout, bond: Bond) -> Bool {
+  any cell, _ in layout { has_bond_at(layout, bond, cell) }
 }
 
 pub spec fn has_pane(layout: Layout, id: Int) -> Bool {
@@ -52,8 +52,8 @@ pub spec fn is_split(whole: Layout, layouts: [Layout], rest: Layout) -> Bool {
     }
 }
 
-pub spec fn is_joined_in(layouts: [Layout], rest: Layout, join: Join) -> Bool {
-  has_join(rest, join) or any layout in layouts { has_join(layout, join) }
+pub spec fn is_bonded_in(layouts: [Layout], rest: Layout, bond: Bond) -> Bool {
+  has_bond(rest, bond) or any layout in layouts { has_bond(layout, bond) }
 }
 
 // Each of the whole's panes is in just one of the two, in the cell where it was.
@@ -63,12 +63,12 @@ pub spec fn is_parted(whole: Layout, piece: Layout, rest: Layout) -> Bool {
     and every cell, _ in whole { piece.has(cell) or rest.has(cell) }
 }
 
-// The two have the same panes, joined in the same way.
+// The two have the same panes, and the same bonds.
 pub spec fn is_alike(layout: Layout, other: Layout) -> Bool {
   (every _, id in other { has_pane(layout, id) })
     and (if has_no_pane_twice(layout) { has_no_pane_twice(other) })
-    and every join: Join {
-      if has_join(layout, join) { has_join(other, join) }
+    and every bond: Bond {
+      if has_bond(layout, bond) { has_bond(other, bond) }
     }
 }
 
@@ -86,8 +86,8 @@ pub fn part_of(layout: Layout, cells: [Cell]) -> Layout {
 // Takes out the panes that touch the one at `start`, however long the way.
 pub fn take_piece(edit rest: Layout, start: Cell) -> Layout {
   claim is_parted(old rest, result, rest)
-  claim every join: Join {
-    if has_join(old rest, join) { has_join(result, join) or has_join(rest, join) }
+  claim every bond: Bond {
+    if has_bond(old rest, bond) { has_bond(result, bond) or has_bond(rest, bond) }
   }
 
   spec whole = rest
@@ -99,10 +99,10 @@ pub fn take_piece(edit rest: Layout, start: Cell) -> Layout {
     }
   }
 
-  prove every join: Join {
+  prove every bond: Bond {
     every cell, _ in whole {
-      if has_join_at(whole, join, cell) {
-        has_join_at(piece, join, cell) or has_join_at(rest, join, cell)
+      if has_bond_at(whole, bond, cell) {
+        has_bond_at(piece, bond, cell) or has_bond_at(rest, bond, cell)
       }
     }
   }
@@ -136,8 +136,8 @@ pub fn put_down(edit table: Table, layout: Layout) {
       == if layout.has(cell) { layout.get(cell) } else { (old table.laid).get(cell) }
   }
 
-  claim every join: Join {
-    if has_join(layout, join) or has_join(old table.laid, join) { has_join(table.laid, join) }
+  claim every bond: Bond {
+    if has_bond(layout, bond) or has_bond(old table.laid, bond) { has_bond(table.laid, bond) }
   }
 
   for cell, id in layout {
@@ -158,8 +158,8 @@ pub fn put_down(edit table: Table, layout: Layout) {
 pub fn put_aside(edit table: Table, layouts: [Layout]) {
   proved require are_all_apart(layouts, table.laid)
   claim table.panes == old table.panes
-  claim every join: Join {
-    if is_joined_in(layouts, old table.laid, join) { has_join(table.laid, join) }
+  claim every bond: Bond {
+    if is_bonded_in(layouts, old table.laid, bond) { has_bond(table.laid, bond) }
   }
 
   for k, layout in layouts {

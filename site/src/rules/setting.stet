@@ -3,8 +3,8 @@
 import ./fits { Fit }
 import ./grid { Axis, Cell, origin }
 import ./layouts {
-  Join, Layout, are_all_apart, are_apart, has_join, has_join_at, has_no_pane_twice, has_pane,
-  is_alike, is_joined_in, is_parted, is_split, part_of, put_aside, put_down, shifted, take_piece,
+  Bond, Layout, are_all_apart, are_apart, has_bond, has_bond_at, has_no_pane_twice, has_pane,
+  is_alike, is_bonded_in, is_parted, is_split, part_of, put_aside, put_down, shifted, take_piece,
 }
 import ./pieces { Move, spread }
 import ./table { Table }
@@ -18,8 +18,8 @@ pub data Setting { to_table: Move, was_turned: Bool, was_exchanged: Bool, sent_b
 
 // The `panes` are those that the original had in their places, and lie together as they did there.
 pub spec fn is_rebuilt(table: Table, original: Table, panes: Layout) -> Bool {
-  are_originals(table, original, panes) and every join: Join {
-    if has_join(panes, join) { has_join(table.laid, join) }
+  are_originals(table, original, panes) and every bond: Bond {
+    if has_bond(panes, bond) { has_bond(table.laid, bond) }
   }
 }
 
@@ -41,16 +41,16 @@ pub spec fn are_set_or_whole(fits: [Fit], panes: Layout, before: Table, after: T
 
 // The fit's panes lie together as they did.
 pub spec fn stays_whole(fit: Fit, before: Table, after: Table) -> Bool {
-  every join: Join {
-    if is_within(fit, before, join) { has_join(after.laid, join) }
+  every bond: Bond {
+    if is_within(fit, before, bond) { has_bond(after.laid, bond) }
   }
 }
 
-// Both panes of the join are the fit's.
-pub spec fn is_within(fit: Fit, table: Table, join: Join) -> Bool {
+// Both panes of the bond are the fit's.
+pub spec fn is_within(fit: Fit, table: Table, bond: Bond) -> Bool {
   any cell in fit.cells {
-    has_join_at(table.laid, join, cell)
-      and cell.along(join.axis, 1) is some(next)
+    has_bond_at(table.laid, bond, cell)
+      and cell.along(bond.axis, 1) is some(next)
       and fit.cells.has(next)
   }
 }
@@ -91,8 +91,8 @@ fn carry_out(edit table: Table, original: Table, plan: Plan, chosen: Fit) -> Fit
   proved require share_nothing(plan.parts, plan.others)
   proved require is_picked(plan.panes, table, original, plan.others)
   claim table.panes == old table.panes
-  claim every join: Join {
-    if has_join(plan.panes, join) { has_join(table.laid, join) }
+  claim every bond: Bond {
+    if has_bond(plan.panes, bond) { has_bond(table.laid, bond) }
   }
 
   claim every fit in plan.others { stays_whole(fit, old table, table) }
@@ -109,8 +109,8 @@ fn carry_out(edit table: Table, original: Table, plan: Plan, chosen: Fit) -> Fit
   lift_parts(edit table, plan)
   prove are_all_apart(apart, table.laid)
   prove every fit in plan.others {
-    every join: Join {
-      if is_within(fit, old table, join) { is_within(fit, table, join) }
+    every bond: Bond {
+      if is_within(fit, old table, bond) { is_within(fit, table, bond) }
     }
   }
 
@@ -133,8 +133,8 @@ fn set_down(edit table: Table, wanted: Layout, apart: [Layout], in_the_way: [Cel
   proved require has_no_pane_twice(wanted) and are_apart(wanted, table.laid)
   proved require are_all_apart(apart, wanted) and are_all_apart(apart, table.laid)
   claim table.panes == old table.panes
-  claim every join: Join {
-    if is_joined_in(apart, wanted, join) { has_join(table.laid, join) }
+  claim every bond: Bond {
+    if is_bonded_in(apart, wanted, bond) { has_bond(table.laid, bond) }
   }
 
   claim every fit in others { stays_whole(fit, old table, table) }
@@ -283,15 +283,15 @@ fn at_host(plan: Plan, piece: Layout) -> Layout {
 fn pieces_of(plan: Plan, panes: Layout) -> List<Layout> {
   proved require has_no_pane_twice(panes)
   claim is_split(panes, result, Layout())
-  claim every join: Join {
-    if has_join(panes, join) { result.any(it => has_join(it, join)) }
+  claim every bond: Bond {
+    if has_bond(panes, bond) { result.any(it => has_bond(it, bond)) }
   }
 
   var pieces = List<Layout>(), rest = copy panes
   while not rest.is_empty() {
     invariant is_split(panes, pieces, rest)
-    invariant every join: Join {
-      if has_join(panes, join) { is_joined_in(pieces, rest, join) }
+    invariant every bond: Bond {
+      if has_bond(panes, bond) { is_bonded_in(pieces, rest, bond) }
     }
 
     start = copy rest.key_at(0)
@@ -322,8 +322,8 @@ fn make_room(edit table: Table, in_the_way: [Cell], others: [Fit]) -> List<Layou
   claim table.panes == old table.panes and is_split(old table.laid, result, table.laid)
   claim every cell in in_the_way { not table.laid.has(cell) }
   claim every fit in others {
-    every join: Join {
-      if is_within(fit, old table, join) { is_joined_in(result, table.laid, join) }
+    every bond: Bond {
+      if is_within(fit, old table, bond) { is_bonded_in(result, table.laid, bond) }
     }
   }
 
@@ -333,9 +333,9 @@ fn make_room(edit table: Table, in_the_way: [Cell], others: [Fit]) -> List<Layou
     invariant table.panes == before.panes and is_split(before.laid, lifted, table.laid)
     invariant every cell in in_the_way[..k] { not table.laid.has(cell) }
     invariant every fit in others {
-      every join: Join {
-        if is_within(fit, before, join) {
-          is_within(fit, table, join) or lifted.any(it => has_join(it, join))
+      every bond: Bond {
+        if is_within(fit, before, bond) {
+          is_within(fit, table, bond) or lifted.any(it => has_bond(it, bond))
         }
       }
     }
@@ -353,9 +353,9 @@ fn lift_runs(edit table: Table, start: Cell, others: [Fit]) -> Layout {
   claim table.panes == old table.panes and result.has(start)
   claim is_parted(old table.laid, result, table.laid)
   claim every fit in others {
-    every join: Join {
-      if is_within(fit, old table, join) {
-        is_within(fit, table, join) or (has_join(result, join) and result.size > 1)
+    every bond: Bond {
+      if is_within(fit, old table, bond) {
+        is_within(fit, table, bond) or (has_bond(result, bond) and result.size > 1)
       }
     }
   }

@@ -2,7 +2,7 @@
 part of hints
 
 import ../correct { may_displace, has_row, is_correct, reads_as, still_reads }
-import ../layouts { Join, has_join, has_join_at }
+import ../layouts { Bond, has_bond, has_bond_at }
 import ../pane { Pane }
 import ../runs { Run, lies_on }
 import ../setting { are_set_or_whole, stays_whole }
@@ -75,7 +75,7 @@ proof fn whole_run_reads(before: Table, after: Table, stretch: Stretch, fit: Fit
     and stretch.cells.size >= 2
   claim has_row(after, stretch.run.axis, stretch.run.panes)
 
-  joins_make_a_row(before.laid, stretch.run.start, stretch.run.axis, stretch.run.panes, after)
+  bonds_make_a_row(before.laid, stretch.run.start, stretch.run.axis, stretch.run.panes, after)
 }
 
 proof fn set_run_reads(
@@ -128,17 +128,17 @@ proof fn stretch_is_set(
         and original.pane_at(place) == word.panes[from + k]
     }
 
-    prove every k in 1..size { is_still_joined(panes, start, word.axis, k, after) } by {
+    prove every k in 1..size { is_still_bonded(panes, start, word.axis, k, after) } by {
       if start.along(word.axis, k - 1) is some(here) and start.along(word.axis, k) is some(there) {
-        prove has_join_at(
+        prove has_bond_at(
           panes,
-          Join { first: panes[here], second: panes[there], axis: word.axis },
+          Bond { first: panes[here], second: panes[there], axis: word.axis },
           here,
         )
       }
     }
 
-    joins_make_a_row(panes, start, word.axis, word.panes[from..from + size], after)
+    bonds_make_a_row(panes, start, word.axis, word.panes[from..from + size], after)
   }
 }
 
@@ -147,21 +147,21 @@ spec fn id_along(layout: Layout, start: Cell, axis: Axis, count: Int) -> Int? {
   if layout.has(cell) { layout[cell] } else { none }
 }
 
-// The table joins pane `k` of a row in the layout to the one before it.
-spec fn is_still_joined(layout: Layout, start: Cell, axis: Axis, k: Int, table: Table) -> Bool {
+// On the table, pane `k` of a row in the layout is bonded to the one before it.
+spec fn is_still_bonded(layout: Layout, start: Cell, axis: Axis, k: Int, table: Table) -> Bool {
   id_along(layout, start, axis, k - 1) is some(first)
     and id_along(layout, start, axis, k) is some(second)
-    and has_join(table.laid, Join { first, second, axis })
+    and has_bond(table.laid, Bond { first, second, axis })
 }
 
-// No pane is in two places, so panes that are each joined to the last lie in one line.
-proof fn joins_make_a_row(layout: Layout, start: Cell, axis: Axis, row: [Pane], table: Table) {
+// No pane is in two places, so panes that are each bonded to the last lie in one line.
+proof fn bonds_make_a_row(layout: Layout, start: Cell, axis: Axis, row: [Pane], table: Table) {
   require row.size >= 2
   require every k, pane in row {
     id_along(layout, start, axis, k) is some(id) and table.panes.get(id) == pane
   }
 
-  require every k in 1..row.size { is_still_joined(layout, start, axis, k, table) }
+  require every k in 1..row.size { is_still_bonded(layout, start, axis, k, table) }
   claim has_row(table, axis, row)
 
   if id_along(layout, start, axis, 0) is some(id) and table.place_of(id) is some(head) {
