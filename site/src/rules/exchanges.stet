@@ -8,8 +8,11 @@ import ./table { Table }
 // The pane in this cell has to have this number, along `numbering`.
 pub data Need { cell: Cell, numbering: Axis, number: Int }
 
-// The ways in which some panes may be numbered, best first.
-pub data Options { ways: List<List<Need>> }
+// One way to number some panes.
+pub type Scheme = List<Need>
+
+// The schemes that would do for the same panes, best first.
+pub data Options { schemes: List<Scheme> }
 
 pub spec fn meets(table: Table, needs: [Need]) -> Bool {
   every need in needs {
@@ -26,21 +29,21 @@ pub fn is_in_two_runs(table: Table, cell: Cell) -> Bool {
   Axis.all.all(axis => not is_alone(table, cell, axis))
 }
 
-// The table numbered in one way from each of the options, and with a crossing pane in each of the
-// `crossings`. Earlier options have first choice.
+// The table numbered by one scheme from each of the options, and with a crossing pane in each of
+// the `crossings`. Earlier options have first choice.
 pub fn exchanged(table: Table, options: [Options], crossings: [Cell]) -> Table? {
   claim if result is some(after) {
     has_same_letters(table, after) and meets_each(after, options)
   }
 
-  // What has only one way is settled first, which leaves little to search.
-  needs = options.filter(it => it.ways.size == 1).flat_map(it => copy it.ways[0])
-  searched(table, needs, options.filter(it => it.ways.size != 1), crossings)
+  // What has only one scheme is settled first, which leaves little to search.
+  needs = options.filter(it => it.schemes.size == 1).flat_map(it => copy it.schemes[0])
+  searched(table, needs, options.filter(it => it.schemes.size != 1), crossings)
 }
 
 pub spec fn meets_each(table: Table, options: [Options]) -> Bool {
   every it in options {
-    any way in it.ways { meets(table, way) }
+    any scheme in it.schemes { meets(table, scheme) }
   }
 }
 
@@ -51,8 +54,8 @@ fn searched(table: Table, needs: [Need], options: [Options], crossings: [Cell]) 
 
   after = try matched(Demand { table, needs, crossings })
   first = options.first() else return after
-  for way in first.ways {
-    if searched(table, needs + way, options[1..], crossings) is some(found) { return found }
+  for scheme in first.schemes {
+    if searched(table, needs + scheme, options[1..], crossings) is some(found) { return found }
   }
 
   none

@@ -1,5 +1,6 @@
 // Gives the player's correct runs their places in the original window. Runs that cross as the
-// original's did are placed as one fit, and runs that cross anywhere else are placed apart.
+// original's did are placed as one fit, and runs that cross anywhere else are placed apart. Here a
+// correct run is a Stretch, since it may be only a part of its line.
 import ./grid { Axis, Cell }
 import ./pieces { Move, spread }
 import ./seating
@@ -9,14 +10,14 @@ import ./table { Table }
 // Touching panes on the table, and the move that takes them to their places in the original.
 pub data Fit { cells: List<Cell>, to_original: Move }
 
-// The whole run is in this fit, which takes it to one of its places.
-pub spec fn Fit.holds(self, run: Stretch) -> Bool {
-  run.ways.has(@to_original) and every cell in run.cells { @cells.has(cell) }
+// The whole stretch is in this fit, which takes it to one of its places.
+pub spec fn Fit.holds(self, stretch: Stretch) -> Bool {
+  stretch.moves.has(@to_original) and every cell in stretch.cells { @cells.has(cell) }
 }
 
-pub spec fn Fit.is_made_of(self, runs: [Stretch]) -> Bool {
+pub spec fn Fit.is_made_of(self, stretches: [Stretch]) -> Bool {
   not @cells.is_empty() and every cell in @cells {
-    any run in runs { @holds(run) and run.cells.has(cell) }
+    any stretch in stretches { @holds(stretch) and stretch.cells.has(cell) }
   }
 }
 
@@ -45,139 +46,145 @@ pub fn Fit.slots(self) -> Set<(Cell, Axis)> {
   slots
 }
 
-// The ways that one group of panes fits, with those that change it least first.
-data Group { ways: List<Fit> }
+// The fits that one group of panes could have, with those that change it least first.
+data Group { fits: List<Fit> }
 
-spec fn Group.holds(self, run: Stretch) -> Bool {
-  every way in @ways { way.holds(run) }
+spec fn Group.holds(self, stretch: Stretch) -> Bool {
+  every fit in @fits { fit.holds(stretch) }
 }
 
-spec fn Group.is_made_of(self, runs: [Stretch]) -> Bool {
-  every way in @ways { way.is_made_of(runs) }
+spec fn Group.is_made_of(self, stretches: [Stretch]) -> Bool {
+  every fit in @fits { fit.is_made_of(stretches) }
 }
 
 // The fits, largest first, and an earlier one may give up its first choice to make room for a
 // later. One that there's no room for overlaps another, and is merged with it if a hint needs its
 // panes.
 pub fn find_fits(table: Table, original: Table) -> List<Fit> {
-  spec runs = find_stretches(table, original)
-  claim every run in runs {
-    any fit in result { fit.holds(run) }
+  spec stretches = find_stretches(table, original)
+  claim every stretch in stretches {
+    any fit in result { fit.holds(stretch) }
   }
 
   claim every fit in result {
-    fit.is_made_of(runs) and fit.cells.size <= result[0].cells.size
+    fit.is_made_of(stretches) and fit.cells.size <= result[0].cells.size
   }
 
   var kept = List<Group>(), placed = List<Fit>(), overlapping = List<Fit>()
   found = groups(table, original)
   for k, group in found {
-    invariant has_a_way_each(kept, placed)
+    invariant has_a_fit_each(kept, placed)
     invariant every it in kept { found.has(it) }
-    invariant every fit in overlapping { fit.is_made_of(runs) }
-    invariant every it in found[..k] { kept.has(it) or overlapping.any(fit => it.ways.has(fit)) }
+    invariant every fit in overlapping { fit.is_made_of(stretches) }
+    invariant every it in found[..k] { kept.has(it) or overlapping.any(fit => it.fits.has(fit)) }
 
     kept.push(group)
     if (place_last(group, placed) else place_all(kept)) is some(fits) {
       placed = fits
     } else {
-      overlapping.push(kept.remove(kept.size - 1).ways[0])
+      overlapping.push(kept.remove(kept.size - 1).fits[0])
     }
   }
 
   // It's better to turn one run than to exchange another's panes.
-  best = place_all(kept.map(group => closest_ways(group, table, original))) else placed
-  prove has_a_way_each(kept, best)
+  best = place_all(kept.map(group => closest_fits(group, table, original))) else placed
+  prove has_a_fit_each(kept, best)
   all = (best + overlapping).sorted_by(fit => -fit.cells.size)
-  prove every it in found { all.any(fit => it.ways.has(fit)) }
+  prove every it in found { all.any(fit => it.fits.has(fit)) }
   all
 }
 
-spec fn has_a_way_each(groups: [Group], fits: [Fit]) -> Bool {
-  fits.size == groups.size and every k, group in groups { group.ways.has(fits[k]) }
+spec fn has_a_fit_each(groups: [Group], fits: [Fit]) -> Bool {
+  fits.size == groups.size and every k, group in groups { group.fits.has(fits[k]) }
 }
 
-fn closest_ways(group: Group, table: Table, original: Table) -> Group {
-  claim every way in result.ways { group.ways.has(way) }
+fn closest_fits(group: Group, table: Table, original: Table) -> Group {
+  claim every fit in result.fits { group.fits.has(fit) }
 
-  fewest = group.ways[0].stand_ins(table, original).size
-  Group { ways: group.ways.filter(way => way.stand_ins(table, original).size == fewest) }
+  fewest = group.fits[0].stand_ins(table, original).size
+  Group { fits: group.fits.filter(fit => fit.stand_ins(table, original).size == fewest) }
 }
 
-// The group takes its first way that's still free, and the others stay where they are.
+// The group takes its first fit that's still free, and the others stay where they are.
 fn place_last(group: Group, placed: [Fit]) -> List<Fit>? {
   taken = Set.of(placed.flat_map(fit => fit.slots().into_list()))
-  placed + [try group.ways.first_where(way => not way.slots().has_any(taken))]
+  placed + [try group.fits.first_where(fit => not fit.slots().has_any(taken))]
 }
 
 fn place_all(groups: [Group]) -> List<Fit>? {
-  claim if result is some(fits) { has_a_way_each(groups, fits) }
+  claim if result is some(fits) { has_a_fit_each(groups, fits) }
 
   var numbers = Map<(Cell, Axis), Int>()
-  runs = groups.map(group => group.ways.map(way => {
-    way.slots().into_list().map(slot => copy numbers.get_or_insert(slot, numbers.size))
+  seats = groups.map(group => group.fits.map(fit => {
+    fit.slots().into_list().map(slot => copy numbers.get_or_insert(slot, numbers.size))
   }))
 
-  chosen = try seating.seat(runs, numbers.size)
-  List.filled_by(groups.size, k => copy groups[k].ways[chosen[k]])
+  chosen = try seating.seat_all(seats, numbers.size)
+  List.filled_by(groups.size, k => copy groups[k].fits[chosen[k]])
 }
 
 // Each correct run is in one group, and the largest group comes first.
 fn groups(table: Table, original: Table) -> List<Group> {
   spec all = find_stretches(table, original)
-  claim every run in all { result.any(group => group.holds(run)) }
+  claim every stretch in all { result.any(group => group.holds(stretch)) }
   claim every group in result { group.is_made_of(all) }
 
   var rest = find_stretches(table, original), found = List<Group>()
-  while largest_piece(rest) is some(runs) {
-    invariant every run in rest { all.has(run) }
-    invariant every run in all { rest.has(run) or found.any(group => group.holds(run)) }
+  while largest_piece(rest) is some(stretches) {
+    invariant every stretch in rest { all.has(stretch) }
+    invariant every stretch in all {
+      rest.has(stretch) or found.any(group => group.holds(stretch))
+    }
 
-    found.push(group_of(runs, table, original))
-    rest.retain(run => not runs.has(run))
+    found.push(group_of(stretches, table, original))
+    rest.retain(stretch => not stretches.has(stretch))
   }
 
   found
 }
 
-fn group_of(runs: [Stretch], table: Table, original: Table) -> Group {
-  proved require every run in runs { not run.cells.is_empty() }
-  claim every run in runs { result.holds(run) }
-  claim result.is_made_of(runs)
+fn group_of(stretches: [Stretch], table: Table, original: Table) -> Group {
+  proved require every stretch in stretches { not stretch.cells.is_empty() }
+  claim every stretch in stretches { result.holds(stretch) }
+  claim result.is_made_of(stretches)
 
-  cells = cells_of(runs)
-  ways = runs[0].ways
-    .filter(move => runs.all(run => run.ways.has(move)))
+  cells = cells_of(stretches)
+  fits = stretches[0].moves
+    .filter(move => stretches.all(stretch => stretch.moves.has(move)))
     .map(move => Fit { cells, to_original: move })
     .sorted_by(fit => (fit.stand_ins(table, original).size, fit.to_original.is_turned))
-  Group { ways }
+  Group { fits }
 }
 
-// The runs that cover most, of those that are joined and that one move takes to their places.
-fn largest_piece(runs: [Stretch]) -> List<Stretch>? {
+// The stretches that cover most, of those that are joined and that one move takes to their places.
+fn largest_piece(stretches: [Stretch]) -> List<Stretch>? {
   claim if result is some(piece) {
-    every run in piece { runs.has(run) }
+    every stretch in piece { stretches.has(stretch) }
   } else {
-    every run in runs { run.ways.is_empty() }
+    every stretch in stretches { stretch.moves.is_empty() }
   }
 
   var candidates = List<List<Stretch>>()
-  for first in runs {
-    for move in first.ways {
-      agreeing = runs.filter(run => run.ways.has(move))
+  for first in stretches {
+    for move in first.moves {
+      agreeing = stretches.filter(stretch => stretch.moves.has(move))
       cells = spread(first.cells[0], (here, there) => {
-        agreeing.any(run => run.cells.has(here) and run.cells.has(there))
+        agreeing.any(stretch => stretch.cells.has(here) and stretch.cells.has(there))
       })
 
-      candidates.push(agreeing.filter(run => cells.has(run.cells[0])))
+      candidates.push(agreeing.filter(stretch => cells.has(stretch.cells[0])))
     }
   }
 
   candidates.max_by(piece => cells_of(piece).size)
 }
 
-fn cells_of(runs: [Stretch]) -> List<Cell> {
-  claim every cell: Cell { result.has(cell) == runs.any(run => run.cells.has(cell)) }
+fn cells_of(stretches: [Stretch]) -> List<Cell> {
+  claim every cell: Cell {
+    result.has(cell) == stretches.any(stretch => stretch.cells.has(cell))
+  }
 
-  Set.of(runs.flat_map(run => copy run.cells)).into_list().sorted_by(cell => (cell.y, cell.x))
+  Set.of(stretches.flat_map(stretch => copy stretch.cells))
+    .into_list()
+    .sorted_by(cell => (cell.y, cell.x))
 }

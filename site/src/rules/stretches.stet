@@ -9,16 +9,19 @@ import ./table { Table }
 
 // A correct run, and a move to each place that it could have in the original. "ST" might begin
 // either STAR or STONE. Every move is from the origin, so moves that do the same are equal.
-pub data Stretch { run: Run, cells: List<Cell>, ways: List<Move> }
+pub data Stretch { run: Run, cells: List<Cell>, moves: List<Move> }
 
 pub spec fn Stretch.is_sound(self, words: [Run]) -> Bool {
-  @run.panes.size >= 2 and @run.has_cells(@cells) and not @ways.is_empty() and every way in @ways {
-    any word in words { is_way(way, @run, word) }
-  }
+  @run.panes.size >= 2
+    and @run.has_cells(@cells)
+    and not @moves.is_empty()
+    and every move in @moves {
+      any word in words { is_move_into(move, @run, word) }
+    }
 }
 
 // The move takes the run to a stretch of the word that it reads as.
-pub spec fn is_way(move: Move, run: Run, word: Run) -> Bool {
+pub spec fn is_move_into(move: Move, run: Run, word: Run) -> Bool {
   any from in 0..word.panes.size {
     reads_as(run.panes, word, from) and leads_to(move, run, word, from)
   }
@@ -94,8 +97,8 @@ fn longest_stretch(line: Run, low: Int, high: Int, words: [Run]) -> (Int, Stretc
 
     for from in low..high - size + 1 {
       run = part_of(line, from, from + size)
-      ways = ways_for(run, words)
-      if not ways.is_empty() { return (from, Stretch { cells: run.cells(), run, ways }) }
+      moves = moves_for(run, words)
+      if not moves.is_empty() { return (from, Stretch { cells: run.cells(), run, moves }) }
     }
   }
 
@@ -118,25 +121,25 @@ fn part_of(line: Run, from: Int, to: Int) -> Run {
   }
 }
 
-fn ways_for(run: Run, words: [Run]) -> List<Move> {
+fn moves_for(run: Run, words: [Run]) -> List<Move> {
   proved require run.panes.size >= 2
   claim result.is_empty() == not is_correct(run.panes, words)
-  claim every way in result {
-    any word in words { is_way(way, run, word) }
+  claim every move in result {
+    any word in words { is_move_into(move, run, word) }
   }
 
-  var ways = List<Move>()
-  for word in words { ways.append(ways_into(run, word)) }
-  ways
+  var moves = List<Move>()
+  for word in words { moves.append(moves_into(run, word)) }
+  moves
 }
 
-fn ways_into(run: Run, word: Run) -> List<Move> {
+fn moves_into(run: Run, word: Run) -> List<Move> {
   proved require run.panes.size >= 2
   claim result.is_empty()
     == every from in 0..word.panes.size { not reads_as(run.panes, word, from) }
-  claim every way in result { is_way(way, run, word) }
+  claim every move in result { is_move_into(move, run, word) }
 
-  var ways = List<Move>()
+  var moves = List<Move>()
   for from in 0..word.panes.size - run.panes.size + 1 {
     if not spells(run.panes, word, from) { continue }
     move = Move {
@@ -145,10 +148,10 @@ fn ways_into(run: Run, word: Run) -> List<Move> {
       is_turned: run.axis != word.axis,
     }
 
-    ways.push(Move { ..move, from: origin, to: move.of(origin) })
+    moves.push(Move { ..move, from: origin, to: move.of(origin) })
   }
 
-  ways
+  moves
 }
 
 // Either of a crossing's numbers will do.

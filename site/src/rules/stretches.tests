@@ -6,7 +6,7 @@ fn stretches_of(window: Str, rows: [Str]) -> List<Text> {
   table = table_of(rows)
   find_stretches(table, Drawing.read(window).cut()).map(stretch => {
     letters = stretch.cells.map(cell => table.panes[table.laid[cell]].letter).utf8_lossy()
-    "{letters} {stretch.ways.size}"
+    "{letters} {stretch.moves.size}"
   })
 }
 

@@ -50,14 +50,14 @@ fn options_on(table: Table, typed: [Cell], typed_axis: Axis) -> List<Options> {
   as_they_are = singles.flat_map(cell => Axis.all.map(axis => as_it_is(table, cell, axis)))
   lines =
     all_runs(table).sorted_by(it => (it.reading() != :word, it.start.y, it.start.x, Int(it.axis)))
-  [Options { ways: [as_they_are] }]
+  [Options { schemes: [as_they_are] }]
     + lines.map(line => options_for(table, line, if line.axis == typed_axis { typed } else { [] }))
 }
 
 // A run keeps its numbers, unless each of its panes is being `typed` or is in another run. Words
 // that lie side by side make such a run by chance, and it may turn out to start anywhere in a word.
 fn options_for(table: Table, line: Run, typed: [Cell]) -> Options {
-  claim if is_line(table, line) and counts_up(table, line) { are_counts(result.ways, line) }
+  claim if is_line(table, line) and counts_up(table, line) { are_counts(result.schemes, line) }
 
   cells = line.cells()
   settled = cells.filter(cell => not typed.has(cell) and not is_in_two_runs(table, cell))
@@ -67,28 +67,30 @@ fn options_for(table: Table, line: Run, typed: [Cell]) -> Options {
       not counts_along(table, line, :across) and not counts_along(table, line, :down)
     }
 
-    return Options { ways: [settled.map(cell => as_it_is(table, cell, line.axis))] }
+    return Options { schemes: [settled.map(cell => as_it_is(table, cell, line.axis))] }
   }
 
-  var ways: List<List<Need>> = [counting(cells, numbering, line.panes[0].number(numbering))]
+  var schemes: List<Scheme> = [counting(cells, numbering, line.panes[0].number(numbering))]
   if settled.is_empty() {
-    ways.append(ways_to_count(table, line, line.axis))
-    if typed.has(line.start) { ways.append(ways_to_count(table, line, line.axis.other())) }
+    schemes.append(counting_schemes(table, line, line.axis))
+    if typed.has(line.start) {
+      schemes.append(counting_schemes(table, line, line.axis.other()))
+    }
   }
 
-  Options { ways: Set.of(ways).into_list() }
+  Options { schemes: Set.of(schemes).into_list() }
 }
 
 fn as_it_is(table: Table, cell: Cell, numbering: Axis) -> Need {
   Need { cell, numbering, number: table.panes[table.laid[cell]].number(numbering) }
 }
 
-fn counting(cells: [Cell], numbering: Axis, first_number: Int) -> List<Need> {
+fn counting(cells: [Cell], numbering: Axis, first_number: Int) -> Scheme {
   List.filled_by(cells.size, k => Need { cell: cells[k], numbering, number: first_number + k })
 }
 
 // From each number that the line's first letter could have.
-fn ways_to_count(table: Table, line: Run, numbering: Axis) -> List<List<Need>> {
+fn counting_schemes(table: Table, line: Run, numbering: Axis) -> List<Scheme> {
   claim are_counts(result, line)
 
   alike = table.panes.filter(pane => pane.letter == line.panes[0].letter)

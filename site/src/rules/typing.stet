@@ -10,7 +10,9 @@
 // 4. `best_loose_pane` is for a run that starts partway through a word or points the other way, and
 //    for a letter that can follow only the one pane before it. Nothing is exchanged.
 import ./bench { Bench }
-import ./exchanges { Need, Options, exchanged, has_same_letters, is_in_two_runs, meets, meets_each }
+import ./exchanges {
+  Need, Options, Scheme, exchanged, has_same_letters, is_in_two_runs, meets, meets_each,
+}
 import ./finish { is_alone }
 import ./grid { Axis, Cell }
 import ./pane { Pane }
@@ -123,7 +125,7 @@ fn count_whole_line(bench: Bench, trial: Trial) -> Table? {
   var others = copy trial.options, crossings = trial.crossings + crossed_cells(table, line)
   if is_crossed(bench) {
     athwart = run_through(table, bench.cursor, axis.other())
-    others.push(Options { ways: ways_to_count(table, athwart, athwart.axis) })
+    others.push(Options { schemes: counting_schemes(table, athwart, athwart.axis) })
     crossings.append(crossed_cells(table, athwart))
   }
 
@@ -147,15 +149,15 @@ fn ranked_among(
 
   as_begun = counting(line.cells(), line.axis, first_number)
   if first_number == 1 or is_borne_out(table, line, first_number) {
-    return others + [Options { ways: [as_begun] }]
+    return others + [Options { schemes: [as_begun] }]
   }
 
   // A whole word very likely starts at 1, so the other runs make way for that.
   from_one = counting(line.cells(), line.axis, 1)
-  if is_word(line.text()) { return [Options { ways: [from_one, as_begun] }] + others }
+  if is_word(line.text()) { return [Options { schemes: [from_one, as_begun] }] + others }
 
   // Any other line takes what they leave, and starts again from 1 only if it can't go on.
-  others + [Options { ways: [as_begun, from_one] }]
+  others + [Options { schemes: [as_begun, from_one] }]
 }
 
 // Whether a pane further on, which is in no other run, says that the line starts at this number.
@@ -176,7 +178,7 @@ fn count_typed_run(bench: Bench, trial: Trial) -> Table? {
   typed = try trial.typed
   cells = typed.cells + [bench.cursor]
   [bench.axis, bench.axis.other()]
-    .map(numbering => Options { ways: [counting(cells, numbering, typed.first_number)] })
+    .map(numbering => Options { schemes: [counting(cells, numbering, typed.first_number)] })
     .filter_map(own => exchanged(trial.table, copy trial.options + [own], trial.crossings))
     .min_by(table => typed.cells.any(cell => table.laid[cell] != bench.table.laid[cell]))
 }

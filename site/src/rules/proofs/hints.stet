@@ -6,14 +6,14 @@ import ../layouts { Bond, has_bond, has_bond_at }
 import ../pane { Pane }
 import ../runs { Run, lies_on }
 import ../setting { are_set_or_whole, stays_whole }
-import ../stretches { Stretch, are_all_found, find_stretches, is_way, leads_to }
+import ../stretches { Stretch, are_all_found, find_stretches, is_move_into, leads_to }
 
 // Every correct run is in a fit, and every fit is set or left whole.
 proof fn keeps_runs(before: Table, after: Table, original: Table, fits: [Fit]) {
-  spec (runs, words) = (find_stretches(before, original), all_runs(original))
+  spec (stretches, words) = (find_stretches(before, original), all_runs(original))
 
   require after.panes == before.panes
-  require every it in runs { fits.any(fit => fit.holds(it)) }
+  require every it in stretches { fits.any(fit => fit.holds(it)) }
   require any panes: Layout {
     is_rebuilt(after, original, panes) and are_set_or_whole(fits, panes, before, after)
   }
@@ -26,7 +26,7 @@ proof fn keeps_runs(before: Table, after: Table, original: Table, fits: [Fit]) {
     }
   } by {
     prove every line in all_runs(before) { keeps_line(after, line, words) } by {
-      keeps_one_line(before, after, original, runs, fits, panes, words, line)
+      keeps_one_line(before, after, original, stretches, fits, panes, words, line)
     }
   }
 }
@@ -35,7 +35,7 @@ proof fn keeps_one_line(
   before: Table,
   after: Table,
   original: Table,
-  runs: [Stretch],
+  stretches: [Stretch],
   fits: [Fit],
   panes: Layout,
   words: [Run],
@@ -43,15 +43,15 @@ proof fn keeps_one_line(
 ) {
   require after.panes == before.panes and is_rebuilt(after, original, panes)
   require every word in words { lies_on(original, word) }
-  require every it in runs {
+  require every it in stretches {
     lies_on(before, it.run) and it.is_sound(words) and fits.any(fit => fit.holds(it))
   }
 
   require are_set_or_whole(fits, panes, before, after)
-  require are_all_found(runs, line, 0, line.panes.size, words)
+  require are_all_found(stretches, line, 0, line.panes.size, words)
   claim keeps_line(after, line, words)
 
-  prove every it in runs {
+  prove every it in stretches {
     still_reads(after, it.run, words) and is_correct(it.run.panes, words)
   } by {
     if fits.first_where(fit => fit.holds(it)) is some(fit) {
@@ -63,7 +63,7 @@ proof fn keeps_one_line(
     }
   }
 
-  prove every it in runs {
+  prove every it in stretches {
     if may_displace(it.run, line, 0, line.panes.size) { it.run == line }
   }
 }
@@ -91,7 +91,7 @@ proof fn set_run_reads(
   claim still_reads(after, stretch.run, words)
 
   run = stretch.run
-  if words.first_where(it => is_way(fit.to_original, run, it)) is some(word) {
+  if words.first_where(it => is_move_into(fit.to_original, run, it)) is some(word) {
     prove every from in 0..word.panes.size {
       if reads_as(run.panes, word, from) and leads_to(fit.to_original, run, word, from) {
         has_row(after, word.axis, word.panes[from..from + run.panes.size])

@@ -25,17 +25,17 @@ spec fn Trial.allows(self, table: Table) -> Bool {
   has_same_letters(@table, table) and meets_each(table, @options)
 }
 
-// If the line counts up, then one of the options has it count up in every way.
+// If the line counts up, then one of the options has it count up in every scheme.
 spec fn protects(options: [Options], table: Table, line: Run) -> Bool {
-  not counts_up(table, line) or any it in options { are_counts(it.ways, line) }
+  not counts_up(table, line) or any it in options { are_counts(it.schemes, line) }
 }
 
-spec fn are_counts(ways: [List<Need>], line: Run) -> Bool {
-  every way in ways {
-    way.size == line.panes.size and every k, need in way {
+spec fn are_counts(schemes: [Scheme], line: Run) -> Bool {
+  every scheme in schemes {
+    scheme.size == line.panes.size and every k, need in scheme {
       line.start.along(line.axis, k) == need.cell
-        and need.numbering == way[0].numbering
-        and need.number == way[0].number + k
+        and need.numbering == scheme[0].numbering
+        and need.number == scheme[0].number + k
     }
   }
 }
@@ -53,7 +53,7 @@ proof fn protected_lines_count(before: Table, after: Table, options: [Options]) 
   }
 }
 
-// Whichever way was chosen for a protected line, it has the line count up.
+// Whichever scheme was chosen for a protected line, it has the line count up.
 proof fn goes_on_counting(before: Table, after: Table, options: [Options], line: Run) {
   require protects(options, before, line) and meets_each(after, options) and line.panes.size >= 2
   require every cell, _ in before.laid { after.laid.has(cell) }
