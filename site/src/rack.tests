@@ -3,8 +3,7 @@ import ./player {
   finish_by_hints, loose, make_window, middle_of, open_saved, open_window, place, press_keys,
 }
 import ./rules/designer { design }
-import ./rules/drawing { Drawing }
-import ./rules/helpers { rows_of }
+import ./rules/helpers { puzzle_of, rows_of }
 import ./rules/own { longest_words }
 import ./rules/puzzle { Puzzle }
 import ./rules/themes { Theme }
@@ -31,7 +30,7 @@ const largest_window = "...C/...A...L/...N..SAINT/WINDOW.N/...L...T/.STEEPLE/...
 
 test "each subject's fullest rack is in sight in a small window, even above a full list of words" {
   set_time_limit(240s)
-  var puzzles: List<Puzzle> = [Puzzle.of(Drawing.read(largest_window)) else panic("not a window")]
+  var puzzles: List<Puzzle> = [puzzle_of(largest_window)]
   puzzles.push(design(:kitchen, 0))  // This has as many shelves as are ever kept apart.
   for theme in Theme.all {
     editions = List.filled_by(12, edition => design(theme, edition))

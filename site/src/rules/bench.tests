@@ -1,17 +1,8 @@
-import ./helpers { pane, rows_of, table_of }
+import ./helpers { pane, rows_of, table_of, tap }
 import ./runs { all_runs }
 import ./words { built_in }
 
 expect built_in.all(word => word.size <= room_for_a_word)
-
-fn tap(edit bench: Bench, marks: Str) {
-  for mark in marks.words() {
-    bench.lay(
-      bench.table.loose().first_where(id => bench.table.panes[id] == pane(mark))
-        else panic("not loose")
-    )
-  }
-}
 
 test "panes are laid one after another, passing over those that are there" {
   var bench = Bench { table: table_of([". A2"], loose: "C1 T3") }

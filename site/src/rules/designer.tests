@@ -1,3 +1,5 @@
+import ./helpers { puzzle_of }
+
 fn words_in(puzzle: Puzzle) -> List<Text> {
   across = Drawing.of(puzzle.original)
   down = Drawing { letters: Map.of_pairs(across.letters.map((cell, it) => (cell.turned(), it))) }
@@ -24,6 +26,6 @@ test "an edition is always the same window, and the next is another" {
 
 test "a new window is the very one that its rows give, so it has the same hints" {
   puzzle = design(Theme.all[each(0..12)], 0)
-  again = Puzzle.of(Drawing.read(puzzle.rows())) else panic("not a window")
+  again = puzzle_of(puzzle.rows())
   expect again == puzzle and again.original.laid.keys() == puzzle.original.laid.keys()
 }

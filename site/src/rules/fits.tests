@@ -1,5 +1,5 @@
 import ./drawing { Drawing }
-import ./helpers { laid_out }
+import ./helpers { laid_out, orchard }
 
 // The letters of each fit, with a star if it has to be turned.
 fn fits_of(window: Str, rows: [Str]) -> List<Text> {
@@ -16,8 +16,6 @@ fn rows_placed(window: Str, rows: [Str]) -> List<Int> {
   original = Drawing.read(window).cut()
   find_fits(laid_out(original.panes, rows), original).map(fit => fit.places()[0].y)
 }
-
-const orchard = "..P/BEE/U.A/D.R"
 
 test "a run fits wherever it lies, and the largest comes first" {
   expect fits_of(orchard, ["U2 . . B11 E2 E32", "D3"]) == ["BEE", "UD"]

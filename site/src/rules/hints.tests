@@ -1,18 +1,16 @@
 import random
 import ./designer { design }
-import ./drawing { Drawing }
-import ./helpers { laid_out, pane, rows_of }
+import ./helpers { laid_out, orchard, pane, puzzle_of, rows_of }
 import ./room { shift_to_clear }
 import ./runs { Run, Seam, seams, words_made }
 import ./themes { Theme }
 import ./typing { type_letter }
 
-const orchard = "..P/BEE/U.A/D.R"
 const kitchen = "..L...B/PLATE.U/..D...T/..L...T/.KETTLE/....E.R/....A.."
 
 // The bench after one hint, with the cursor starting at the top left corner of the rows.
 fn hinted(window: Str, rows: [Str]) -> (Bench, Hint) {
-  puzzle = Puzzle.of(Drawing.read(window)) else panic("not a window")
+  puzzle = puzzle_of(window)
   var bench = Bench { table: laid_out(puzzle.original.panes, rows) }
   hint = give_hint(edit bench, puzzle) else panic("no hint")
   (bench, hint)
@@ -78,7 +76,7 @@ test "a run that has the pane that's needed gets its own in exchange, and stays 
 }
 
 test "in a piece with two unfinished words, the one at the cursor is helped" {
-  puzzle = Puzzle.of(Drawing.read(orchard)) else panic("not a window")
+  puzzle = puzzle_of(orchard)
   (cursor, grown) = each((Cell { x: 1, y: 0 }, "E32"), (Cell { x: 0, y: 1 }, "D3"))
   var bench = Bench { table: laid_out(puzzle.original.panes, ["B11 E2", "U2"]), cursor }
   hint = give_hint(edit bench, puzzle) else panic("no hint")
@@ -86,7 +84,7 @@ test "in a piece with two unfinished words, the one at the cursor is helped" {
 }
 
 test "at a crossing of two unfinished words, the one that the cursor points along is helped" {
-  puzzle = Puzzle.of(Drawing.read(orchard)) else panic("not a window")
+  puzzle = puzzle_of(orchard)
   (rows, axis, grown) = each(
     (["B11 E2", "U2"], Axis.across, "E32"),
     (["B11 E2", "U2"], Axis.down, "D3"),
@@ -121,7 +119,7 @@ test "a wrong word may go on hanging from a crossing that the hint doesn't touch
 }
 
 test "a window that's finished another way gets no hint" {
-  puzzle = Puzzle.of(Drawing.read("CAT/..O/..P")) else panic("not a window")
+  puzzle = puzzle_of("CAT/..O/..P")
   var bench = Bench { table: laid_out(puzzle.original.panes, ["C1 O2 T31", ". . A2", ". . P3"]) }
   expect give_hint(edit bench, puzzle) is none
 }

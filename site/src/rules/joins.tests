@@ -1,11 +1,28 @@
-// pairs.tests covers two runs by themselves, so most of these have more glass about.
-import ./helpers { mark_of, rows_of, table_of }
+// pairs.tests covers two runs by themselves in drawn windows, so most of these have more glass
+// about.
+import ./helpers { drop, table_of }
 
-// The table's rows after the drop, and then its rack.
-fn drop(table: Table, from: (Int, Int), to: (Int, Int)) -> (List<Text>, Text) {
-  move = Move { from: Cell { x: from.0, y: from.1 }, to: Cell { x: to.0, y: to.1 } }
-  after = dropped(table, pieces.piece_at(table, move.from), move)
-  (rows_of(after), after.loose().map(id => mark_of(after.panes[id])).sorted().join(" "))
+test "two runs join at a crossing, whichever of them is moved, and the spare pane is loose again" {
+  table = table_of(["C1 A2 T31 . T1", ". . . . O2", ". . . . P3"])
+  (from, to) = each(((4, 0), (2, 0)), ((2, 0), (4, 0)))
+  expect drop(table, from, to) == (["C1 A2 T31", ". . O2", ". . P3"], "T1")
+}
+
+test "a crossing isn't shared with another letter, or another number" {
+  expect drop(table_of(["C1 A2 T31 . M1", ". . . . O2"]), (4, 0), (2, 0)) fails :in_the_way
+  expect drop(table_of(["C1 A2 T31 . T2", ". . . . O3"]), (4, 0), (2, 0)) fails :no_crossing
+}
+
+test "two runs join though one has another crossing, or its twin, for their shared letter" {
+  spare = each("R52", "R12")
+  table = table_of([". . . . D1", "R12 H2 Y3 . {spare}", ". . . . U3", ". . . . M4"])
+  (from, to) = each(((4, 1), (0, 1)), ((0, 1), (4, 1)))
+  expect drop(table, from, to) == (["D1 . .", "R12 H2 Y3", "U3 . .", "M4 . ."], spare)
+}
+
+test "a crossing isn't given up if its run needs another number, or if it joins two runs" {
+  expect drop(table_of(["R12 H2 . R53", ". . . U4"]), (3, 0), (0, 0)) fails :no_crossing
+  expect drop(table_of(["R12 H2 . . . D1", ". . . . A4 R52"]), (5, 1), (0, 0)) fails :in_the_way
 }
 
 // Drops TOP on the end of CAT, given the T of each, and returns what's left in the rack.

@@ -3,10 +3,9 @@
 import random { Rng }
 import ./bench { Bench }
 import ./designer { design }
-import ./drawing { Drawing }
 import ./finish { is_finished }
 import ./grid { Axis, Cell }
-import ./helpers { table_of }
+import ./helpers { puzzle_of, table_of, tap }
 import ./hints { Hint, give_hint }
 import ./moves
 import ./own { alike_window, make, odd_window }
@@ -256,7 +255,7 @@ test "hints come, and keep their rules, where many runs could each go in many wo
 test "hints keep their rules where words lie side by side, as a link could have them" (seed: u16) {
   set_time_limit(120s)
   var rng = random.new(seed)
-  puzzle = Puzzle.of(Drawing.read("SAP/ORE/WET")) else panic("not a window")
+  puzzle = puzzle_of("SAP/ORE/WET")
   check_hints(muddle(puzzle, edit rng), puzzle)
 }
 
@@ -365,11 +364,7 @@ test "the check itself wants the BE of BED kept, and of BE and EAR in BEAR, just
 fn tapped(puzzle: Puzzle, runs: Str) -> Bench {
   var bench = Bench { table: puzzle.bare_table() }
   for run in runs.split(';') {
-    for mark in run.words() {
-      id = bench.table.loose().first_where(it => bench.table.panes[it] == helpers.pane(mark))
-      bench.lay(id else panic("that pane isn't loose"))
-    }
-
+    tap(edit bench, run)
     bench.start_new_run(copy bench.axis)
   }
 

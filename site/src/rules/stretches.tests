@@ -1,5 +1,5 @@
 import ./drawing { Drawing }
-import ./helpers { table_of }
+import ./helpers { orchard, table_of }
 
 // The letters of each correct run, and how many places it could have.
 fn stretches_of(window: Str, rows: [Str]) -> List<Text> {
@@ -9,8 +9,6 @@ fn stretches_of(window: Str, rows: [Str]) -> List<Text> {
     "{letters} {stretch.moves.size}"
   })
 }
-
-const orchard = "..P/BEE/U.A/D.R"
 
 test "a run is correct with a plain pane for a crossing, or one crossing for another" {
   row = each("P1 E32 A3 R4", "P1 E2 A3 R4", "P1 E25 A3 R4", "P14 E52 A33 R4")

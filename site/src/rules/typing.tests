@@ -1,9 +1,8 @@
 import random { Rng }
 import ./designer { design }
-import ./drawing { Drawing }
 import ./finish { is_finished }
 import ./grid { Axis, Cell }
-import ./helpers { rows_of, table_of }
+import ./helpers { puzzle_of, rows_of, table_of }
 import ./moves
 import ./own { odd_window }
 import ./puzzle { Puzzle }
@@ -138,7 +137,7 @@ test "so can a solid window, as a link could have" (seed: u16) {
   set_time_limit(120s)
   var rng = random.new(seed)
   rows = each("SAP/ORE/WET", "CARD/AREA/REAR/DART", "HEART/EMBER/ABUSE/RESIN/TREND")
-  check_typing_in_place(Puzzle.of(Drawing.read(rows)) else panic("not a window"), edit rng)
+  check_typing_in_place(puzzle_of(rows), edit rng)
 }
 
 test "on any table, a key moves no letter, and every run that counted up still does" (
