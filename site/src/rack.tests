@@ -3,8 +3,7 @@ import ./player {
   finish_by_hints, loose, make_window, middle_of, open_saved, open_window, place, press_keys,
 }
 import ./rules/designer { design }
-import ./rules/helpers { puzzle_of, rows_of }
-import ./rules/own { longest_words }
+import ./rules/helpers { longest_words, puzzle_of, rows_of }
 import ./rules/puzzle { Puzzle }
 import ./rules/themes { Theme }
 

@@ -12,6 +12,9 @@ import ./table { Table }
 // The first window of The Orchard.
 pub const orchard = "..P/BEE/U.A/D.R"
 
+// These have as many letters as a window may.
+pub const longest_words = "fortresses princesses sandwiches symphonies tapestries umbrellas crown"
+
 pub fn puzzle_of(rows: Str) -> Puzzle { Puzzle.of(Drawing.read(rows)) else panic("not a window") }
 
 pub fn pane(mark: Str) -> Pane {

@@ -4,52 +4,15 @@
 import random
 import ./bench { Bench }
 import ./designer { design }
+import ./generators { Step, odd_window, pick, take_step }
 import ./grid { Axis, Cell }
 import ./helpers { rows_of }
-import ./own { odd_window }
 import ./pane { Pane }
 import ./pieces { Move, piece_at }
 import ./runs { Run, all_runs, run_through, words_made }
 import ./table { Table }
 import ./themes { Theme }
 import ./typing { type_letter }
-
-// The squares are few, so that steps often meet.
-type Near = Int where 0 <= it <= 3
-
-pub type Step =
-  | choose(Near, Near)
-  | tap(pane: u8)
-  | key(pane: u8)
-  | drop_loose(pane: u8, Near, Near)
-  | drag(pane: u8, onto: u8, is_alone: Bool)
-  | slide(Axis, is_back: Bool)
-  | turn
-  | put_back
-
-// A step names a pane by its place in the rack or on the table, and is skipped if there's none.
-pub fn take_step(edit bench: Bench, step: Step) {
-  (loose, laid) = (bench.table.loose(), bench.table.laid.keys())
-  match step {
-    :choose(x, y) => bench.choose(Cell { x, y })
-    :tap(pane) => bench.lay(pick(loose, pane) else return)
-    :key(pane) =>
-      _ = type_letter(edit bench, bench.table.panes[pick(loose, pane) else return].letter)
-    :drop_loose(pane, x, y) => bench.drop_loose(pick(loose, pane) else return, Cell { x, y })
-    :drag(pane, onto, is_alone) => {
-      move = Move { from: pick(laid, pane) else return, to: pick(laid, onto) else return }
-      piece: List<Cell> = if is_alone { [move.from] } else { piece_at(bench.table, move.from) }
-      bench.drop_piece(piece, move) catch _ { return }
-    }
-    :slide(axis, is_back) => bench.slide(axis, if is_back { -1 } else { 1 }) catch _ { return }
-    :turn => bench.turn()
-    :put_back => bench.put_back()
-  }
-}
-
-fn pick<T: Copy>(items: [T], choice: u8) -> T? {
-  if items.is_empty() { none } else { items[Int(choice) % items.size] }
-}
 
 // The plain way to find a piece: keep adding both panes of any pair whose numbers follow on.
 fn plain_piece(table: Table, start: Cell) -> Set<Cell> {

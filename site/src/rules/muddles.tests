@@ -4,11 +4,11 @@ import random { Rng }
 import ./bench { Bench }
 import ./designer { design }
 import ./finish { is_finished }
+import ./generators { Step, alike_window, odd_window, take_step }
 import ./grid { Axis, Cell }
 import ./helpers { puzzle_of, table_of, tap }
 import ./hints { Hint, give_hint }
-import ./moves
-import ./own { alike_window, make, odd_window }
+import ./own { make }
 import ./pane { Pane }
 import ./puzzle { Puzzle }
 import ./room { shift_to_clear }
@@ -261,12 +261,12 @@ test "hints keep their rules where words lie side by side, as a link could have 
 
 test "hints keep their rules on a table that a player's own steps have made" (
   theme: Theme,
-  steps: List<moves.Step>,
+  steps: List<Step>,
 ) {
   set_time_limit(120s)
   puzzle = design(theme, 0)
   var bench = Bench { table: puzzle.bare_table() }
-  for step in steps { moves.take_step(edit bench, step) }
+  for step in steps { take_step(edit bench, step) }
   check_hints(bench, puzzle)
 }
 

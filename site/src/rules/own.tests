@@ -1,9 +1,8 @@
-import random { Rng }
+import random
 import ./designer { design }
+import ./generators { all_words }
+import ./helpers { longest_words }
 import ./themes { Theme }
-import ./words { built_in }
-
-pub const longest_words = "fortresses princesses sandwiches symphonies tapestries umbrellas crown"
 
 fn answer(title: Str, words: Str) -> Text {
   window = make(title, words) catch refusal { return refusal.message() }
@@ -106,38 +105,4 @@ test "nor is a sound crossword with eleven words or 65 letters" {
   attempt = arrange(words_typed(words))
   expect attempt.left_out == [] and Puzzle.of(attempt.drawing) is not none
   expect OwnWindow.of("Try", attempt.drawing.rows()) is none
-}
-
-const all_words: List<Text> = built_in.into_list()
-
-// A window that's unlike the subjects', for the tests of play. Its words are long, or they share a
-// start, an end or a few letters, so that one is often part of another.
-pub fn odd_window(edit rng: Rng) -> Puzzle {
-  loop {
-    model = all_words[rng.below(all_words.size)]
-    kind = rng.below(4)
-    alike = all_words.filter(word => match kind {
-      0 => word.size >= 8
-      1 => word.starts_with(model[..3])
-      2 => word.ends_with(model[model.size - 3..])
-      else => word.bytes.all(letter => model.bytes.has(letter))
-    })
-
-    words = rng.sample(alike, min(alike.size, rng.between(2, most_words)))
-    window = make("Odd", words.join(" ")) catch _ { continue }
-    return window.puzzle
-  }
-}
-
-// As many words as a window may have, all of one length, and with the same start or the same end.
-pub fn alike_window(edit rng: Rng) -> Puzzle {
-  loop {
-    model = all_words[rng.below(all_words.size)]
-    (start, end) = if rng.chance(0.5) { (model[..3], "") } else { ("", model[model.size - 3..]) }
-    alike =
-      all_words.filter(it => it.size == model.size and it.starts_with(start) and it.ends_with(end))
-    if alike.size < most_words { continue }
-    window = make("Alike", rng.sample(alike, most_words).join(" ")) catch _ { continue }
-    return window.puzzle
-  }
 }

@@ -1,10 +1,9 @@
 import random { Rng }
 import ./designer { design }
 import ./finish { is_finished }
+import ./generators { Step, odd_window, take_step }
 import ./grid { Axis, Cell }
 import ./helpers { puzzle_of, rows_of, table_of }
-import ./moves
-import ./own { odd_window }
 import ./puzzle { Puzzle }
 import ./runs { Run, all_runs, words_made }
 import ./themes { Theme }
@@ -142,14 +141,14 @@ test "so can a solid window, as a link could have" (seed: u16) {
 
 test "on any table, a key moves no letter, and every run that counted up still does" (
   theme: Theme,
-  steps: List<moves.Step>,
+  steps: List<Step>,
   seed: u16,
 ) {
   set_time_limit(120s)
   var rng = random.new(seed)
   puzzle = design(theme, 0)
   var bench = Bench { table: puzzle.bare_table() }
-  for step in steps { moves.take_step(edit bench, step) }
+  for step in steps { take_step(edit bench, step) }
 
   // Each word goes through a pane with one of its letters, whether or not that's right.
   for word in all_runs(puzzle.original) {
