@@ -167,7 +167,7 @@ test "a word that's typed after Enter keeps clear of the last, though it turns o
   expect tab.count(css(".lead, .clash")) == first.size - 1 + second.size - 1
 }
 
-test "so does one that's tapped" {
+test "a word that's tapped after Enter keeps clear of the last, though it turns out to run down" {
   tab = open_window(:garden)
   tap_panes(tab, "F1 O2 W3 L41")
   tab.press("enter")

@@ -380,7 +380,7 @@ test "hints don't try every way to place runs that could end any of ten words" {
   check_hints(tapped(puzzle, runs), puzzle)
 }
 
-test "nor runs that could begin any of them" {
+test "hints don't try every way to place runs that could begin any of ten words" {
   words = "strange stranger strict strait stray stroll strand struck string strong"
   puzzle = make("Strs", words).puzzle
   runs = "S1 T2 R3;".repeat(4)
@@ -388,7 +388,7 @@ test "nor runs that could begin any of them" {
   check_hints(tapped(puzzle, runs), puzzle)
 }
 
-test "nor a word that's typed ten times, and begins all the others" {
+test "hints don't try every way to place a word that's typed ten times, and begins all the others" {
   words = "rev reverse review reveal revise revive revolt revel revue revere"
   puzzle = make("Revs", words).puzzle
   var bench = Bench { table: puzzle.bare_table() }

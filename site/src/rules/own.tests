@@ -43,7 +43,7 @@ test "a new title is taken or refused as it would be in making the window" (titl
   expect_as_in_making(title)
 }
 
-test "so is one that's blank, padded or at the limit" {
+test "a new title that's blank, padded or at the limit is taken or refused as in making the window" {
   character = each("a", "ë", "🌞", " ", "\u{a0}")
   for count in [0, 1, 30, 31] { expect_as_in_making("\u{a0} {character.repeat(count)}\t") }
 }
@@ -100,7 +100,7 @@ test "a title and rows that the form couldn't have made are no window" {
   expect OwnWindow.of(title, rows) is none
 }
 
-test "nor is a sound crossword with eleven words or 65 letters" {
+test "a sound crossword with eleven words or 65 letters is no window" {
   words = each("tea cake scone jam toast bread butter cream sugar milk pot", "{longest_words}s")
   attempt = arrange(words_typed(words))
   expect attempt.left_out == [] and Puzzle.of(attempt.drawing) is not none

@@ -70,6 +70,8 @@ test "every subject's first twelve windows have at least eight sets of words" {
   expect Theme.all.filter(theme => variety(theme, 0) < 8) == []
 }
 
-test "so do the next twelve of Pets, wherever a player has got to" (edition: u8) {
+test "the next twelve windows of Pets have at least eight sets of words, from any edition" (
+  edition: u8,
+) {
   expect variety(:pets, edition) >= 8
 }

@@ -15,7 +15,7 @@ test "while panes are loose, the remark is about the run at the cursor" {
   expect said(["C1 T3"], loose: "X1") == "In CT, the numbers jump from 1 to 3."
 }
 
-test "once all are laid, it says what's still wrong, wherever that is" {
+test "once every pane is laid, the remark says what's still wrong, wherever that is" {
   expect said(["C1 A2 T31", ". . O2", ". . C3"]) == "TOC isn't a built-in word yet."
   expect said(["C1 A2 T31"]) == "The crossing T still needs its word down."
   expect said(["C1 A2 T3 . S4"]) == "S 4 isn't in a word yet."

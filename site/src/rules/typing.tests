@@ -57,7 +57,10 @@ test "each of the original's words can be typed, as it lies or after one Turn" (
   check_typing(design(theme, edition), axis)
 }
 
-test "so can each word of a window of the player's own" (seed: u16, axis: Axis) {
+test "each word of a window of the player's own can be typed, as it lies or after one Turn" (
+  seed: u16,
+  axis: Axis,
+) {
   set_time_limit(120s)
   var rng = random.new(seed)
   check_typing(odd_window(edit rng), axis)
@@ -125,14 +128,14 @@ test "a subject's window can be typed in place, in any order" (theme: Theme, see
   check_typing_in_place(design(theme, seed), edit rng)
 }
 
-test "so can a window of the player's own" (seed: u16) {
+test "a window of the player's own can be typed in place, in any order" (seed: u16) {
   set_time_limit(120s)
   var rng = random.new(seed)
   check_typing_in_place(odd_window(edit rng), edit rng)
 }
 
 // There, words that lie side by side make parts of others before those are typed.
-test "so can a solid window, as a link could have" (seed: u16) {
+test "a solid window, as a link could have, can be typed in place" (seed: u16) {
   set_time_limit(120s)
   var rng = random.new(seed)
   rows = each("SAP/ORE/WET", "CARD/AREA/REAR/DART", "HEART/EMBER/ABUSE/RESIN/TREND")
@@ -180,7 +183,7 @@ test "a pane isn't exchanged if another run would stop counting up" {
   expect typed(Bench { table, cursor: Cell { x: 2, y: 0 } }, "T") == ["C1 A25", ". B6"]
 }
 
-test "nor if that run counts up only after a Turn" {
+test "a pane isn't exchanged if that would spoil a run that counts up only after a Turn" {
   table = table_of(["B15", "E2"], loose: "E12")
   expect typed(Bench { table, cursor: Cell { x: 0, y: 1 } }, "E") == ["B15", "E2"]
 }
