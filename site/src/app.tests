@@ -1,5 +1,5 @@
 import test_tabs { css, open_tab }
-import ./player { loose, open_orchard, open_window, place, press_keys, tap_panes }
+import ./player { choose_window, loose, open_orchard, open_window, place, press_keys, tap_panes }
 
 with test_tabs
 
@@ -37,8 +37,7 @@ test "on a phone, the largest window's panes and buttons are all on the screen" 
   (width, height) = each((390, 700), (320, 600), (844, 390))
   tab = open_orchard()
   tab.resize(width, height)
-  tab.click("Chapel")
-  tab.click(css(".bay", showing: "The Cathedral"))
+  choose_window(tab, "The Cathedral")
   expect tab.count(css(".loose")) == 45
   for box in tab.bounding_boxes(css("button")) {
     expect box.x >= 0.0 and box.x + box.width <= F64(width) and box.y + box.height <= F64(height)

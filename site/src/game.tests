@@ -1,5 +1,5 @@
 import test_tabs { css, open_tab, wait }
-import ./player { open_orchard, open_window, place, press_keys, tap_panes }
+import ./player { choose_window, open_orchard, open_window, place, press_keys, tap_panes }
 
 with test_tabs
 
@@ -73,10 +73,6 @@ test "with no room to save, a window still keeps its table until the page is clo
   tab = open_orchard()
   tab.set_storage_full(true)
   press_keys(tab, "b e")
-  for title in ["Pets", "The Orchard"] {
-    tab.click("Chapel")
-    tab.click(css(".bay", showing: title))
-  }
-
+  for title in ["Pets", "The Orchard"] { choose_window(tab, title) }
   expect place(tab, "E2") == "1,0"
 }

@@ -5,6 +5,7 @@ import ./player {
 }
 import ./rules/designer { design }
 import ./rules/grid { Axis }
+import ./rules/helpers { puzzle_of }
 import ./rules/themes { Theme }
 
 with test_tabs
@@ -69,13 +70,7 @@ test "a drag whose pane is typed away doesn't come back with Undo" {
 }
 
 test "a key that exchanges an earlier pane is still one step for Undo" {
-  tab = open_orchard()
-  tab.store(
-    :local,
-    "chapel",
-    `{"records":{"orchard":{"original":"SALT../P..O.B/O..A.R/O..S.E/N..TEA/.....D"}}}`,
-  )
-  tab.reload()
+  tab = open_saved(puzzle_of("SALT../P..O.B/O..A.R/O..S.E/N..TEA/.....D"), [])
   press_keys(tab, "t o a s t")
   expect [place(tab, "T41"), place(tab, "T15")] == ["0,0", "4,0"]
   press_keys(tab, "/")

@@ -1,5 +1,7 @@
 import test_tabs { BrowserTab, css, wait }
-import ./player { carry, open_orchard, press_keys, tap_panes }
+import ./player { carry, open_orchard, open_saved_table, press_keys, tap_panes }
+import ./rules/grid { Cell, origin }
+import ./rules/helpers { orchard, puzzle_of }
 
 with test_tabs
 
@@ -58,14 +60,11 @@ test "the cursor stays in sight when it's too far from the glass for both to be 
 test "however far apart the glass lies, only the player's own panning hides the cursor" {
   set_time_limit(120s)
   (x, y) = each((12, 12), (-300, 0), (0, 300))
-  tab = open_orchard()
-  laid = `[{"pane":0,"x":0,"y":0},` + "\{\"pane\":1,\"x\":{x},\"y\":{y}}]"
-  tab.store(
-    :local,
-    "chapel",
-    `{"records":{"orchard":{"original":"..P/BEE/U.A/D.R","laid":` + laid + "}}}",
-  )
-  tab.reload()
+  puzzle = puzzle_of(orchard)
+  var table = puzzle.bare_table()
+  table.lay(0, origin)
+  table.lay(1, Cell { x, y })
+  tab = open_saved_table(puzzle, table)
   expect shows_cursor(tab)
   tab.resize(390, 700)
   expect shows_cursor(tab)

@@ -9,6 +9,7 @@ import test_tabs { BrowserTab, css, open_blank_tab, wait }
 import ./rules/helpers
 import ./rules/puzzle { Puzzle }
 import ./rules/records { Record }
+import ./rules/table { Table }
 import ./rules/themes { Theme }
 
 pub fn open_orchard() -> BrowserTab { open_window(:orchard) }
@@ -22,8 +23,12 @@ pub fn open_window(theme: Theme) -> BrowserTab {
 
 // Opens a saved game, whose table is as the rows show.
 pub fn open_saved(puzzle: Puzzle, rows: [Str]) -> BrowserTab {
+  open_saved_table(puzzle, helpers.laid_out(puzzle.original.panes, rows))
+}
+
+pub fn open_saved_table(puzzle: Puzzle, table: Table) -> BrowserTab {
   var record = Record {}
-  record.update(puzzle, helpers.laid_out(puzzle.original.panes, rows), 0)
+  record.update(puzzle, table, 0)
   tab = open_orchard()
   tab.store(:local, "chapel", `{"records":{"orchard":` + json.encode(record) + "}}")
   tab.reload()

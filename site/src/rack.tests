@@ -1,6 +1,7 @@
 import test_tabs { BrowserTab, css, open_blank_tab, wait }
 import ./player {
-  finish_by_hints, loose, make_window, middle_of, open_saved, open_window, place, press_keys,
+  choose_window, finish_by_hints, loose, make_window, middle_of, open_saved, open_window, place,
+  press_keys,
 }
 import ./rules/designer { design }
 import ./rules/helpers { longest_words, puzzle_of, rows_of }
@@ -100,8 +101,7 @@ test "a rack that has to scroll says which way there's more, and no other does" 
   expect signs(tab) == ["More above", "More below"]
   tab.scroll_by(css("#rack"), 0.0, 1000.0)
   expect signs(tab) == ["More above"]
-  tab.click("Chapel")
-  tab.click(css(".bay", showing: "Pets"))
+  choose_window(tab, "Pets")
   expect signs(tab) == []
 }
 

@@ -1,6 +1,7 @@
 import test_tabs { BrowserTab, css, open_blank_tab, open_tab, wait }
 import ./player {
-  choose_window, make_window, open_orchard, own_bays, place, press_keys, rename_window, title_of,
+  choose_window, finish_by_hints, make_window, open_orchard, own_bays, place, press_keys,
+  rename_window, title_of,
 }
 
 with test_tabs
@@ -21,8 +22,7 @@ test "a renamed window keeps its panes, its hints and its light" {
   expect shows_just_chapel(tab) and title_of(tab) == "Tea for Zoë"
   expect tab.texts(css(".yours .bay[aria-current=true]")) == ["Tea for Zoë 3 panes laid"]
   tab.reload()
-  press_keys(tab, "? ? ? ? ? ? ?")
-  wait(3s)
+  finish_by_hints(tab)
   expect tab.texts(css(".plaque h2")) == ["Tea for Zoë"]
   expect tab.texts(css(".account")) == ["10 panes, set with 9 hints."]
 

@@ -1,7 +1,9 @@
-import test_tabs { BrowserTab, css, wait }
+import test_tabs { BrowserTab, css }
 import ./player {
-  click_cell, finish_by_hints, open_orchard, open_window, press_keys, tap_panes, title_of,
+  click_cell, finish_by_hints, open_orchard, open_saved, open_window, press_keys, tap_panes,
+  title_of,
 }
+import ./rules/helpers { puzzle_of }
 
 with test_tabs
 
@@ -32,9 +34,7 @@ test "a full table that's wrong stays dark, and says why" {
 }
 
 test "another arrangement of the panes is accepted" {
-  tab = open_orchard()
-  tab.store(:local, "chapel", `{"records":{"orchard":{"original":"CAT/..O/..P"}}}`)
-  tab.reload()
+  tab = open_saved(puzzle_of("CAT/..O/..P"), [])
   press_keys(tab, "c o t left space t a p")
   expect tab.texts(css(".plaque .words")) == ["COT, TAP"]
   expect tab.is_visible("The old window was different, but yours satisfies every pane.")
@@ -49,9 +49,8 @@ test "hints finish a window and are counted, and it stays finished" {
 
 test "a finished window leads on to the next subject, or to another edition" {
   tab = open_orchard()
-  press_keys(tab, "? ? ? ? ? ? ?")
+  finish_by_hints(tab)
   (button, title) = each(("Next: Weather", "Weather"), ("Another on this subject", "The Orchard"))
-  wait(3s)
   tab.click(button)
   tab.reload()
   expect tab.texts(css("h1")) == [title]
@@ -77,14 +76,11 @@ test "Next goes round from the last subject to the first, until all twelve are r
 
 test "another window on a subject has other words, twenty times over" {
   set_time_limit(120s)
-  tab = open_orchard()
-  tab.store(:local, "theme", `"pets"`)
-  tab.reload()
+  tab = open_window(:pets)
   var words = List<Text>()
   for _ in 0..=20 {
-    while tab.count(css(".sunlight")) == 0 { tab.press("?") }
+    finish_by_hints(tab)
     words.extend(tab.texts(css(".plaque .words")))
-    wait(3s)
     tab.click("Another on this subject")
   }
 
