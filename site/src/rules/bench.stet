@@ -1,5 +1,4 @@
 // The table with the player's cursor on it, which says where the next pane goes.
-import ./finish { is_alone }
 import ./grid { Axis, Bounds, Cell, origin }
 import ./joins { dropped }
 import ./pane { Pane }
@@ -51,7 +50,7 @@ fn Bench.point_at(edit self, cell: Cell) {
   @cursor = cell
   if chalk_marks(@table).get(cell) is some(chalk) {
     @axis = chalk.axis
-  } else if is_alone(@table, cell, @axis) and not is_alone(@table, cell, @axis.other()) {
+  } else if @table.is_alone(cell, @axis) and not @table.is_alone(cell, @axis.other()) {
     @axis = @axis.other()
   }
 }
@@ -92,7 +91,7 @@ fn Bench.prepare_first_letter(edit self, pane: Pane) {
   axis = if pane.number(@axis) == 1 { @axis } else { @axis.other() }
   if @table.pane_at(@previous_cell()) is some(previous) {
     if not Axis.all.any(either => pane.follows(previous, either)) { @start_new_run(axis) }
-  } else if Axis.all.all(either => is_alone(@table, @cursor, either)) {
+  } else if Axis.all.all(either => @table.is_alone(@cursor, either)) {
     @axis = axis
   }
 }

@@ -1,6 +1,5 @@
 // Exchanges laid panes for others with the same letters, until they have the numbers that are
 // needed. Ties go by the order of the rows and of the rack, and the original window plays no part.
-import ./finish { is_alone }
 import ./grid { Axis, Cell }
 import ./pane { Pane }
 import ./table { Table }
@@ -23,10 +22,6 @@ pub spec fn meets(table: Table, needs: [Need]) -> Bool {
 pub spec fn has_same_letters(before: Table, after: Table) -> Bool {
   after.panes == before.panes
     and every cell: Cell { after.pane_at(cell)?.letter == before.pane_at(cell)?.letter }
-}
-
-pub fn is_in_two_runs(table: Table, cell: Cell) -> Bool {
-  Axis.all.all(axis => not is_alone(table, cell, axis))
 }
 
 // The table numbered by one scheme from each of the options, and with a crossing pane in each of
@@ -109,7 +104,7 @@ fn filled(table: Table, cell: Cell, demand: Demand, edit tried: Set<Int>) -> Tab
       and every other, _ in table.laid { after.laid.has(other) }
   }
 
-  is_crossed = is_in_two_runs(demand.table, cell)
+  is_crossed = demand.table.is_in_two_runs(cell)
   suitable = List
     .filled_by(table.panes.size, id => id)
     .filter(id => demand.allows(cell, table.panes[id]))

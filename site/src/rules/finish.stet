@@ -48,12 +48,10 @@ pub spec fn is_satisfied(table: Table, cell: Cell, pane: Pane) -> Bool {
 pub spec fn is_closed(table: Table, group: Set<Cell>) -> Bool {
   every here in group {
     every there, _ in table.laid {
-      if are_touching(here, there) { group.has(there) }
+      if here.touches(there) { group.has(there) }
     }
   }
 }
-
-spec fn are_touching(a: Cell, b: Cell) -> Bool { (a.x - b.x).abs() + (a.y - b.y).abs() == 1 }
 
 // The panes can't be parted into two groups that don't touch.
 pub spec fn is_one_piece(table: Table) -> Bool {
@@ -99,14 +97,7 @@ pub fn is_settled(table: Table, cell: Cell, pane: Pane) -> Bool {
   across = has_position(table, cell, :across, pane.number(:across))
   down = has_position(table, cell, :down, pane.number(:down))
   if pane.is_crossing() { return across and down }
-  (across and is_alone(table, cell, :down)) or (down and is_alone(table, cell, :across))
-}
-
-// Whether both of the cell's neighbors along the axis are empty.
-pub fn is_alone(table: Table, cell: Cell, axis: Axis) -> Bool {
-  claim result == has_no_neighbor(table, cell, axis)
-
-  not table.laid.has(cell.step(axis)) and not table.laid.has(cell.step(axis, count: -1))
+  (across and table.is_alone(cell, :down)) or (down and table.is_alone(cell, :across))
 }
 
 fn has_position(table: Table, cell: Cell, axis: Axis, position: Int) -> Bool {
@@ -166,7 +157,7 @@ fn reach(table: Table, start: Cell) -> Set<Cell> {
 fn next_outside(table: Table, group: Set<Cell>) -> Cell? {
   claim (result is none) == is_closed(table, group)
   claim if result is some(there) {
-    table.laid.has(there) and any here in group { are_touching(here, there) }
+    table.laid.has(there) and any here in group { here.touches(there) }
   }
 
   for here in group {

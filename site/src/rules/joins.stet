@@ -1,6 +1,5 @@
 // Joins the runs that a drop or a slide lays across each other. None of this knows the original
 // window.
-import ./finish { is_alone }
 import ./grid { Axis, Cell }
 import ./pane { Pane }
 import ./pieces { Move, is_blocked, is_dropped, loses_only_stand_ins }
@@ -138,7 +137,7 @@ fn Layers.is_crossed(self, cell: Cell) -> Bool {
   @above.pane_at(cell) is some(pane)
     and @below.pane_at(cell)?.letter == pane.letter
     and Axis.all.any(
-      axis => not is_alone(@above, cell, axis) and not is_alone(@below, cell, axis.other())
+      axis => not @above.is_alone(cell, axis) and not @below.is_alone(cell, axis.other())
     )
 }
 
@@ -163,7 +162,7 @@ fn Layers.overlaps_only_rungs(self, cell: Cell) -> Bool {
 fn Layers.is_rung(self, line: Run) -> Bool { line.cells().all(cell => @is_crossed(cell)) }
 
 fn Layers.is_overlapped(self, cell: Cell) -> Bool {
-  Axis.all.any(axis => not is_alone(@above, cell, axis) and not is_alone(@below, cell, axis))
+  Axis.all.any(axis => not @above.is_alone(cell, axis) and not @below.is_alone(cell, axis))
 }
 
 // The two runs of every joint, as they were before they met.

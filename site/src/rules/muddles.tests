@@ -169,7 +169,7 @@ fn spell_through(edit table: Table, spelling: [(u8, Int)], edit rng: Rng) {
   k = rng.below(spelling.size)
   shared = table.laid.filter((_, id) => can_spell(table.panes[id], spelling[k].0, spelling[k].1))
   cell = rng.choice(shared.keys()) else return
-  axis: Axis = if finish.is_alone(table, cell, :down) { :down } else { :across }
+  axis: Axis = if table.is_alone(cell, :down) { :down } else { :across }
   spell(edit table, spelling, cell.step(axis, count: -k), axis, edit rng)
 }
 

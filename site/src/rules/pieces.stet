@@ -1,5 +1,4 @@
 // Panes whose numbers follow on hold together, and move as one piece.
-import ./finish { is_alone }
 import ./grid { Axis, Cell, cell_at }
 import ./pane { Pane }
 import ./room { shift_to_clear }
@@ -301,7 +300,7 @@ fn stands_in_at(table: Table, cell: Cell, crossing: Pane) -> Bool {
   pane = table.pane_at(cell) else return false
   if not pane.is_crossing() { return stands_in_for(pane, crossing) }
   crossing.is_crossing() and pane.letter == crossing.letter and Axis.all.any(axis => {
-    pane.number(axis) == crossing.number(axis) and is_alone(table, cell, axis.other())
+    pane.number(axis) == crossing.number(axis) and table.is_alone(cell, axis.other())
   })
 }
 

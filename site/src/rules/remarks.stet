@@ -1,6 +1,6 @@
 // A sentence about the work in hand. Only a hint's says anything of the original window.
 import ./bench { Bench }
-import ./finish { is_alone, is_finished, is_settled }
+import ./finish { is_finished, is_settled }
 import ./grid { Axis, Cell }
 import ./hints { Hint }
 import ./joins { DropRefusal }
@@ -24,7 +24,7 @@ pub fn remark_on(bench: Bench) -> Remark {
   on_pane(
     table,
     cell,
-    if is_alone(table, cell, bench.axis) { bench.axis.other() } else { bench.axis },
+    if table.is_alone(cell, bench.axis) { bench.axis.other() } else { bench.axis },
   )
 }
 
@@ -45,12 +45,12 @@ fn on_full_table(table: Table) -> Remark {
 fn fault_at(table: Table, cell: Cell) -> Text {
   for axis in Axis.all {
     remark = on_pane(table, cell, axis)
-    if not is_alone(table, cell, axis) and remark.tone != :good { return remark.text }
+    if not table.is_alone(cell, axis) and remark.tone != :good { return remark.text }
   }
 
   pane = table.panes[table.laid[cell]]
   if not pane.is_crossing() { return "{pane.label()} isn't in a word yet." }
-  missing = if is_alone(table, cell, :across) { "across" } else { "down" }
+  missing = if table.is_alone(cell, :across) { "across" } else { "down" }
   "The crossing {Char(pane.letter)} still needs its word {missing}."
 }
 
@@ -64,7 +64,7 @@ fn on_pane(table: Table, cell: Cell, axis: Axis) -> Remark {
     }
   }
 
-  if not is_alone(table, cell, axis) { return on_run(run_through(table, cell, axis)) }
+  if not table.is_alone(cell, axis) { return on_run(run_through(table, cell, axis)) }
   match pane.numbers {
     :single(number) => Remark { text: "{letter} is letter {number} of its word." }
     :crossing(across, down) => Remark {

@@ -1,6 +1,5 @@
 // Reads the table as it stands, to show the player what's sound so far. None of this knows the
 // original window.
-import ./finish { is_alone }
 import ./grid { Axis, Cell }
 import ./pane { Pane }
 import ./table { Table }
@@ -162,7 +161,7 @@ pub fn seams(table: Table) -> List<Seam> {
 // Whether a pane with one number has been put in two runs.
 pub fn is_overworked(table: Table, cell: Cell) -> Bool {
   pane = table.pane_at(cell) else return false
-  not pane.is_crossing() and Axis.all.all(axis => not is_alone(table, cell, axis))
+  not pane.is_crossing() and table.is_in_two_runs(cell)
 }
 
 // An empty cell that the numbers nearby say must hold this position of a word.
@@ -174,7 +173,7 @@ pub fn chalk_marks(table: Table) -> Map<Cell, Chalk> {
     pane = table.panes[id]
     for axis in Axis.all {
       // A lone pane with one number could still run either way.
-      if not pane.is_crossing() and is_alone(table, cell, axis) { continue }
+      if not pane.is_crossing() and table.is_alone(cell, axis) { continue }
       if run_through(table, cell, axis).first_break(axis) is not none { continue }
 
       // A word has every position before this one, and at least three in all.

@@ -29,6 +29,18 @@ pub spec fn Table.pane_along(self, cell: Cell, axis: Axis, count: Int) -> Pane? 
   @pane_at(try cell.along(axis, count))
 }
 
+// Whether both of the cell's neighbors along the axis are empty.
+pub fn Table.is_alone(self, cell: Cell, axis: Axis) -> Bool {
+  claim result == (@pane_along(cell, axis, -1) is none and @pane_along(cell, axis, 1) is none)
+
+  not @laid.has(cell.step(axis)) and not @laid.has(cell.step(axis, count: -1))
+}
+
+// Whether the cell has a neighbor across and a neighbor down.
+pub fn Table.is_in_two_runs(self, cell: Cell) -> Bool {
+  Axis.all.all(axis => not @is_alone(cell, axis))
+}
+
 pub fn Table.place_of(self, id: Int) -> Cell? {
   claim if result is some(cell) { @laid.get(cell) == id }
   claim (result is none) == every _, other in @laid { other != id }

@@ -35,7 +35,7 @@ fn Trial.of(bench: Bench, letter: u8) -> Trial? {
   }
 
   joints =
-    kept.laid.filter((cell, id) => kept.panes[id].is_crossing() and is_in_two_runs(kept, cell))
+    kept.laid.filter((cell, id) => kept.panes[id].is_crossing() and kept.is_in_two_runs(cell))
   typed = run_being_typed(bench)
   options = options_on(kept, typed?.cells else [], bench.axis)
   Trial { table, typed, options, crossings: joints.keys() }
@@ -46,7 +46,7 @@ fn options_on(table: Table, typed: [Cell], typed_axis: Axis) -> List<Options> {
   claim every line in all_runs(table) { protects(result, table, line) }
 
   singles = table.laid.keys()
-    .filter(cell => Axis.all.all(axis => is_alone(table, cell, axis)) and not typed.has(cell))
+    .filter(cell => Axis.all.all(axis => table.is_alone(cell, axis)) and not typed.has(cell))
   as_they_are = singles.flat_map(cell => Axis.all.map(axis => as_it_is(table, cell, axis)))
   lines =
     all_runs(table).sorted_by(it => (it.reading() != :word, it.start.y, it.start.x, Int(it.axis)))
@@ -60,7 +60,7 @@ fn options_for(table: Table, line: Run, typed: [Cell]) -> Options {
   claim if is_line(table, line) and counts_up(table, line) { are_counts(result.schemes, line) }
 
   cells = line.cells()
-  settled = cells.filter(cell => not typed.has(cell) and not is_in_two_runs(table, cell))
+  settled = cells.filter(cell => not typed.has(cell) and not table.is_in_two_runs(cell))
   numbering = if line.first_break(line.axis) is none { line.axis } else { line.axis.other() }
   if line.first_break(numbering) is not none {
     prove if is_line(table, line) {

@@ -10,10 +10,7 @@
 // 4. `best_loose_pane` is for a run that starts partway through a word or points the other way, and
 //    for a letter that can follow only the one pane before it. Nothing is exchanged.
 import ./bench { Bench }
-import ./exchanges {
-  Need, Options, Scheme, exchanged, has_same_letters, is_in_two_runs, meets, meets_each,
-}
-import ./finish { is_alone }
+import ./exchanges { Need, Options, Scheme, exchanged, has_same_letters, meets, meets_each }
 import ./grid { Axis, Cell }
 import ./pane { Pane }
 import ./runs { Run, all_runs, chalk_marks, is_line, run_through }
@@ -73,7 +70,7 @@ pub fn number_wanted(bench: Bench) -> Int? {
 }
 
 // Whether another run passes through the cursor.
-fn is_crossed(bench: Bench) -> Bool { not is_alone(bench.table, bench.cursor, bench.axis.other()) }
+fn is_crossed(bench: Bench) -> Bool { not bench.table.is_alone(bench.cursor, bench.axis.other()) }
 
 // The loose panes with this letter. Crossings come first where another run passes through the
 // cursor, and plain panes elsewhere.
@@ -134,7 +131,7 @@ fn count_whole_line(bench: Bench, trial: Trial) -> Table? {
 }
 
 fn crossed_cells(table: Table, line: Run) -> List<Cell> {
-  line.cells().filter(cell => not is_alone(table, cell, line.axis.other()))
+  line.cells().filter(cell => not table.is_alone(cell, line.axis.other()))
 }
 
 // The typed line's options among those of the other runs, with whichever has first choice first.
@@ -166,7 +163,7 @@ fn is_borne_out(table: Table, line: Run, first_number: Int) -> Bool {
     distance = table.panes[id].number(line.axis) - first_number
     distance >= line.panes.size
       and cell == line.start.step(line.axis, count: distance)
-      and is_alone(table, cell, line.axis.other())
+      and table.is_alone(cell, line.axis.other())
   })
 }
 
