@@ -1,9 +1,9 @@
 // Crosses words that the player chose. Like the designer it only proposes, but it has to use them
 // all. It counts steps and not time, so the same words make the same window on every device.
 import random { Rng }
-import ./designer { Spot, spots_for, sprawl, sprawl_with, write }
 import ./drawing { Drawing }
 import ./grid { Axis, Cell, origin }
+import ./spots { Spot, best_spot, spots_for, sprawl, write }
 
 const sketches_compared = 12
 const most_sketches = 60
@@ -72,10 +72,7 @@ fn sketch(take words: List<Text>, edit rng: Rng) -> Attempt {
 
 fn next_spot(attempt: Attempt, edit rng: Rng) -> (Text, Spot)? {
   for word in attempt.left_out {
-    var spots = spots_for(attempt.drawing, word)
-    rng.shuffle(edit spots)
-    best = spots.min_by(it => (-it.crossings, sprawl_with(copy attempt.drawing, word, it)))
-    if best is some(spot) { return (word, spot) }
+    if best_spot(attempt.drawing, word, edit rng) is some(spot) { return (word, spot) }
   }
 
   none
