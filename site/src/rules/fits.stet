@@ -57,9 +57,8 @@ spec fn Group.is_made_of(self, stretches: [Stretch]) -> Bool {
   every fit in @fits { fit.is_made_of(stretches) }
 }
 
-// The fits, largest first, and an earlier one may give up its first choice to make room for a
-// later. One that there's no room for overlaps another, and is merged with it if a hint needs its
-// panes.
+// A fit for each group, largest first. If no room is found for a group, which may only be because
+// the search gave up, its fit overlaps another, and is merged with that if a hint needs its panes.
 pub fn find_fits(table: Table, original: Table) -> List<Fit> {
   spec stretches = find_stretches(table, original)
   claim every stretch in stretches {
@@ -70,32 +69,54 @@ pub fn find_fits(table: Table, original: Table) -> List<Fit> {
     fit.is_made_of(stretches) and fit.cells.size <= result[0].cells.size
   }
 
-  var kept = List<Group>(), placed = List<Fit>(), overlapping = List<Fit>()
   found = groups(table, original)
+  var placed = Placed {}, overlapping = List<Fit>()
   for k, group in found {
-    invariant has_a_fit_each(kept, placed)
-    invariant every it in kept { found.has(it) }
+    invariant every it in placed.groups { found.has(it) }
     invariant every fit in overlapping { fit.is_made_of(stretches) }
-    invariant every it in found[..k] { kept.has(it) or overlapping.any(fit => it.fits.has(fit)) }
-
-    kept.push(group)
-    if (place_last(group, placed) else place_all(kept)) is some(fits) {
-      placed = fits
-    } else {
-      overlapping.push(kept.remove(kept.size - 1).fits[0])
+    invariant every it in found[..k] {
+      placed.groups.has(it) or overlapping.any(fit => it.fits.has(fit))
     }
+
+    if not placed.add(group) { overlapping.push(group.fits[0]) }
   }
 
-  // It's better to turn one run than to exchange another's panes.
-  best = place_all(kept.map(group => closest_fits(group, table, original))) else placed
-  prove has_a_fit_each(kept, best)
-  all = (best + overlapping).sorted_by(fit => -fit.cells.size)
+  placed.avoid_exchanges(table, original)
+  all = (placed.fits + overlapping).sorted_by(fit => -fit.cells.size)
   prove every it in found { all.any(fit => it.fits.has(fit)) }
   all
 }
 
+// The groups that room has been found for, and the fit that each has for now.
+type Placed { groups: List<Group> = [], fits: List<Fit> = [] }
+  claim has_a_fit_each(@groups, @fits)
+
 spec fn has_a_fit_each(groups: [Group], fits: [Fit]) -> Bool {
   fits.size == groups.size and every k, group in groups { group.fits.has(fits[k]) }
+}
+
+// The group takes its first fit that's still free. If none is, the earlier groups are moved to make
+// room. Returns false, and leaves them where they are, if the search finds none.
+fn Placed.add(edit self, group: Group) -> Bool {
+  claim @groups == if result { old @groups + [group] } else { old @groups }
+
+  taken = Set.of(@fits.flat_map(fit => fit.slots().into_list()))
+  if group.fits.first_where(fit => not fit.slots().has_any(taken)) is some(free) {
+    @fits.push(free)
+  } else {
+    @fits = search_for_room(@groups + [group]) else return false
+  }
+
+  @groups.push(group)
+  true
+}
+
+// A group's first free fit may have more stand-ins than it needs to. It's better to turn one run
+// than to exchange another's panes, so this looks for room for them all with the fewest.
+fn Placed.avoid_exchanges(edit self, table: Table, original: Table) {
+  claim @groups == old @groups
+
+  @fits = search_for_room(@groups.map(group => closest_fits(group, table, original))) else return
 }
 
 fn closest_fits(group: Group, table: Table, original: Table) -> Group {
@@ -105,13 +126,9 @@ fn closest_fits(group: Group, table: Table, original: Table) -> Group {
   Group { fits: group.fits.filter(fit => fit.stand_ins(table, original).size == fewest) }
 }
 
-// The group takes its first fit that's still free, and the others stay where they are.
-fn place_last(group: Group, placed: [Fit]) -> List<Fit>? {
-  taken = Set.of(placed.flat_map(fit => fit.slots().into_list()))
-  placed + [try group.fits.first_where(fit => not fit.slots().has_any(taken))]
-}
-
-fn place_all(groups: [Group]) -> List<Fit>? {
+// A fit for each group, of which no two overlap. This is none if there's no room for them all, and
+// also if the search gives up first.
+fn search_for_room(groups: [Group]) -> List<Fit>? {
   claim if result is some(fits) { has_a_fit_each(groups, fits) }
 
   var numbers = Map<(Cell, Axis), Int>()
