@@ -10,6 +10,7 @@ pub type Collection {
   records: Map<Text, Record> = Map(),
   // The ids, by name. A window that isn't listed has its name for an id.
   ids: Map<Text, Text> = Map(),
+  // How many renames there have ever been, which `keep` uses to make new ids.
   renames: Int = 0,
 }
 
@@ -60,7 +61,10 @@ pub fn Collection.keep(edit self, window: OwnWindow) -> Kept {
   if not @records.has(name) {
     @records[name] = Record {}
 
-    // A window that was renamed may have had this name, and tabs may still know it by that.
+    // Until the first rename, every id is its own window's name, so this name will do. After it, a
+    // renamed window may have this name for its id, so the count of renames goes in front. That
+    // can't be a name, since rows have no digits. Nor can another window have been given it, since
+    // that one would have had to give up this name by a rename, which raises the count.
     if @renames > 0 { @ids[name] = "{@renames} {name}" }
   }
 
