@@ -86,6 +86,7 @@ pub proof fn lines_are_words(table: Table, run: Run) {
 
   // Each pane's own word is this line, since both stop at the same empty cells.
   prove every k in 0..run.panes.size { run.panes[k].number(run.axis) == k + 1 } by {
+    // What holds of the first pane holds of each.
     pane_is_in_line(table, run, k)
   }
 }

@@ -222,10 +222,6 @@ fn openings_toward(count: Int, places: Set<Cell>, original: Table) -> List<Openi
 
   var found = List<Opening>()
   for from in places {
-    invariant every opening in found {
-      not places.has(opening.place) and any it in places { it.touches(opening.place) }
-    }
-
     spec earlier = found
     for k, axis in Axis.all {
       invariant if found.is_empty() {

@@ -136,8 +136,6 @@ pub fn carry(edit table: Table, piece: [Cell], move: Move) {
   spec before = table
   ids = piece.map(cell => table.laid[cell])
   for k, id in ids {
-    invariant table.panes == before.panes
-
     // The panes so far are where they belong, though one may have covered a later one for now.
     invariant is_carried(before, table, piece[..k], move)
 

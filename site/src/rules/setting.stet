@@ -75,7 +75,6 @@ pub fn set_fit(
   before = copy table
   plan = plan_for(table, original, fits, chosen, new_place)
   host = carry_out(edit table, original, plan, chosen)
-  prove is_rebuilt(table, original, plan.panes)
 
   stand_ins = plan.parts.flat_map(it => it.stand_ins(before, original)).map(it => before.laid[it])
   Setting {

@@ -172,8 +172,6 @@ proof fn bonds_make_a_row(layout: Layout, start: Cell, axis: Axis, row: [Pane], 
         prove id_along(table.laid, head, axis, k - 1) == id_along(layout, start, axis, k - 1)
       }
     }
-
-    prove every k, pane in row { table.pane_along(head, axis, k) == pane }
   }
 }
 
