@@ -1,5 +1,7 @@
 import test_tabs { css, open_tab }
-import ./player { choose_window, loose, open_orchard, open_window, place, press_keys, tap_panes }
+import ./player {
+  choose_window, loose, open_orchard, open_window, place, places, press_keys, tap_panes,
+}
 
 with test_tabs
 
@@ -16,6 +18,17 @@ test "a first visit explains the game, once, and the explanation can be had agai
   tab.click("Making and sending a window")
   expect tab.has_text(css("details[open]"), "a title and 2 to 10 built-in words")
   expect tab.has_text(css("details[open]"), "Rename, under any of your windows")
+}
+
+test "the first window is finished just as README.md shows" {
+  tab = open_tab("/")
+  tab.click("To the light table")
+  expect tab.texts(css(".loose")) == ["D 1", "P 1", "G 3", "N 3", "Y 4", "O 2 2"]
+  press_keys(tab, "p o n y")
+  expect tab.texts(css(".remark")) == ["PONY is a word."]
+  press_keys(tab, "left left left up space d o g")
+  expect places(tab, "D1 P1 O22 N3 Y4 G3") == "1,-1 0,0 1,0 2,0 3,0 1,1"
+  expect tab.texts(css(".account")) == ["6 panes, set without a hint."]
 }
 
 test "tapping loose panes lays them in a row, and a word is leaded" {
